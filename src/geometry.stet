@@ -1,0 +1,19 @@
+// Points and angles in the plane. Angles are in radians, and turn from the x axis toward the y
+// axis.
+import vectors { Vec2, vec2 }
+
+pub type Point = Vec2<F64>
+
+// Distances are squared and then added up, which could overflow an F64 if they were much larger.
+pub const max_distance = 1e100
+
+// This is false for a NaN too.
+pub fn is_in_range(point: Point) -> Bool {
+  point.x.abs() <= max_distance and point.y.abs() <= max_distance
+}
+
+// Unlike Vec2.length, this doesn't round a very small distance to 0.
+pub fn distance(a: Point, b: Point) -> F64 { (a.x - b.x).hypot(a.y - b.y) }
+
+// Returns the vector of length 1 at this angle.
+pub fn direction_of(angle: F64) -> Point { vec2(angle.cos_full_range(), angle.sin_full_range()) }

@@ -1,0 +1,26 @@
+// The reasons that input is refused.
+import ./geometry { max_distance }
+
+// Each number is the index of a link.
+pub type Problem =
+  | bad_length(Int)
+  | bad_limits(Int)
+  | no_such_link(Int)
+  | bad_base
+  | wrong_pose_size
+  | angle_not_finite(Int)
+  | outside_limits(Int)
+
+pub Problem is Shown {
+  fn text(self) -> Text {
+    match self {
+      :bad_length(link) => "the length of link {link} must be from 0 to {max_distance}"
+      :bad_limits(link) => "the limits of link {link} allow no angle"
+      :no_such_link(link) => "the rig has no link {link}"
+      :bad_base => "the base's coordinates must be within {max_distance} of 0"
+      :wrong_pose_size => "the pose must have one angle for each link"
+      :angle_not_finite(link) => "the angle of link {link} isn't finite"
+      :outside_limits(link) => "the angle of link {link} is outside its limits"
+    }
+  }
+}
