@@ -1,5 +1,4 @@
-// Points and angles in the plane. Angles are in radians, and turn from the x axis toward the y
-// axis.
+// Points and angles in the plane. Angles are in radians, from the x axis toward the y axis.
 import vectors { Vec2, vec2 }
 
 pub type Point = Vec2<F64>

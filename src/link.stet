@@ -1,4 +1,9 @@
 // One link, and the angles that its joint may take.
+import math { tau }
+
+// An angle this near a limit is put on it. Otherwise rounding would decide whether a straightened
+// elbow is reported as being at its limit.
+const snap_distance = 1e-14
 
 // A rigid link, with a joint at its start. The joint's angle is measured from the direction of the
 // link before it, so 0 is straight on. Limits don't wrap: 170 to 190 degrees doesn't allow -175.
@@ -13,3 +18,20 @@ internal fn Link.allows_some_angle(self) -> Bool {
 }
 
 internal fn Link.clamp(self, angle: F64) -> F64 { angle.clamp(@min_angle, @max_angle) }
+
+// Returns the allowed angle that points most nearly the same way as `wanted`. If several whole
+// turns are allowed, it picks the one nearest to `near`, so that a joint doesn't spin or jump.
+internal fn Link.closest_angle(self, wanted: F64, near: F64) -> F64 {
+  short_way = wanted - tau * ((wanted - near) / tau).round()
+  long_way = if short_way > near { short_way - tau } else { short_way + tau }
+  for angle in [short_way, long_way] {
+    if angle.is_near(@min_angle, snap_distance) { return @min_angle }
+    if angle.is_near(@max_angle, snap_distance) { return @max_angle }
+    if @allows(angle) { return angle }
+  }
+
+  // It's stopped both ways round, so the better of the two stops is the answer.
+  short_stop = @clamp(short_way)
+  long_stop = @clamp(long_way)
+  if (long_stop - long_way).abs() < (short_stop - short_way).abs() { long_stop } else { short_stop }
+}
