@@ -1,14 +1,53 @@
 // Poses a flat chain or tree of rigid links so that its tips reach targets.
+//
+//     arm = Rig.chain([Link { length: 3.0 }, Link { length: 2.0, min_angle: 0.0, max_angle: 2.5 }])
+//     solution = reach.solve(arm, [0.0, 0.0], [Target { link: 1, at: vec2(3.0, 2.0) }])
 
 pub module
 
 import ./src/geometry
-import ./src/link as links
+import ./src/iterative
+import ./src/limb { Limb }
+import ./src/link
+import ./src/options
 import ./src/problem
-import ./src/rig as rigs
+import ./src/rig
+import ./src/solution { report }
+import ./src/target
 
-pub type Link = links.Link
+pub type Gap = solution.Gap
+pub type Link = link.Link
+pub type Options = options.Options
 pub type Point = geometry.Point
-pub type Position = rigs.Position
+pub type Position = rig.Position
 pub type Problem = problem.Problem
-pub type Rig = rigs.Rig
+pub type Rig = rig.Rig
+pub type Solution = solution.Solution
+pub type Target = target.Target
+
+// Starts from the current pose, and brings the tips as near to their targets as it can. A target
+// that's out of reach isn't a failure: the solution has the gap that's left.
+pub fn solve(rig: Rig, pose: [F64], targets: [Target], options: Options = Options {}) -> Solution
+    fails Problem {
+  check_input(rig, pose, targets, options)
+
+  limb = Limb.new(rig, pose, targets, options.locked)
+  (best, sweeps) = iterative.solve(limb, limb.attempt(pose), options)
+  report(rig, best.pose, targets, options, sweeps)
+}
+
+fn check_input(rig: Rig, pose: [F64], targets: [Target], options: Options) fails Problem {
+  // Bringing a pose inside its limits could widen a gap or move a locked joint.
+  rig.check_pose(pose)
+
+  for index, target in targets {
+    if not rig.has_link(target.link) { fail :no_such_link(target.link) }
+    if not geometry.is_in_range(target.at) { fail :bad_target(index) }
+  }
+
+  for link in options.locked {
+    if not rig.has_link(link) { fail :no_such_link(link) }
+  }
+
+  if not options.tolerance >= 0.0 { fail :bad_tolerance }
+}

@@ -16,3 +16,11 @@ pub fn distance(a: Point, b: Point) -> F64 { (a.x - b.x).hypot(a.y - b.y) }
 
 // Returns the vector of length 1 at this angle.
 pub fn direction_of(angle: F64) -> Point { vec2(angle.cos_full_range(), angle.sin_full_range()) }
+
+// Returns a vector's angle, from -pi to pi. A zero vector's is 0, whatever the signs of its zeros.
+pub fn angle_of(vector: Point) -> F64 {
+  if vector == vec2(0.0, 0.0) { 0.0 } else { vector.y.atan2(vector.x) }
+}
+
+// Returns a vector whose angle is the turn from a to b, and whose length is the product of theirs.
+pub fn turn_between(a: Point, b: Point) -> Point { vec2(a.dot(b), a.cross(b)) }

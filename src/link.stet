@@ -17,6 +17,16 @@ internal fn Link.allows_some_angle(self) -> Bool {
   @min_angle <= @max_angle and @min_angle < F64.infinity() and @max_angle > -F64.infinity()
 }
 
+internal fn Link.can_turn(self) -> Bool { @min_angle < @max_angle }
+
+internal fn Link.is_at_limit(self, angle: F64) -> Bool {
+  angle == @min_angle or angle == @max_angle
+}
+
+internal fn Link.locked_at(self, angle: F64) -> Link {
+  Link { length: @length, min_angle: angle, max_angle: angle }
+}
+
 internal fn Link.clamp(self, angle: F64) -> F64 { angle.clamp(@min_angle, @max_angle) }
 
 // Returns the allowed angle that points most nearly the same way as `wanted`. If several whole

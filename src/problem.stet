@@ -1,7 +1,7 @@
 // The reasons that input is refused.
 import ./geometry { max_distance }
 
-// Each number is the index of a link.
+// Each number is the index of a link, except that bad_target has the index of a target.
 pub type Problem =
   | bad_length(Int)
   | bad_limits(Int)
@@ -10,6 +10,8 @@ pub type Problem =
   | wrong_pose_size
   | angle_not_finite(Int)
   | outside_limits(Int)
+  | bad_target(Int)
+  | bad_tolerance
 
 pub Problem is Shown {
   fn text(self) -> Text {
@@ -21,6 +23,8 @@ pub Problem is Shown {
       :wrong_pose_size => "the pose must have one angle for each link"
       :angle_not_finite(link) => "the angle of link {link} isn't finite"
       :outside_limits(link) => "the angle of link {link} is outside its limits"
+      :bad_target(target) => "the coordinates of target {target} must be within {max_distance} of 0"
+      :bad_tolerance => "the tolerance must be 0 or more"
     }
   }
 }

@@ -1,0 +1,49 @@
+// One pass of cyclic coordinate descent: each joint in turn, from the tips to the base, goes to the
+// angle that leaves the least total squared gap.
+import vectors { vec2 }
+import ./geometry { Point, angle_of, direction_of, turn_between }
+import ./limb { Attempt, Limb }
+
+// Sums over the targets beyond a joint, with every point measured from that joint. Handing them
+// down the tree lets a sweep visit each link and each target just once.
+data Pull {
+  count: F64 = 0.0,
+  tips: Point = vec2(0.0, 0.0),
+  goals: Point = vec2(0.0, 0.0),
+  // The sum of turn_between(tip, goal). Its angle is the joint's best turn.
+  turns: Point = vec2(0.0, 0.0),
+}
+
+Pull is vector
+
+// Returns the same sums with `offset` added to every tip and goal.
+fn Pull.shifted(self, offset: Point) -> Pull {
+  goals = @goals + offset * @count
+  turns = @turns + turn_between(@tips, offset) + turn_between(offset, goals)
+  Pull { count: @count, tips: @tips + offset * @count, goals, turns }
+}
+
+// Returns the sums after the tips have swung around the joint.
+fn Pull.turned(self, angle: F64) -> Pull {
+  turn = direction_of(angle)
+  Pull { ..self, tips: @tips.rotate(turn), turns: turn_between(turn, @turns) }
+}
+
+// Returns the pose after each joint has been turned once.
+pub fn sweep(limb: Limb, from: Attempt) -> List<F64> {
+  var pose = copy from.pose, pulls = List.filled(limb.links.size, Pull {})
+  for target in limb.targets {
+    pulls[target.link] += Pull { count: 1.0, goals: target.at - from.positions[target.link].tip }
+  }
+
+  // Children come after their parents, so a link hasn't moved yet when its turn comes.
+  for index, link in reverse limb.links {
+    pull = pulls[index].shifted(from.positions[index].direction * link.length)
+    pose[index] = link.closest_angle(pose[index] + angle_of(pull.turns), near: limb.start[index])
+    if limb.parents[index] is some(parent) {
+      pulls[parent] += pull.turned(pose[index] - from.pose[index])
+    }
+  }
+
+  pose
+}

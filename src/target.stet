@@ -1,0 +1,20 @@
+// Targets, and how far a pose is from them.
+import ./geometry { Point, distance }
+import ./rig { Position }
+
+// Asks for the tip of a link to be at a point. Any link may have one, or several.
+pub data Target { link: Int, at: Point }
+
+pub fn gap(target: Target, positions: [Position]) -> F64 {
+  distance(positions[target.link].tip, target.at)
+}
+
+pub fn total_squared_gap(targets: [Target], positions: [Position]) -> F64 {
+  var total = 0.0
+  for target in targets {
+    length = gap(target, positions)
+    total += length * length
+  }
+
+  total
+}

@@ -1,0 +1,13 @@
+import reach { Link, Rig, Target }
+import vectors { vec2 }
+
+pub fn free(length: F64) -> Link { Link { length } }
+
+pub fn hinge(length: F64, min_angle: F64, max_angle: F64) -> Link {
+  Link { length, min_angle, max_angle }
+}
+
+// Returns a chain of free links, each of length 1.
+pub fn rope(size: Size) -> Rig { Rig.chain(List.filled(size, free(1.0))) }
+
+pub fn target(link: Int, x: F64, y: F64) -> Target { Target { link, at: vec2(x, y) } }
