@@ -6,14 +6,13 @@
 pub module
 
 import ./src/geometry
-import ./src/iterative
-import ./src/limb { Limb }
 import ./src/link
 import ./src/options
 import ./src/problem
 import ./src/rig
 import ./src/solution { report }
-import ./src/target
+import ./src/solver { solve_limbs }
+import ./src/target { total_squared_gap }
 
 pub type Gap = solution.Gap
 pub type Link = link.Link
@@ -31,9 +30,14 @@ pub fn solve(rig: Rig, pose: [F64], targets: [Target], options: Options = Option
     fails Problem {
   check_input(rig, pose, targets, options)
 
-  limb = Limb.new(rig, pose, targets, options.locked)
-  (best, sweeps) = iterative.solve(limb, limb.attempt(pose), options)
-  report(rig, best.pose, targets, options, sweeps)
+  before = rig.positions(pose)
+  (angles, sweeps) = solve_limbs(rig, pose, before, targets, options)
+  solved = report(rig, angles, targets, options, sweeps)
+  if solved.total_squared_gap <= total_squared_gap(targets, before) { return solved }
+
+  // No limb's total grew, but this one is added up in another order. So rounding can make it
+  // larger, if there was next to nothing to gain.
+  report(rig, pose, targets, options, sweeps)
 }
 
 fn check_input(rig: Rig, pose: [F64], targets: [Target], options: Options) fails Problem {

@@ -1,4 +1,5 @@
-// The part of a rig that a solver works on.
+// The part of a rig that a solver works on: one branch, hanging from a mount that doesn't move.
+import ./branch { Branch }
 import ./link { Link }
 import ./rig { Position, Rig, place }
 import ./target { Target, gap, total_squared_gap }
@@ -15,11 +16,22 @@ pub data Limb {
 // A pose of a limb, and how well it does.
 pub data Attempt { pose: List<F64>, positions: List<Position>, squared_gap: F64 }
 
-pub fn Limb.new(rig: Rig, pose: [F64], targets: [Target], locked: [Int]) -> Limb {
-  var links = copy rig.links
-  for index in locked { links[index] = links[index].locked_at(pose[index]) }
-
-  Limb { links, parents: rig.parents, mount: rig.mount(), start: pose, targets }
+// `links` are the rig's with their locks, and `positions` are where `pose` puts them.
+pub fn Limb.new(
+  rig: Rig,
+  branch: Branch,
+  links: [Link],
+  pose: [F64],
+  positions: [Position],
+) -> Limb {
+  parent = rig.parents[branch.members[0]]
+  Limb {
+    links: branch.members.map(index => links[index]),
+    parents: branch.parents,
+    mount: if parent is some(index) { positions[index] } else { rig.mount() },
+    start: branch.members.map(index => pose[index]),
+    targets: branch.targets,
+  }
 }
 
 pub fn Limb.attempt(self, take pose: List<F64>) -> Attempt {

@@ -1,0 +1,38 @@
+// Solves each limb of a rig, and puts their angles together.
+import ./branch { split }
+import ./iterative
+import ./limb { Limb }
+import ./link { Link }
+import ./options { Options }
+import ./rig { Position, Rig }
+import ./target { Target }
+
+// Returns the new pose, and the most sweeps that any limb took. `positions` are those of `pose`.
+pub fn solve_limbs(
+  rig: Rig,
+  pose: [F64],
+  positions: [Position],
+  targets: [Target],
+  options: Options,
+) -> (List<F64>, Int) {
+  links = with_locks(rig.links, pose, options.locked)
+  var angles = copy pose, most_sweeps = 0
+  for branch in split(links, rig.parents, targets) {
+    limb = Limb.new(rig, branch, links, pose, positions)
+    (best, sweeps) = iterative.solve(limb, limb.attempt(limb.start), options)
+    most_sweeps = max(most_sweeps, sweeps)
+    for member, index in branch.members {
+      // Limits alone would let a locked -0.0 come back as 0.0.
+      if links[index].can_turn() { angles[index] = best.pose[member] }
+    }
+  }
+
+  (angles, most_sweeps)
+}
+
+fn with_locks(links: [Link], pose: [F64], locked: [Int]) -> List<Link> {
+  var held = copy links
+  for index in locked { held[index] = links[index].locked_at(pose[index]) }
+
+  held
+}

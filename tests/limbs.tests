@@ -1,0 +1,28 @@
+// Parts of a rig that can't affect each other.
+import reach { Options, solve }
+import ./helpers { free, rope, target }
+
+test "links that lead to no target keep their angles" {
+  var rig = rope(5)
+  tail = rig.add(free(1.0), parent: 0)
+  solution = solve(rig, [0.1, 0.2, 0.3, 0.4, 0.5, 0.6], [target(2, 1.0, 2.0)])
+  expect solution.is_reached()
+  expect solution.angles[3..=tail] == [0.4, 0.5, 0.6]
+}
+
+test "on a locked spine, one arm's hopeless target doesn't disturb the other arm" {
+  var rig = rope(4), hand = 0
+  for _ in 0..3 { hand = rig.add(free(1.0), parent: hand) }
+
+  pose = List.filled(7, 0.5)
+  options = Options { locked: [0] }
+  alone = solve(rig, pose, [target(3, 2.0, 2.0)], options)
+  both = solve(rig, pose, [target(hand, 1e12, 0.0), target(3, 2.0, 2.0)], options)
+  expect both.gaps.map(gap => gap.is_reached) == [false, true]
+  expect both.angles[..4] == alone.angles[..4]
+}
+
+test "a target that no joint can move toward is still measured" {
+  solution = solve(rope(2), [0.0, 0.5], [target(0, 4.0, 4.0)], Options { locked: [0] })
+  expect solution.angles == [0.0, 0.5] and solution.gaps[0].distance == 5.0
+}
