@@ -24,3 +24,5 @@ pub fn angle_of(vector: Point) -> F64 {
 
 // Returns a vector whose angle is the turn from a to b, and whose length is the product of theirs.
 pub fn turn_between(a: Point, b: Point) -> Point { vec2(a.dot(b), a.cross(b)) }
+
+pub fn angle_between(a: Point, b: Point) -> F64 { angle_of(turn_between(a, b)) }

@@ -43,3 +43,14 @@ pub fn Limb.attempt(self, take pose: List<F64>) -> Attempt {
 pub fn Limb.is_solved_by(self, attempt: Attempt, tolerance: F64) -> Bool {
   @targets.all(target => gap(target, attempt.positions) <= tolerance)
 }
+
+pub fn Limb.turning_joints(self) -> List<Int> {
+  List.filled_by(@links.size, index => index).filter(index => @links[index].can_turn())
+}
+
+// Turns one joint as near to an angle as its limits allow.
+pub fn Limb.with_angle(self, from: Attempt, joint: Int, angle: F64) -> Attempt {
+  var pose = copy from.pose
+  pose[joint] = @links[joint].closest_angle(angle, near: @start[joint])
+  @attempt(pose)
+}

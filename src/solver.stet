@@ -1,11 +1,12 @@
 // Solves each limb of a rig, and puts their angles together.
 import ./branch { split }
 import ./iterative
-import ./limb { Limb }
+import ./limb { Attempt, Limb }
 import ./link { Link }
 import ./options { Options }
 import ./rig { Position, Rig }
 import ./target { Target }
+import ./two_link { Arm }
 
 // Returns the new pose, and the most sweeps that any limb took. `positions` are those of `pose`.
 pub fn solve_limbs(
@@ -19,7 +20,7 @@ pub fn solve_limbs(
   var angles = copy pose, most_sweeps = 0
   for branch in split(links, rig.parents, targets) {
     limb = Limb.new(rig, branch, links, pose, positions)
-    (best, sweeps) = iterative.solve(limb, limb.attempt(limb.start), options)
+    (best, sweeps) = solve_limb(limb, options)
     most_sweeps = max(most_sweeps, sweeps)
     for member, index in branch.members {
       // Limits alone would let a locked -0.0 come back as 0.0.
@@ -28,6 +29,14 @@ pub fn solve_limbs(
   }
 
   (angles, most_sweeps)
+}
+
+fn solve_limb(limb: Limb, options: Options) -> (Attempt, Int) {
+  start = limb.attempt(limb.start)
+  if limb.is_solved_by(start, options.tolerance) { return (start, 0) }
+  if Arm.of(limb) is some(arm) { return (arm.solve(limb, start, options.tolerance), 0) }
+
+  iterative.solve(limb, start, options)
 }
 
 fn with_locks(links: [Link], pose: [F64], locked: [Int]) -> List<Link> {

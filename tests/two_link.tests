@@ -1,0 +1,114 @@
+// Limbs with two joints, which are solved directly.
+import math { pi, tau }
+import random
+import reach { Options, Rig, Target, solve }
+import vectors { vec2 }
+import ./helpers { free, hinge, rope, target }
+
+// With a target at (5, 0), its elbow can be at (1.8, 2.4) or (1.8, -2.4).
+fn arm() -> Rig { Rig.chain([free(3.0), free(4.0)]) }
+
+test "the elbow goes to the nearer crossing, whichever way it's bent now" {
+  side = each(1.0, -1.0)
+  solution =
+    solve(arm(), [side * each(1e-9, 1.0, 3.0), each(-2.0, 0.0, 2.0)], [target(1, 5.0, 0.0)])
+  expect solution.sweeps == 0 and solution.gaps[0].distance < 1e-14
+  expect (solution.positions[1].start - vec2(1.8, side * 2.4)).length() < 1e-14
+}
+
+test "a tie goes to the least turning, and then to a counterclockwise elbow" {
+  targets = [target(1, 5.0, 0.0)]
+  expect solve(arm(), [0.0, -0.1], targets).angles[1].is_near(-pi / 2.0, 1e-14)
+  expect solve(arm(), [0.0, each(0.0, 0.1)], targets).angles[1].is_near(pi / 2.0, 1e-14)
+}
+
+test "the farther crossing is used if a limit rules out the nearer" {
+  links = each([free(3.0), hinge(4.0, 0.0, 3.0)], [hinge(3.0, -1.0, 0.6), free(4.0)])
+  solution = solve(Rig.chain(links), [0.5, 0.0], [target(1, 5.0, 0.0)])
+  expect solution.is_reached() and solution.positions[1].start.y.is_near(-2.4, 1e-14)
+}
+
+test "a crossing that's right on the limits counts" {
+  rig = Rig.chain([hinge(3.0, -2.0, 2.4.atan2(1.8)), hinge(4.0, -pi / 2.0, 2.0)])
+  solution = solve(rig, [0.5, 0.0], [target(1, 5.0, 0.0)])
+  expect solution.is_reached() and solution.at_limit == [0, 1]
+}
+
+test "an arm stretches toward a target that's too far" {
+  rig = Rig.chain([free(3.0), hinge(4.0, 0.0, 3.0)])
+  solution = solve(rig, [F64(each(-3..=3)), 1.0], [target(1, 6.0, 8.0)])
+  expect solution.gaps[0].distance.is_near(3.0, 1e-14) and solution.at_limit == [1]
+}
+
+test "an arm folds toward a target that's too near" {
+  rig = Rig.chain(each([free(1.0), free(4.0)], [free(4.0), free(1.0)]))
+  expect solve(rig, [0.3, 0.3], [target(1, 0.0, 1.0)]).gaps[0].distance.is_near(2.0, 1e-14)
+}
+
+test "the elbow stays put when the hand goes to the shoulder" {
+  solution = solve(rope(2), [0.7, 0.2], [target(1, 0.0, 0.0)])
+  expect solution.is_reached() and solution.angles[0] == 0.7
+}
+
+test "a link may be very short, or have no length" {
+  length = each(0.0, 1e-9)
+  rig = Rig.chain(each([free(length), free(1.0)], [free(1.0), free(length)]))
+  expect solve(rig, [0.3, 0.3], [target(1, 0.0, 1.0)], Options { tolerance: 1e-14 }).is_reached()
+}
+
+test "locked links before, between and after the two joints are rigid parts" {
+  options = Options { locked: [0, 2, 4], max_sweeps: 0 }
+  solution = solve(rope(5), [1.0, 0.2, 0.9, 0.3, -0.6], [target(4, 2.0, -1.0)], options)
+  expect solution.gaps[0].distance < 1e-14
+}
+
+test "the elbow doesn't flip, and no angle jumps, as the target goes round twice" {
+  var pose = solve(arm(), [1.0, -1.0], [target(1, 5.0, 0.0)]).angles
+  for step in 1..=200 {
+    angle = tau * F64(step) / 100.0
+    next = solve(arm(), pose, [target(1, 5.0 * angle.cos(), 5.0 * angle.sin())]).angles
+    expect (next[0] - pose[0]).is_near(tau / 100.0, 1e-9) and next[1].is_near(pose[1], 1e-9)
+    pose = next
+  }
+}
+
+fn random_arm(edit rng: random.Rng) -> Rig {
+  Rig.chain(List.filled_by(2, _ => {
+    low = 10.0 * rng.float() - 7.0
+    hinge(0.1 + 3.0 * rng.float(), low, low + 8.0 * rng.float())
+  }))
+}
+
+// Each share says how far a joint is from its lower limit to its upper one.
+fn pose_at(rig: Rig, shares: [F64; 2]) -> List<F64> {
+  List.filled_by(2, joint => {
+    link = rig.links[joint]
+    link.min_angle + shares[joint] * (link.max_angle - link.min_angle)
+  })
+}
+
+test "no pose on a grid over the limits comes closer" (seed: u32) {
+  var rng = random.new(seed)
+  rig = random_arm(edit rng)
+  goal = target(1, 3.0 * rng.normal(), 3.0 * rng.normal())
+  solution = solve(rig, pose_at(rig, [rng.float(), rng.float()]), [goal])
+  for row in 0..=40 {
+    for column in 0..=40 {
+      hand = rig.positions(pose_at(rig, [F64(row) / 40.0, F64(column) / 40.0]))[1].tip
+      expect solution.gaps[0].distance <= (hand - goal.at).length() + 1e-12
+    }
+  }
+}
+
+test "a target that some pose reaches is reached, with an elbow at least as near" (seed: u32) {
+  var rng = random.new(seed)
+  for _ in 0..100 {
+    rig = random_arm(edit rng)
+    known = rig.positions(pose_at(rig, [rng.float(), rng.float()]))[1]
+    pose = pose_at(rig, [rng.float(), rng.float()])
+    elbow = rig.positions(pose)[1].start
+    solution = solve(rig, pose, [Target { link: 1, at: known.tip }], Options { tolerance: 1e-12 })
+    expect solution.is_reached()
+    expect (solution.positions[1].start - elbow).length() <= (known.start - elbow).length() + 1e-6
+  }
+}
