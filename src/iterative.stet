@@ -1,17 +1,59 @@
-// Solves a limb of any shape, by sweeping over its joints again and again.
+// Solves a limb of any shape. It sweeps over the joints until that stops helping. If a gap is left,
+// the limb may only be stuck, as a straight chain is when its target lies along it. So it nudges
+// the joints and tries again, but keeps the new pose only if it turns out better.
+import math { pi }
+import random
 import ./limb { Attempt, Limb }
 import ./options { Options }
 import ./sweep { sweep }
 
+// Sweeping stops when it takes less than this share off the squared gap.
+const least_sweep_gain = 1e-13
+
+// A nudged pose has to win by this share, so that a limb doesn't jump between equally good poses.
+const least_nudge_gain = 1e-6
+
+// The most that the first nudge turns a joint. It doubles each time, up to half a turn.
+const first_nudge = 0.2
+
 // Returns the best pose that it found, and the number of sweeps that it made.
 pub fn solve(limb: Limb, take start: Attempt, options: Options) -> (Attempt, Int) {
-  var best = start, sweeps = 0
-  while sweeps < options.max_sweeps and not limb.is_solved_by(best, options.tolerance) {
-    sweeps += 1
+  var sweeps_left = options.max_sweeps
+  var best = descend(limb, start, options.tolerance, edit sweeps_left)
+
+  // The seed is fixed, so that the same call always gives the same pose.
+  var rng = random.new(1), size = first_nudge
+  for _ in 0..options.max_nudges {
+    if sweeps_left == 0 or limb.is_solved_by(best, options.tolerance) { break }
+
+    nudged = limb.attempt(nudge(limb, best.pose, size, edit rng))
+    found = descend(limb, nudged, options.tolerance, edit sweeps_left)
+    if found.squared_gap < best.squared_gap * (1.0 - least_nudge_gain) { best = found }
+    size = min(2.0 * size, pi)
+  }
+
+  (best, options.max_sweeps - sweeps_left)
+}
+
+// Sweeps until the limb is solved or stuck, or there are no sweeps left.
+fn descend(limb: Limb, take from: Attempt, tolerance: F64, edit sweeps_left: Size) -> Attempt {
+  var best = from
+  while sweeps_left > 0 and not limb.is_solved_by(best, tolerance) {
+    sweeps_left -= 1
     next = limb.attempt(sweep(limb, best))
-    if not next.squared_gap < best.squared_gap { break }
+    if not next.squared_gap < best.squared_gap * (1.0 - least_sweep_gain) { break }
     best = next
   }
 
-  (best, sweeps)
+  best
+}
+
+// Moves each joint to a random allowed angle that's no more than `size` away.
+fn nudge(limb: Limb, pose: [F64], size: F64, edit rng: random.Rng) -> List<F64> {
+  List.filled_by(pose.size, index => {
+    link = limb.links[index]
+    low = link.clamp(pose[index] - size)
+    high = link.clamp(pose[index] + size)
+    link.clamp(low + (high - low) * rng.float())
+  })
 }

@@ -7,4 +7,7 @@ pub data Options {
   locked: List<Int> = [],
   // The most times that each joint of a long limb is turned. It bounds how long a solve takes.
   max_sweeps: Size = 2_000,
+  // The most times that a long limb is shaken loose when it's stuck. The first few nudges are
+  // small. Later ones can find a very different pose, which an animation may not want.
+  max_nudges: Size = 24,
 }
