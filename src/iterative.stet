@@ -36,16 +36,33 @@ pub fn solve(limb: Limb, take start: Attempt, options: Options) -> (Attempt, Int
 }
 
 // Sweeps until the limb is solved or stuck, or there are no sweeps left.
+//
+// Plain sweeps crawl when a limb is nearly straight, or when its tips pull against each other. So
+// each one starts from where the joints were heading, which is Nesterov's momentum with restarts.
 fn descend(limb: Limb, take from: Attempt, tolerance: F64, edit sweeps_left: Size) -> Attempt {
-  var best = from
+  var best = from, previous = copy best.pose, streak = 0.0
   while sweeps_left > 0 and not limb.is_solved_by(best, tolerance) {
     sweeps_left -= 1
-    next = limb.attempt(sweep(limb, best))
-    if not next.squared_gap < best.squared_gap * (1.0 - least_sweep_gain) { break }
-    best = next
+    ahead = limb.attempt(coast(limb, previous, best.pose, momentum: streak / (streak + 3.0)))
+    next = limb.attempt(sweep(limb, ahead))
+    if next.squared_gap < best.squared_gap * (1.0 - least_sweep_gain) {
+      previous = replace(edit best, next).pose
+      streak += 1.0
+    } else if streak > 0.0 {
+      streak = 0.0  // It overshot, so the next sweep starts from rest.
+    } else {
+      break
+    }
   }
 
   best
+}
+
+// Carries each joint on by a share of its last move, as far as its limits allow.
+fn coast(limb: Limb, previous: [F64], pose: [F64], momentum: F64) -> List<F64> {
+  List.filled_by(pose.size, index => {
+    limb.links[index].clamp(pose[index] + momentum * (pose[index] - previous[index]))
+  })
 }
 
 // Moves each joint to a random allowed angle that's no more than `size` away.

@@ -1,6 +1,7 @@
 // Longer limbs, which are solved one joint at a time.
 import math { pi }
-import reach { Options, Rig, solve }
+import random
+import reach { Options, Rig, Target, solve }
 import ./helpers { hinge, rope, target }
 
 test "a straight chain is stuck without a nudge" {
@@ -48,4 +49,26 @@ test "another sweep never makes the total squared gap grow, even across nudges" 
   }
 
   expect last < 5.0
+}
+
+test "a straight chain reaches a target just short of its tip" {
+  size = each(3, 10)
+  goal = target(size - 1, F64(size) - each(0.1, 1e-3), 0.0)
+  expect solve(rope(size), List.filled(size, 0.0), [goal]).is_reached()
+}
+
+// The search isn't certain to find a pose, so this is a rate. Plain sweeps manage about 60%.
+test "a stiff tree reaches at least 98% of the targets that some pose reaches" {
+  link = hinge(1.0, -0.5, 0.5)
+  var rig = Rig.chain(List.filled(6, link)), hand = 2
+  for _ in 0..3 { hand = rig.add(link, parent: hand) }
+
+  var rng = random.new(3), reached = 0
+  for _ in 0..200 {
+    known = rig.positions(List.filled_by(9, _ => rng.float() - 0.5))
+    targets = [5, hand].map(tip => Target { link: tip, at: known[tip].tip })
+    if solve(rig, List.filled(9, 0.0), targets).is_reached() { reached += 1 }
+  }
+
+  expect reached >= 196
 }
