@@ -5,10 +5,14 @@ import math { pi }
 import random
 import ./limb { Attempt, Limb }
 import ./options { Options }
+import ./stretch { stretch }
 import ./sweep { sweep }
 
 // Sweeping stops when it takes less than this share off the squared gap.
 const least_sweep_gain = 1e-13
+
+// A stretch costs about as much as 20 sweeps, so it's only tried when they're slow to finish.
+const sweeps_per_stretch = 40
 
 // A nudged pose has to win by this share, so that a limb doesn't jump between equally good poses.
 const least_nudge_gain = 1e-6
@@ -40,10 +44,10 @@ pub fn solve(limb: Limb, take start: Attempt, options: Options) -> (Attempt, Int
 // Plain sweeps crawl when a limb is nearly straight, or when its tips pull against each other. So
 // each one starts from where the joints were heading, which is Nesterov's momentum with restarts.
 fn descend(limb: Limb, take from: Attempt, tolerance: F64, edit sweeps_left: Size) -> Attempt {
-  var best = from, previous = copy best.pose, streak = 0.0
+  var best = from, previous = copy best.pose, streak = 0.0, sweeps = 0
   while sweeps_left > 0 and not limb.is_solved_by(best, tolerance) {
     sweeps_left -= 1
-    ahead = limb.attempt(coast(limb, previous, best.pose, momentum: streak / (streak + 3.0)))
+    ahead = limb.blend(best.pose, previous, -streak / (streak + 3.0))
     next = limb.attempt(sweep(limb, ahead))
     if next.squared_gap < best.squared_gap * (1.0 - least_sweep_gain) {
       previous = replace(edit best, next).pose
@@ -53,16 +57,18 @@ fn descend(limb: Limb, take from: Attempt, tolerance: F64, edit sweeps_left: Siz
     } else {
       break
     }
+
+    sweeps += 1
+    if sweeps % sweeps_per_stretch == 0 and limb.targets is [target] {
+      stretched = stretch(limb, best, target)
+      if stretched.squared_gap < best.squared_gap {
+        best = stretched
+        streak = 0.0
+      }
+    }
   }
 
   best
-}
-
-// Carries each joint on by a share of its last move, as far as its limits allow.
-fn coast(limb: Limb, previous: [F64], pose: [F64], momentum: F64) -> List<F64> {
-  List.filled_by(pose.size, index => {
-    limb.links[index].clamp(pose[index] + momentum * (pose[index] - previous[index]))
-  })
 }
 
 // Moves each joint to a random allowed angle that's no more than `size` away.

@@ -1,5 +1,6 @@
 // The part of a rig that a solver works on: one branch, hanging from a mount that doesn't move.
 import ./branch { Branch }
+import ./geometry { angle_between }
 import ./link { Link }
 import ./rig { Position, Rig, place }
 import ./target { Target, gap, total_squared_gap }
@@ -53,4 +54,19 @@ pub fn Limb.with_angle(self, from: Attempt, joint: Int, angle: F64) -> Attempt {
   var pose = copy from.pose
   pose[joint] = @links[joint].closest_angle(angle, near: @start[joint])
   @attempt(pose)
+}
+
+// Turns one joint to bring a tip as near to its target as that joint can.
+pub fn Limb.aimed(self, from: Attempt, joint: Int, target: Target) -> Attempt {
+  pivot = from.positions[joint].start
+  turn = angle_between(from.positions[target.link].tip - pivot, target.at - pivot)
+  @with_angle(from, joint, from.pose[joint] + turn)
+}
+
+// Moves each joint this share of the way from one pose to another, as far as its limits allow.
+// A share over 1 goes past the other pose, and one under 0 goes away from it.
+pub fn Limb.blend(self, from: [F64], to: [F64], share: F64) -> Attempt {
+  @attempt(List.filled_by(@links.size, index => {
+    @links[index].clamp(from[index] + share * (to[index] - from[index]))
+  }))
 }

@@ -92,11 +92,8 @@ fn Arm.on_limits(self, limb: Limb, start: Attempt) -> List<Candidate> {
 
 // Sets one joint, and turns the other to point the hand at the target.
 fn Arm.candidate(self, limb: Limb, start: Attempt, joint: Int, angle: F64) -> Candidate {
-  halfway = limb.with_angle(start, joint, angle)
   other = if joint == @shoulder { @elbow } else { @shoulder }
-  pivot = halfway.positions[other].start
-  turn = angle_between(halfway.positions[@target.link].tip - pivot, @target.at - pivot)
-  attempt = limb.with_angle(halfway, other, halfway.pose[other] + turn)
+  attempt = limb.aimed(limb.with_angle(start, joint, angle), other, @target)
 
   Candidate {
     gap: gap(@target, attempt.positions),

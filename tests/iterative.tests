@@ -52,9 +52,17 @@ test "another sweep never makes the total squared gap grow, even across nudges" 
 }
 
 test "a straight chain reaches a target just short of its tip" {
-  size = each(3, 10)
-  goal = target(size - 1, F64(size) - each(0.1, 1e-3), 0.0)
+  size = each(3, 10, 100)
+  goal = target(size - 1, F64(size) - each(0.1, 1e-3, 1e-5), 0.0)
   expect solve(rope(size), List.filled(size, 0.0), [goal]).is_reached()
+}
+
+test "a curved chain straightens for a target at or past its full length" {
+  size = each(3, 10, 100)
+  beyond = each(0.0, 0.1, 5.0)
+  pose = List.filled(size, 2.0 / F64(size))
+  solution = solve(rope(size), pose, [target(size - 1, 0.0, -F64(size) - beyond)])
+  expect solution.gaps[0].distance.is_near(beyond, 1e-6)
 }
 
 // The search isn't certain to find a pose, so this is a rate. Plain sweeps manage about 60%.

@@ -1,0 +1,30 @@
+// A shortcut for a chain that's almost fully stretched. Turning any one joint then moves the tip
+// sideways and hardly at all along the chain, so sweeps can take thousands of passes to finish.
+import ./geometry { distance }
+import ./limb { Attempt, Limb }
+import ./target { Target }
+
+// Enough halvings to use up the precision of an F64.
+const halvings = 52
+
+// Scales every bend by one factor, from 0 to 2, so that the chain spans the distance to its only
+// target, and then aims it there. The result may be worse, as it often is for a curled chain.
+pub fn stretch(limb: Limb, from: Attempt, target: Target) -> Attempt {
+  straight = straightened(limb, from.pose)
+  span = distance(limb.mount.tip, target.at)
+  var low = 0.0, high = 2.0
+  for _ in 0..halvings {
+    middle = (low + high) / 2.0
+    tip = limb.blend(straight, from.pose, middle).positions[target.link].tip
+    if distance(limb.mount.tip, tip) > span { low = middle } else { high = middle }
+  }
+
+  limb.aimed(limb.blend(straight, from.pose, low), 0, target)
+}
+
+// Returns the pose with every joint after the first as straight as its limits allow.
+fn straightened(limb: Limb, pose: [F64]) -> List<F64> {
+  List.filled_by(pose.size, index => {
+    if index == 0 { pose[0] } else { limb.links[index].closest_angle(0.0, near: pose[index]) }
+  })
+}
