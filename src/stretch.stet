@@ -2,16 +2,22 @@
 // sideways and hardly at all along the chain, so sweeps can take thousands of passes to finish.
 import ./geometry { distance }
 import ./limb { Attempt, Limb }
-import ./target { Target }
+
+// A chain that spans less of its length than this may be curled, and stretching would make it jump.
+const least_extension = 0.9
 
 // Enough halvings to use up the precision of an F64.
 const halvings = 52
 
 // Scales every bend by one factor, from 0 to 2, so that the chain spans the distance to its only
-// target, and then aims it there. The result may be worse, as it often is for a curled chain.
-pub fn stretch(limb: Limb, from: Attempt, target: Target) -> Attempt {
+// target, and then aims it there. Returns none unless the limb has one target, and it's far out.
+pub fn stretch(limb: Limb, from: Attempt) -> Attempt? {
+  [target] = limb.targets else return none
   straight = straightened(limb, from.pose)
   span = distance(limb.mount.tip, target.at)
+  full_span = distance(limb.mount.tip, limb.attempt(straight).positions[target.link].tip)
+  if span < least_extension * full_span { return none }
+
   var low = 0.0, high = 2.0
   for _ in 0..halvings {
     middle = (low + high) / 2.0

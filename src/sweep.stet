@@ -29,8 +29,9 @@ fn Pull.turned(self, angle: F64) -> Pull {
   Pull { ..self, tips: @tips.rotate(turn), turns: turn_between(turn, @turns) }
 }
 
-// Returns the pose after each joint has been turned once.
-pub fn sweep(limb: Limb, from: Attempt) -> List<F64> {
+// Returns the pose after each joint has been turned once. Damping, which is a squared length, acts
+// like one more target that holds each joint where it is.
+pub fn sweep(limb: Limb, from: Attempt, damping: F64) -> List<F64> {
   var pose = copy from.pose, pulls = List.filled(limb.links.size, Pull {})
   for target in limb.targets {
     pulls[target.link] += Pull { count: 1.0, goals: target.at - from.positions[target.link].tip }
@@ -39,7 +40,8 @@ pub fn sweep(limb: Limb, from: Attempt) -> List<F64> {
   // Children come after their parents, so a link hasn't moved yet when its turn comes.
   for index, link in reverse limb.links {
     pull = pulls[index].shifted(from.positions[index].direction * link.length)
-    pose[index] = link.closest_angle(pose[index] + angle_of(pull.turns), near: limb.start[index])
+    turn = angle_of(pull.turns + vec2(damping, 0.0))
+    pose[index] = link.closest_angle(pose[index] + turn, near: limb.start[index])
     if limb.parents[index] is some(parent) {
       pulls[parent] += pull.turned(pose[index] - from.pose[index])
     }

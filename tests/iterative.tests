@@ -80,3 +80,20 @@ test "a stiff tree reaches at least 98% of the targets that some pose reaches" {
 
   expect reached >= 196
 }
+
+test "a long chain bends in a smooth curve" {
+  solution = solve(rope(20), List.filled(20, 0.0), [target(19, 10.0, 10.0)])
+  expect solution.is_reached()
+  expect (every i in 1..20 { solution.angles[i].is_near(solution.angles[i - 1], 0.1) })
+}
+
+test "no joint jumps while a target moves a little in each frame" {
+  var pose = solve(rope(10), List.filled(10, 0.1), [target(9, 7.5, 0.0)]).angles
+  for frame in 1..=400 {
+    angle = pi * F64(frame) / 100.0
+    solution = solve(rope(10), pose, [target(9, 5.0 + 2.5 * angle.cos(), 2.5 * angle.sin())])
+    expect solution.is_reached()
+    expect (every i in 0..10 { solution.angles[i].is_near(pose[i], 0.05) })
+    pose = solution.angles
+  }
+}

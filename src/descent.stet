@@ -1,0 +1,54 @@
+// Sweeps over a limb's joints for as long as that narrows its gaps.
+import ./limb { Attempt, Limb }
+import ./stretch { stretch }
+import ./sweep { sweep }
+
+// A sweep only counts if it takes this share off the squared gap.
+const least_gain = 1e-13
+
+// Damping halves with each sweep, and ends after this many.
+const damped_sweeps = 16
+
+// A stretch costs about as much as 20 sweeps, so it's only tried when they're slow to finish.
+const sweeps_per_stretch = 40
+
+// Sweeps until the limb is solved or stuck, or there are no sweeps left.
+//
+// Plain sweeps crawl when a limb is stiff, or when its tips pull against each other. So each one
+// starts from where the joints were heading, which is Nesterov's momentum with restarts.
+pub fn descend(limb: Limb, take from: Attempt, tolerance: F64, edit sweeps_left: Size) -> Attempt {
+  var best = from, previous = copy best.pose, streak = 0.0
+  for done in 0..sweeps_left {
+    if done > 0 and done % sweeps_per_stretch == 0 and stretch(limb, best) is some(stretched) {
+      if stretched.squared_gap < best.squared_gap {
+        best = stretched
+        streak = 0.0
+      }
+    }
+
+    if limb.is_solved_by(best, tolerance) { break }
+
+    sweeps_left -= 1
+    ahead = limb.blend(best.pose, previous, -streak / (streak + 3.0))
+    next = limb.attempt(sweep(limb, ahead, damping(limb, done)))
+    if next.squared_gap < best.squared_gap * (1.0 - least_gain) {
+      previous = replace(edit best, next).pose
+      streak += 1.0
+    } else if done == 0 or (streak == 0.0 and done >= damped_sweeps) {
+      break  // It was stuck from the start, or neither momentum nor damping is to blame.
+    } else {
+      streak = 0.0
+    }
+  }
+
+  best
+}
+
+// Left to themselves, the joints that go first would do all the turning, and put a kink near the
+// tip. So the first sweeps are damped, by enough to share the turn among all the joints.
+fn damping(limb: Limb, sweeps_done: Int) -> F64 {
+  if sweeps_done >= damped_sweeps { return 0.0 }
+
+  length = limb.links.sum(link => link.length)
+  (length * length * F64(limb.links.size) / 4.0).ldexp(-sweeps_done)
+}
