@@ -4,6 +4,7 @@
 import math { pi }
 import random
 import ./descent { descend }
+import ./geometry { distance }
 import ./limb { Attempt, Limb }
 import ./options { Options }
 
@@ -17,19 +18,33 @@ const first_nudge = 0.2
 pub fn solve(limb: Limb, take start: Attempt, options: Options) -> (Attempt, Int) {
   var sweeps_left = options.max_sweeps
   var best = descend(limb, start, options.tolerance, edit sweeps_left)
+  floor = least_squared_gap(limb)
 
   // The seed is fixed, so that the same call always gives the same pose.
   var rng = random.new(1), size = first_nudge
   for _ in 0..options.max_nudges {
-    if sweeps_left == 0 or limb.is_solved_by(best, options.tolerance) { break }
+    to_beat = best.squared_gap * (1.0 - least_nudge_gain)
+    if sweeps_left == 0 or to_beat <= floor or limb.is_solved_by(best, options.tolerance) { break }
 
     nudged = limb.attempt(nudge(limb, best.pose, size, edit rng))
     found = descend(limb, nudged, options.tolerance, edit sweeps_left)
-    if found.squared_gap < best.squared_gap * (1.0 - least_nudge_gain) { best = found }
+    if found.squared_gap < to_beat { best = found }
     size = min(2.0 * size, pi)
   }
 
   (best, options.max_sweeps - sweeps_left)
+}
+
+// Returns the squared gap that's left in every pose, because the links are too short.
+fn least_squared_gap(limb: Limb) -> F64 {
+  var spans = List<F64>()
+  for index, link in limb.links {
+    spans.push(link.length + if limb.parents[index] is some(parent) { spans[parent] } else { 0.0 })
+  }
+
+  limb.targets.sum(target => {
+    max(distance(limb.mount.tip, target.at) - spans[target.link], 0.0).powi(2)
+  })
 }
 
 // Moves each joint to a random allowed angle that's no more than `size` away.

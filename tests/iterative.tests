@@ -1,7 +1,7 @@
 // Longer limbs, which are solved one joint at a time.
 import math { pi }
 import random
-import reach { Options, Rig, Target, solve }
+import reach { Link, Options, Rig, Target, solve }
 import ./helpers { hinge, rope, target }
 
 test "a straight chain is stuck without a nudge" {
@@ -36,6 +36,15 @@ test "a chain that's curled against its limits goes round the other way" {
 
 test "nudges that don't help leave no trace" {
   expect solve(rope(3), [0.0, 0.0, 0.0], [target(2, 5.0, 0.0)]).angles == [0.0, 0.0, 0.0]
+
+  // This target is too near, and the mirror image of the pose is just as good.
+  rig = Rig.chain([Link { length: 1.0 }, hinge(1.0, -0.5, 0.5), hinge(1.0, -0.5, 0.5)])
+  bend = each(0.5, -0.5)
+  expect solve(rig, [0.0, bend, bend], [target(2, 1.0, 0.0)]).angles[1..] == [bend, bend]
+}
+
+test "a chain that's stretched toward a far target isn't nudged" {
+  expect solve(rope(10), List.filled(10, 0.1), [target(9, 0.0, 12.0)]).sweeps < 50
 }
 
 test "another sweep never makes the total squared gap grow, even across nudges" {
