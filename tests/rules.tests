@@ -1,0 +1,132 @@
+// The rules in NOTES.md, on random rigs, against a plain model that shares no code with the solver.
+import random { Rng }
+import reach { Link, Options, Point, Rig, Solution, Target, solve }
+import vectors { vec2 }
+import ./helpers { free, hinge }
+
+data Puzzle { rig: Rig, pose: List<F64>, targets: List<Target>, options: Options }
+
+// Returns a link's heading and tip, by adding up the angles from the base.
+fn model_tip(rig: Rig, pose: [F64], link: Int?) -> (F64, Point) {
+  index = link else return (0.0, rig.base)
+  (parent_heading, start) = model_tip(rig, pose, rig.parents[index])
+  heading = parent_heading + pose[index]
+  (heading, start + vec2(heading.cos(), heading.sin()) * rig.links[index].length)
+}
+
+fn model_gap(rig: Rig, pose: [F64], target: Target) -> F64 {
+  (model_tip(rig, pose, target.link).1 - target.at).length()
+}
+
+fn model_total(puzzle: Puzzle, pose: [F64]) -> F64 {
+  puzzle.targets.sum(target => model_gap(puzzle.rig, pose, target).powi(2))
+}
+
+// Returns a link whose limits allow the angle.
+fn random_link(edit rng: Rng, angle: F64, scale: F64) -> Link {
+  length = if rng.chance(0.1) { 0.0 } else { scale * rng.float() }
+  match rng.below(6) {
+    0 => free(length)
+    1 => hinge(length, angle, angle)
+    2 => hinge(length, angle, F64.infinity())
+    else => hinge(length, angle - 4.0 * rng.float(), angle + 4.0 * rng.float().powi(3))
+  }
+}
+
+fn random_puzzle(edit rng: Rng, scale: F64) -> Puzzle {
+  var rig = Rig.new()
+  rig.move_base(vec2(rng.normal(), rng.normal()) * scale)
+  pose = List.filled_by(rng.between(1, 9), _ => if rng.chance(0.3) { 0.0 } else { rng.normal() })
+  for index, angle in pose {
+    parent = index - rng.between(1, 2)
+    _ = rig.add(random_link(edit rng, angle, scale), if parent < 0 { none } else { parent })
+  }
+
+  targets = List.filled_by(rng.between(1, 3), _ => {
+    Target { link: rng.below(pose.size), at: rig.base + vec2(rng.normal(), rng.normal()) * scale }
+  })
+
+  locked = List.filled_by(rng.below(3), _ => rng.below(pose.size))
+  tolerance = scale * [0.0, 1e-6, 0.3][rng.below(3)]
+  Puzzle { rig, pose, targets, options: Options { tolerance, locked, max_sweeps: rng.below(200) } }
+}
+
+fn expect_joints_obey(puzzle: Puzzle, solution: Solution) {
+  expect solution.angles.size == puzzle.pose.size
+  var at_limit = List<Int>()
+  for index, link in puzzle.rig.links {
+    angle = solution.angles[index]
+    expect angle.is_finite() and link.min_angle <= angle <= link.max_angle
+    if puzzle.options.locked.has(index) {
+      expect angle.bits() == puzzle.pose[index].bits()
+    } else if (angle == link.min_angle) != (angle == link.max_angle) {
+      at_limit.push(index)
+    }
+  }
+
+  expect solution.at_limit == at_limit
+}
+
+fn expect_model_agrees(puzzle: Puzzle, solution: Solution, scale: F64) {
+  rig = puzzle.rig
+  rounding = 1e-12 * scale
+  for index, parent in rig.parents {
+    position = solution.positions[index]
+    expect (position.start - model_tip(rig, solution.angles, parent).1).length() <= rounding
+    expect (position.tip - model_tip(rig, solution.angles, index).1).length() <= rounding
+  }
+
+  for index, target in puzzle.targets {
+    gap = solution.gaps[index]
+    expect gap.distance.is_near(model_gap(rig, solution.angles, target), rounding)
+    expect gap.is_reached == (gap.distance <= puzzle.options.tolerance)
+  }
+
+  total = model_total(puzzle, solution.angles)
+  expect solution.total_squared_gap.is_near(total, rounding * scale)
+  expect total <= model_total(puzzle, puzzle.pose) + rounding * scale
+}
+
+test "the rules hold on random rigs, from tiny to huge" (seed: u32) {
+  var rng = random.new(seed)
+  for scale in [1e-90, 1e-3, 1.0, 1.0, 1.0, 1e3, 1e98] {
+    puzzle = random_puzzle(edit rng, scale)
+    solution = solve(puzzle.rig, puzzle.pose, puzzle.targets, puzzle.options)
+    expect_joints_obey(puzzle, solution)
+    expect_model_agrees(puzzle, solution, scale)
+  }
+}
+
+fn extreme_number(edit rng: Rng, largest: F64) -> F64 {
+  sizes = [0.0, 5e-324, 1e-200, 1e-15, 1.0, 3.0, 1e17, largest]
+  sizes[rng.below(sizes.size)] * if rng.chance(0.5) { 1.0 } else { -1.0 }
+}
+
+fn extreme_point(edit rng: Rng) -> Point {
+  vec2(extreme_number(edit rng, 1e100), extreme_number(edit rng, 1e100))
+}
+
+fn extreme_puzzle(edit rng: Rng) -> Puzzle {
+  var links = List<Link>(), pose = List<F64>()
+  for _ in 0..rng.between(1, 4) {
+    angles = List.filled_by(3, _ => extreme_number(edit rng, F64.max_value())).sorted_by(a => a)
+    length = extreme_number(edit rng, 1e100).abs()
+    links.push(if rng.chance(0.3) { free(length) } else { hinge(length, angles[0], angles[2]) })
+    pose.push(angles[1])
+  }
+
+  var rig = Rig.chain(links)
+  rig.move_base(extreme_point(edit rng))
+  target = Target { link: links.size - 1, at: extreme_point(edit rng) }
+  Puzzle { rig, pose, targets: [target], options: Options { tolerance: 0.0, max_sweeps: 100 } }
+}
+
+test "the most extreme numbers that are accepted cause no panic and no NaN" (seed: u32) {
+  var rng = random.new(seed)
+  for _ in 0..50 {
+    puzzle = extreme_puzzle(edit rng)
+    solution = solve(puzzle.rig, puzzle.pose, puzzle.targets, puzzle.options)
+    expect_joints_obey(puzzle, solution)
+    expect solution.total_squared_gap.is_finite()
+  }
+}
