@@ -1,5 +1,5 @@
 // One link, and the angles that its joint may take.
-import math { tau }
+import math { pi, tau }
 
 // An angle this near a limit is put on it. Otherwise rounding would decide whether a straightened
 // elbow is reported as being at its limit.
@@ -32,7 +32,7 @@ internal fn Link.clamp(self, angle: F64) -> F64 { angle.clamp(@min_angle, @max_a
 // Returns the allowed angle that points most nearly the same way as `wanted`. If several whole
 // turns are allowed, it picks the one nearest to `near`, so that a joint doesn't spin or jump.
 internal fn Link.closest_angle(self, wanted: F64, near: F64) -> F64 {
-  short_way = wanted - tau * ((wanted - near) / tau).round()
+  short_way = within_half_turn(wanted, of: near)
   long_way = if short_way > near { short_way - tau } else { short_way + tau }
   for angle in [short_way, long_way] {
     if angle.is_near(@min_angle, snap_distance) { return @min_angle }
@@ -44,4 +44,12 @@ internal fn Link.closest_angle(self, wanted: F64, near: F64) -> F64 {
   short_stop = @clamp(short_way)
   long_stop = @clamp(long_way)
   if (long_stop - long_way).abs() < (short_stop - short_way).abs() { long_stop } else { short_stop }
+}
+
+// Adds or takes away whole turns, to bring an angle within half a turn of another.
+fn within_half_turn(angle: F64, of: F64) -> F64 {
+  if angle.is_near(of, pi) { return angle }
+
+  // Each is reduced first, since their difference could overflow.
+  of + ((angle.floor_mod(tau) - of.floor_mod(tau) + pi).floor_mod(tau) - pi)
 }

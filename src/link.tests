@@ -20,6 +20,11 @@ test "rounding neither lifts a joint off its limit nor sends it the long way rou
   expect hinge(0.0, 7.0).closest_angle(each(1e-16, -1e-16), near: 1.0) == 0.0
 }
 
+test "angles whose difference would overflow still give an allowed one" {
+  link = hinge(-F64.infinity(), F64.max_value())
+  expect link.allows(link.closest_angle(F64.max_value(), near: -F64.max_value()))
+}
+
 test "no allowed angle points closer" (low: i8, width: u8, wanted_tenths: i8, is_near_low: Bool) {
   link = hinge(F64(low) / 10.0, F64(low) / 10.0 + F64(width) / 30.0)
   wanted = F64(wanted_tenths) / 10.0
