@@ -6,7 +6,7 @@
 pub module
 
 import ./src/geometry
-import ./src/link
+import ./src/link { within_limits }
 import ./src/options
 import ./src/problem
 import ./src/rig
@@ -28,6 +28,19 @@ pub type Target = target.Target
 // that's out of reach isn't a failure: the solution has the gap that's left.
 pub fn solve(rig: Rig, pose: [F64], targets: [Target], options: Options = Options {}) -> Solution
     fails Problem {
+  claim succeeds == is_valid_input(rig, pose, targets, options)
+
+  // Every angle is within its limits, and locked joints come back exactly as given.
+  claim if succeeds {
+    result.angles.size == rig.links.size and every index, angle in result.angles {
+      angle.is_finite() and rig.links[index].min_angle <= angle <= rig.links[index].max_angle
+    }
+  }
+
+  claim if succeeds {
+    every index in options.locked { identical(result.angles[index], pose[index]) }
+  }
+
   check_input(rig, pose, targets, options)
 
   before = rig.positions(pose)
@@ -41,6 +54,8 @@ pub fn solve(rig: Rig, pose: [F64], targets: [Target], options: Options = Option
 }
 
 fn check_input(rig: Rig, pose: [F64], targets: [Target], options: Options) fails Problem {
+  claim succeeds == is_valid_input(rig, pose, targets, options)
+
   // Bringing a pose inside its limits could widen a gap or move a locked joint.
   rig.check_pose(pose)
 
@@ -54,4 +69,12 @@ fn check_input(rig: Rig, pose: [F64], targets: [Target], options: Options) fails
   }
 
   if not options.tolerance >= 0.0 { fail :bad_tolerance }
+}
+
+pub spec fn is_valid_input(rig: Rig, pose: [F64], targets: [Target], options: Options) -> Bool {
+  within_limits(rig.links, pose)
+    and (every target in targets { 0 <= target.link < rig.links.size })
+    and (every target in targets { target.at.x.abs() <= 1e100 and target.at.y.abs() <= 1e100 })
+    and (every link in options.locked { 0 <= link < rig.links.size })
+    and options.tolerance >= 0.0
 }

@@ -1,7 +1,7 @@
 // The part of a rig that a solver works on: one branch, hanging from a mount that doesn't move.
 import ./branch { Branch }
 import ./geometry { angle_between }
-import ./link { Link }
+import ./link { Link, within_limits }
 import ./rig { Position, Rig, place }
 import ./target { Target, gap, total_squared_gap }
 
@@ -25,6 +25,9 @@ pub fn Limb.new(
   pose: [F64],
   positions: [Position],
 ) -> Limb {
+  claim if within_limits(links, pose) { result.allows(result.start) }
+  claim identical(result.links, branch.members.map(index => links[index]))
+
   parent = rig.parents[branch.members[0]]
   Limb {
     links: branch.members.map(index => links[index]),
@@ -35,7 +38,14 @@ pub fn Limb.new(
   }
 }
 
+// Whether a pose is within the limits, as the one that the limb started in was.
+pub spec fn Limb.allows(self, pose: [F64]) -> Bool {
+  within_limits(@links, @start) and within_limits(@links, pose)
+}
+
 pub fn Limb.attempt(self, take pose: List<F64>) -> Attempt {
+  claim identical(result.pose, old pose)
+
   positions = place(@links, @parents, @mount, pose)
   squared_gap = total_squared_gap(@targets, positions)
   Attempt { pose, positions, squared_gap }
@@ -51,6 +61,8 @@ pub fn Limb.turning_joints(self) -> List<Int> {
 
 // Turns one joint as near to an angle as its limits allow.
 pub fn Limb.with_angle(self, from: Attempt, joint: Int, angle: F64) -> Attempt {
+  claim if @allows(from.pose) { @allows(result.pose) }
+
   var pose = copy from.pose
   pose[joint] = @links[joint].closest_angle(angle, near: @start[joint])
   @attempt(pose)
@@ -58,6 +70,8 @@ pub fn Limb.with_angle(self, from: Attempt, joint: Int, angle: F64) -> Attempt {
 
 // Turns one joint to bring a tip as near to its target as that joint can.
 pub fn Limb.aimed(self, from: Attempt, joint: Int, target: Target) -> Attempt {
+  claim if @allows(from.pose) { @allows(result.pose) }
+
   pivot = from.positions[joint].start
   turn = angle_between(from.positions[target.link].tip - pivot, target.at - pivot)
   @with_angle(from, joint, from.pose[joint] + turn)
@@ -66,6 +80,8 @@ pub fn Limb.aimed(self, from: Attempt, joint: Int, target: Target) -> Attempt {
 // Moves each joint this share of the way from one pose to another, as far as its limits allow.
 // A share over 1 goes past the other pose, and one under 0 goes away from it.
 pub fn Limb.blend(self, from: [F64], to: [F64], share: F64) -> Attempt {
+  claim if @allows(@start) { @allows(result.pose) }
+
   @attempt(List.filled_by(@links.size, index => {
     @links[index].clamp(from[index] + share * (to[index] - from[index]))
   }))

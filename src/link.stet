@@ -13,6 +13,10 @@ pub fn Link.allows(self, angle: F64) -> Bool {
   angle.is_finite() and @min_angle <= angle <= @max_angle
 }
 
+pub spec fn within_limits(links: [Link], pose: [F64]) -> Bool {
+  pose.size == links.size and every index, link in links { link.allows(pose[index]) }
+}
+
 internal fn Link.allows_some_angle(self) -> Bool {
   @min_angle <= @max_angle and @min_angle < F64.infinity() and @max_angle > -F64.infinity()
 }
@@ -27,11 +31,18 @@ internal fn Link.locked_at(self, angle: F64) -> Link {
   Link { length: @length, min_angle: angle, max_angle: angle }
 }
 
-internal fn Link.clamp(self, angle: F64) -> F64 { angle.clamp(@min_angle, @max_angle) }
+internal fn Link.clamp(self, angle: F64) -> F64 {
+  require angle.is_finite()
+  claim if @allows_some_angle() { @allows(result) }
+
+  angle.clamp(@min_angle, @max_angle)
+}
 
 // Returns the allowed angle that points most nearly the same way as `wanted`. If several whole
 // turns are allowed, it picks the one nearest to `near`, so that a joint doesn't spin or jump.
 internal fn Link.closest_angle(self, wanted: F64, near: F64) -> F64 {
+  claim if @allows(near) { @allows(result) }
+
   short_way = within_half_turn(wanted, of: near)
   long_way = if short_way > near { short_way - tau } else { short_way + tau }
   for angle in [short_way, long_way] {

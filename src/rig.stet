@@ -1,7 +1,7 @@
 // A tree of links, and where a pose puts them.
 import vectors { vec2 }
 import ./geometry { Point, direction_of, is_in_range, max_distance }
-import ./link { Link }
+import ./link { Link, within_limits }
 import ./problem { Problem }
 
 // A chain or a tree of links, which are numbered from 0 in the order that they were added. A pose
@@ -60,6 +60,8 @@ pub fn Rig.clamp(self, pose: [F64]) -> List<F64> fails Problem {
 
 // Fails unless the pose has an angle for each link, within that link's limits.
 pub fn Rig.check_pose(self, pose: [F64]) fails Problem {
+  claim succeeds == within_limits(@links, pose)
+
   @check_angles(pose)
   for index, link in @links {
     if not link.allows(pose[index]) { fail :outside_limits(index) }

@@ -30,6 +30,8 @@ pub fn report(
   options: Options,
   sweeps: Int,
 ) -> Solution {
+  claim identical(result.angles, old angles)
+
   positions = place(rig.links, rig.parents, rig.mount(), angles)
   gaps = targets.map(target => {
     distance = gap(target, positions)

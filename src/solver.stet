@@ -2,7 +2,7 @@
 import ./branch { split }
 import ./iterative
 import ./limb { Attempt, Limb }
-import ./link { Link }
+import ./link { Link, within_limits }
 import ./options { Options }
 import ./rig { Position, Rig }
 import ./target { Target }
@@ -16,6 +16,9 @@ pub fn solve_limbs(
   targets: [Target],
   options: Options,
 ) -> (List<F64>, Int) {
+  claim if within_limits(rig.links, pose) { within_limits(rig.links, result.0) }
+  claim every index in options.locked { identical(result.0[index], pose[index]) }
+
   links = with_locks(rig.links, pose, options.locked)
   var angles = copy pose, most_sweeps = 0
   for branch in split(links, rig.parents, targets) {
@@ -32,6 +35,8 @@ pub fn solve_limbs(
 }
 
 fn solve_limb(limb: Limb, options: Options) -> (Attempt, Int) {
+  claim if limb.allows(limb.start) { limb.allows(result.0.pose) }
+
   start = limb.attempt(limb.start)
   if limb.is_solved_by(start, options.tolerance) { return (start, 0) }
   if Arm.of(limb) is some(arm) { return (arm.solve(limb, start, options.tolerance), 0) }
@@ -40,6 +45,12 @@ fn solve_limb(limb: Limb, options: Options) -> (Attempt, Int) {
 }
 
 fn with_locks(links: [Link], pose: [F64], locked: [Int]) -> List<Link> {
+  claim result.size == links.size
+  claim every index in locked { 0 <= index < links.size and index < pose.size }
+  claim every index, link in links {
+    identical(result[index], if locked.has(index) { link.locked_at(pose[index]) } else { link })
+  }
+
   var held = copy links
   for index in locked { held[index] = links[index].locked_at(pose[index]) }
 

@@ -23,6 +23,8 @@ pub fn Arm.of(limb: Limb) -> Arm? {
 
 // Returns the pose that leaves the least gap, and of two such poses, the one with the nearer elbow.
 pub fn Arm.solve(self, limb: Limb, start: Attempt, tolerance: F64) -> Attempt {
+  claim if limb.allows(start.pose) { limb.allows(result.pose) }
+
   // The best pose either has the elbow where the circles meet, or has a joint on a limit.
   crossings = @crossing_angles(start).map(angle => @candidate(limb, start, @shoulder, angle))
   candidates = crossings + @on_limits(limb, start)
@@ -38,6 +40,10 @@ pub fn Arm.solve(self, limb: Limb, start: Attempt, tolerance: F64) -> Attempt {
 
 // Of the candidates that come close enough, returns the one whose elbow moves least.
 fn nearest(candidates: [Candidate], max_gap: F64) -> Candidate? {
+  claim if result is some(chosen) {
+    any each in candidates { identical(each, chosen) }
+  }
+
   candidates.filter(each => each.gap <= max_gap).min_by(each => (each.elbow_travel, each.turning))
 }
 
@@ -80,6 +86,10 @@ fn excess(a: F64, b: F64, third: F64) -> F64 { max(a + b - third, 0.0) }
 
 // Returns the best pose for each limit that a joint can rest on.
 fn Arm.on_limits(self, limb: Limb, start: Attempt) -> List<Candidate> {
+  claim if limb.allows(start.pose) {
+    every each in result { limb.allows(each.attempt.pose) }
+  }
+
   var candidates = List<Candidate>()
   for joint in [@shoulder, @elbow] {
     for limit in [limb.links[joint].min_angle, limb.links[joint].max_angle] {
@@ -92,6 +102,8 @@ fn Arm.on_limits(self, limb: Limb, start: Attempt) -> List<Candidate> {
 
 // Sets one joint, and turns the other to point the hand at the target.
 fn Arm.candidate(self, limb: Limb, start: Attempt, joint: Int, angle: F64) -> Candidate {
+  claim if limb.allows(start.pose) { limb.allows(result.attempt.pose) }
+
   other = if joint == @shoulder { @elbow } else { @shoulder }
   attempt = limb.aimed(limb.with_angle(start, joint, angle), other, @target)
 
