@@ -10,7 +10,7 @@ import ./src/link { within_limits }
 import ./src/options
 import ./src/problem
 import ./src/rig
-import ./src/solution { report }
+import ./src/solution { lists_limits, report }
 import ./src/solver { solve_limbs }
 import ./src/target { total_squared_gap }
 
@@ -39,6 +39,19 @@ pub fn solve(rig: Rig, pose: [F64], targets: [Target], options: Options = Option
 
   claim if succeeds {
     every index in options.locked { identical(result.angles[index], pose[index]) }
+  }
+
+  // The report is true of the angles, and a target is called reached only within tolerance.
+  claim if succeeds {
+    identical(result.positions, rig.positions(result.angles))
+      and result.has_true_gaps(targets, options.tolerance)
+      and identical(result.total_squared_gap, total_squared_gap(targets, result.positions))
+      and lists_limits(result.at_limit, rig, result.angles, options.locked)
+  }
+
+  // The total squared gap never grows.
+  claim if succeeds {
+    not (result.total_squared_gap > total_squared_gap(targets, rig.positions(pose)))
   }
 
   check_input(rig, pose, targets, options)

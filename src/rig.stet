@@ -12,6 +12,7 @@ pub type Rig {
   pub readonly links: List<Link>,
   pub readonly parents: List<Int?>,
 }
+  claim every link in @links { link.allows_some_angle() }
 
 // Where a link lies. Its direction has a length of 1.
 pub data Position { start: Point, tip: Point, direction: Point }

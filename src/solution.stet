@@ -31,6 +31,10 @@ pub fn report(
   sweeps: Int,
 ) -> Solution {
   claim identical(result.angles, old angles)
+  claim identical(result.positions, place(rig.links, rig.parents, rig.mount(), result.angles))
+  claim result.has_true_gaps(targets, options.tolerance)
+  claim identical(result.total_squared_gap, total_squared_gap(targets, result.positions))
+  claim lists_limits(result.at_limit, rig, result.angles, options.locked)
 
   positions = place(rig.links, rig.parents, rig.mount(), angles)
   gaps = targets.map(target => {
@@ -39,17 +43,41 @@ pub fn report(
   })
 
   total = total_squared_gap(targets, positions)
-  at_limit = joints_at_limit(rig, angles, Set.of(options.locked))
+  at_limit = joints_at_limit(rig, angles, options.locked)
   Solution { angles, positions, gaps, total_squared_gap: total, at_limit, sweeps }
 }
 
-fn joints_at_limit(rig: Rig, angles: [F64], locked: Set<Int>) -> List<Int> {
+fn joints_at_limit(rig: Rig, angles: [F64], locked: [Int]) -> List<Int> {
+  claim lists_limits(result, rig, angles, locked)
+
+  locks = Set.of(locked)
   var found = List<Int>()
   for index, link in rig.links {
-    if link.is_at_limit(angles[index]) and link.can_turn() and not locked.has(index) {
+    if link.is_at_limit(angles[index]) and link.can_turn() and not locks.has(index) {
       found.push(index)
     }
   }
 
   found
+}
+
+// Each gap is the distance from a tip to its target, and is reached just if it's within tolerance.
+pub spec fn Solution.has_true_gaps(self, targets: [Target], tolerance: F64) -> Bool {
+  @gaps.size == targets.size and every index, target in targets {
+    @positions.get(target.link) is some(link)
+      and identical(
+        @gaps[index].distance,
+        (link.tip.x - target.at.x).hypot(link.tip.y - target.at.y),
+      )
+      and @gaps[index].is_reached == (@gaps[index].distance <= tolerance)
+  }
+}
+
+// A joint is listed just if it isn't locked, and is on one of its limits but not both.
+pub spec fn lists_limits(listed: [Int], rig: Rig, angles: [F64], locked: [Int]) -> Bool {
+  (every index in listed { 0 <= index < rig.links.size }) and every index, link in rig.links {
+    angles.get(index) is some(angle)
+      and listed.has(index)
+        == (not locked.has(index) and (angle == link.min_angle) != (angle == link.max_angle))
+  }
 }

@@ -44,7 +44,16 @@ fn nearest(candidates: [Candidate], max_gap: F64) -> Candidate? {
     any each in candidates { identical(each, chosen) }
   }
 
-  candidates.filter(each => each.gap <= max_gap).min_by(each => (each.elbow_travel, each.turning))
+  claim (result is none) == candidates.all(each => not each.gap <= max_gap)
+  claim if result is some(chosen) {
+    chosen.gap <= max_gap and every other in candidates {
+      not (other.gap <= max_gap and other.elbow_travel < chosen.elbow_travel)
+    }
+  }
+
+  // The first of several equals wins, so the sort settles a tie by the least turning.
+  close_enough = candidates.filter(each => each.gap <= max_gap)
+  close_enough.sorted_by(each => each.turning).min_by(each => each.elbow_travel)
 }
 
 // Returns where the shoulder, the elbow and the hand are.
