@@ -11,8 +11,8 @@ import ./options { Options }
 // A nudged pose has to win by this share, so that a limb doesn't jump between equally good poses.
 const least_nudge_gain = 1e-6
 
-// The most that the first nudge turns a joint. It doubles each time, up to half a turn.
-const first_nudge = 0.2
+// About how far the first nudge bends a whole limb. Nudges then double, up to half a turn a joint.
+const first_bend = 0.6
 
 // Returns the best pose that it found, and the number of sweeps that it made.
 pub fn solve(limb: Limb, take start: Attempt, options: Options) -> (Attempt, Int) {
@@ -23,7 +23,10 @@ pub fn solve(limb: Limb, take start: Attempt, options: Options) -> (Attempt, Int
   floor = least_squared_gap(limb)
 
   // The seed is fixed, so that the same call always gives the same pose.
-  var rng = random.new(1), size = first_nudge
+  var rng = random.new(1)
+
+  // Random turns add up as the square root of their number.
+  var size = first_bend / F64(limb.links.size).sqrt()
   for _ in 0..options.max_nudges {
     to_beat = best.squared_gap * (1.0 - least_nudge_gain)
     if sweeps_left == 0 or to_beat <= floor or limb.is_solved_by(best, options.tolerance) { break }

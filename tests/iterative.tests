@@ -106,3 +106,8 @@ test "no joint jumps while a target moves a little in each frame" {
     pose = solution.angles
   }
 }
+
+test "the first nudge bends a very long chain without coiling it" {
+  solution = solve(rope(3000), List.filled(3000, 0.0), [target(2999, 2400.0, 0.0)])
+  expect solution.is_reached() and solution.sweeps < 200
+}
