@@ -51,6 +51,6 @@ pub fn descend(limb: Limb, take from: Attempt, tolerance: F64, edit sweeps_left:
 fn damping(limb: Limb, sweeps_done: Int) -> F64 {
   if sweeps_done >= damped_sweeps { return 0.0 }
 
-  length = limb.links.sum(link => link.length)
-  (length * length * F64(limb.links.size) / 4.0).ldexp(-sweeps_done)
+  span = limb.spans().max_by(each => each) else panic("a limb has at least one link")
+  (span * span * F64(limb.links.size) / 4.0).ldexp(-sweeps_done)
 }

@@ -42,11 +42,7 @@ pub fn solve(limb: Limb, take start: Attempt, options: Options) -> (Attempt, Int
 
 // Returns the squared gap that's left in every pose, because the links are too short.
 fn least_squared_gap(limb: Limb) -> F64 {
-  var spans = List<F64>()
-  for index, link in limb.links {
-    spans.push(link.length + if limb.parents[index] is some(parent) { spans[parent] } else { 0.0 })
-  }
-
+  spans = limb.spans()
   limb.targets.sum(target => {
     max(distance(limb.mount.tip, target.at) - spans[target.link], 0.0).powi(2)
   })

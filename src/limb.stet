@@ -55,6 +55,16 @@ pub fn Limb.is_solved_by(self, attempt: Attempt, tolerance: F64) -> Bool {
   @targets.all(target => gap(target, attempt.positions) <= tolerance)
 }
 
+// Returns how far each link's tip would be from the mount if every joint were straight.
+pub fn Limb.spans(self) -> List<F64> {
+  var spans = List<F64>()
+  for index, link in @links {
+    spans.push(link.length + if @parents[index] is some(parent) { spans[parent] } else { 0.0 })
+  }
+
+  spans
+}
+
 pub fn Limb.turning_joints(self) -> List<Int> {
   List.filled_by(@links.size, index => index).filter(index => @links[index].can_turn())
 }

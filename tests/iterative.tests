@@ -2,7 +2,7 @@
 import math { pi }
 import random
 import reach { Link, Options, Rig, Target, solve }
-import ./helpers { hinge, rope, target }
+import ./helpers { free, hinge, rope, target }
 
 test "a straight chain is stuck without a nudge" {
   solution = solve(rope(3), [0.0, 0.0, 0.0], [target(2, 2.5, 0.0)], Options { max_nudges: 0 })
@@ -110,4 +110,11 @@ test "no joint jumps while a target moves a little in each frame" {
 test "the first nudge bends a very long chain without coiling it" {
   solution = solve(rope(3000), List.filled(3000, 0.0), [target(2999, 2400.0, 0.0)])
   expect solution.is_reached() and solution.sweeps < 200
+}
+
+test "damping doesn't freeze a tree with very many arms" {
+  var rig = rope(1)
+  targets =
+    List.filled_by(100_000, i => target(rig.add(free(1.0), 0), 1.0 + F64(i).cos(), F64(i).sin()))
+  expect solve(rig, List.filled(100_001, 0.0), targets, Options { tolerance: 1e-3 }).is_reached()
 }
