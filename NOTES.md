@@ -13,3 +13,18 @@
 4. A target is called reached only if its tip is within my tolerance of it.
 5. Solving never makes things worse: the total squared gap doesn't grow.
 6. The positions, the gaps and the joints at their limits are those of the angles that I get back.
+
+## Other rules
+- A limb whose targets are all within tolerance already doesn't move, and nor does a joint that has
+  no target beyond it.
+- The elbow rule is for two-link limbs. An arm on a spine that can turn is a longer limb, unless the
+  spine is locked.
+- Of two elbows that are equally near and need equal turning, the counterclockwise bend wins.
+- A two-link limb that can't reach takes the pose with the least gap, even if that flips its elbow.
+- Angles aren't wrapped into one turn. A joint keeps the whole turns that it had, and goes the long
+  way round only if a limit blocks the short way.
+- A joint counts as at its limit if it ends there, even if it started there. One that's locked, or
+  whose two limits are equal, never counts.
+- A link may have no length. Any link may have a target, or several.
+- Lengths and coordinates beyond 1e100 are refused, so that their squares can't overflow.
+- The same call always gives the same answer.
