@@ -49,6 +49,14 @@ pub fn solve(rig: Rig, pose: [F64], targets: [Target], options: Options = Option
       and lists_limits(result.at_limit, rig, result.angles, options.locked)
   }
 
+  // The whole solution is called reached just if every tip is within tolerance of its target.
+  claim if succeeds {
+    result.is_reached() == every target in targets {
+      tip = result.positions[target.link].tip
+      (tip.x - target.at.x).hypot(tip.y - target.at.y) <= options.tolerance
+    }
+  }
+
   // The total squared gap never grows.
   claim if succeeds {
     not (result.total_squared_gap > total_squared_gap(targets, rig.positions(pose)))

@@ -20,7 +20,11 @@ pub data Solution {
 pub data Gap { distance: F64, is_reached: Bool }
 
 // Whether every target was reached.
-pub fn Solution.is_reached(self) -> Bool { @gaps.all(each => each.is_reached) }
+pub fn Solution.is_reached(self) -> Bool {
+  claim result == every each in @gaps { each.is_reached }
+
+  @gaps.all(each => each.is_reached)
+}
 
 // Works out the whole report from the angles, so that none of it can be out of date.
 pub fn report(

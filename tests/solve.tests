@@ -43,6 +43,15 @@ test "a gap that equals the tolerance is reached, and any more isn't" {
   expect not solve(rope(1), [0.0], targets, Options { tolerance: 0.5.nextafter(0.0) }).is_reached()
 }
 
+test "a solution isn't reached if any one of its targets is missed" {
+  missed = each(0..3)
+  targets =
+    List.filled_by(3, link => target(link, F64(link + 1), if link == missed { 1.0 } else { 0.0 }))
+  solution = solve(rope(3), [0.0, 0.0, 0.0], targets, Options { locked: [0, 1, 2] })
+  expect (every index, gap in solution.gaps { gap.is_reached == (index != missed) })
+  expect not solution.is_reached()
+}
+
 test "a gap that's too small to square is still a gap" {
   options = Options { tolerance: 0.0, locked: [0] }
   solution = solve(rope(1), [0.0], [target(0, 1.0, 1e-200)], options)
