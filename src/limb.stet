@@ -52,6 +52,8 @@ pub fn Limb.attempt(self, take pose: List<F64>) -> Attempt {
 }
 
 pub fn Limb.is_solved_by(self, attempt: Attempt, tolerance: F64) -> Bool {
+  claim result == every target in @targets { gap(target, attempt.positions) <= tolerance }
+
   @targets.all(target => gap(target, attempt.positions) <= tolerance)
 }
 

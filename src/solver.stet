@@ -37,6 +37,11 @@ pub fn solve_limbs(
 fn solve_limb(limb: Limb, options: Options) -> (Attempt, Int) {
   claim if limb.allows(limb.start) { limb.allows(result.0.pose) }
 
+  // A limb whose targets are all within tolerance doesn't move.
+  claim if limb.is_solved_by(limb.attempt(limb.start), options.tolerance) {
+    identical(result.0.pose, limb.start)
+  }
+
   start = limb.attempt(limb.start)
   if limb.is_solved_by(start, options.tolerance) { return (start, 0) }
   if Arm.of(limb) is some(arm) { return (arm.solve(limb, start, options.tolerance), 0) }

@@ -26,3 +26,20 @@ test "a target that no joint can move toward is still measured" {
   solution = solve(rope(2), [0.0, 0.5], [target(0, 4.0, 4.0)], Options { locked: [0] })
   expect solution.angles == [0.0, 0.5] and solution.gaps[0].distance == 5.0
 }
+
+test "a limb that's within tolerance doesn't move, even while another does" {
+  size = each(1, 2, 3)
+  var rig = rope(size)
+  other = rig.add(free(1.0))
+  pose = List.filled(size + 1, 0.5)
+  tip = rig.positions(List.filled(size + 1, 0.51))[size - 1].tip
+  targets = [target(size - 1, tip.x, tip.y), target(other, 0.0, -1.0)]
+  gap = solve(rig, pose, targets, Options { tolerance: F64.infinity() }).gaps[0].distance
+  expect 0.005 < gap < 0.1
+
+  still = solve(rig, pose, targets, Options { tolerance: gap })
+  expect still.is_reached() and still.angles[..size] == pose[..size]
+
+  moved = solve(rig, pose, targets, Options { tolerance: gap.nextafter(0.0) })
+  expect moved.is_reached() and moved.angles[..size] != pose[..size]
+}
