@@ -62,6 +62,16 @@ test "locked links before, between and after the two joints are rigid parts" {
   expect solution.gaps[0].distance < 1e-14
 }
 
+// If the first link has no length, the locked joint never moves, so it can't stand in for the
+// elbow.
+test "the elbow is the joint that turns, and not a locked one before it" {
+  rig = Rig.chain([free(each(0.0, 0.5, 2.0)), free(3.0), free(4.0)])
+  pose = [F64(each(-3..=3)) + 0.1, each(2.0, -2.0), each(-2.0, 0.0, 2.0)]
+  side = rig.positions(pose)[2].start.y.sign()
+  solution = solve(rig, pose, [target(2, 5.0, 0.0)], Options { locked: [1] })
+  expect solution.is_reached() and solution.positions[2].start.y.sign() == side
+}
+
 test "the elbow doesn't flip, and no angle jumps, as the target goes round twice" {
   var pose = solve(arm(), [1.0, -1.0], [target(1, 5.0, 0.0)]).angles
   for step in 1..=200 {
