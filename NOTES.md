@@ -3,6 +3,9 @@
 ## Open questions
 - **What makes an elbow "nearer the current pose"?** It's taken to be the distance from where the
   elbow is now. The other reading, the least turning of the joints, only breaks a tie.
+- **Is an elbow "valid" if a limit stops it short, but within tolerance?** It's taken to be, since
+  its target counts as reached, and a flip is far easier to see than such a gap. It has to be the
+  limit that holds it back: a loose tolerance alone never leaves a two-link limb short.
 - **What if the current pose is outside its limits?** Bringing it inside could widen a gap or move a
   locked joint, so no answer could keep every rule. Such a pose is refused.
 
@@ -10,6 +13,7 @@
 1. No joint is ever bent past its limits.
 2. A joint that I locked comes back exactly as I gave it.
 3. When the elbow could be in either of two places, it goes to the one nearer where it is now.
+   It could be wherever the gap is least, and wherever a limit stops it within my tolerance.
 4. A target is called reached only if its tip is within my tolerance of it.
 5. Solving never makes things worse: the total squared gap doesn't grow.
 6. The positions, the gaps and the joints at their limits are those of the angles that I get back.

@@ -7,12 +7,19 @@ import ./target { Target, gap }
 // How much of a gap may be rounding, as a share of the size of the arm's coordinates.
 const rounding = 1e-14
 
+// How much of an angle may be rounding.
+const angle_rounding = 1e-9
+
 // The two joints of a limb that can turn. Any other links are locked, so they're just rigid parts
 // of the upper arm or the forearm.
 pub data Arm { shoulder: Int, elbow: Int, target: Target }
 
+// A pose either aims for a crossing, or has a joint on a limit. That joint is stopped if the target
+// pulls it against the limit, and otherwise it's only resting there.
+type Kind = crossing | stopped | resting
+
 // A pose that may be the answer, and how far it is from the target and from the current pose.
-data Candidate { attempt: Attempt, gap: F64, elbow_travel: F64, turning: F64 }
+data Candidate { attempt: Attempt, kind: Kind, gap: F64, elbow_travel: F64, turning: F64 }
 
 // Returns none if the limb has any other shape.
 pub fn Arm.of(limb: Limb) -> Arm? {
@@ -21,39 +28,48 @@ pub fn Arm.of(limb: Limb) -> Arm? {
   Arm { shoulder, elbow, target }
 }
 
-// Returns the pose that leaves the least gap, and of two such poses, the one with the nearer elbow.
+// Returns the valid pose that has the nearest elbow, or `start` if that's no closer to the target.
 pub fn Arm.solve(self, limb: Limb, start: Attempt, tolerance: F64) -> Attempt {
   claim if limb.allows(start.pose) { limb.allows(result.pose) }
 
   // The best pose either has the elbow where the circles meet, or has a joint on a limit.
-  crossings = @crossing_angles(start).map(angle => @candidate(limb, start, @shoulder, angle))
-  candidates = crossings + @on_limits(limb, start)
-
+  candidates = @crossings(limb, start) + @on_limits(limb, start)
   least = candidates.min_by(each => each.gap) else panic("there are always two crossings")
-  best_gap = least.gap + rounding * @scale(start)
-  chosen = nearest(crossings, max(best_gap, tolerance))
-    else nearest(candidates, best_gap)
-    else panic("some candidate has the least gap")
+  best_gap = least.gap + @gap_rounding(start)
+  chosen = nearest(candidates, best_gap, tolerance) else panic("some candidate has the least gap")
 
   if chosen.gap < gap(@target, start.positions) { chosen.attempt } else { start }
 }
 
-// Of the candidates that come close enough, returns the one whose elbow moves least.
-fn nearest(candidates: [Candidate], max_gap: F64) -> Candidate? {
+// A pose is valid if no other comes closer, or if it reaches and only a limit holds it back.
+fn Candidate.is_valid(self, candidates: [Candidate], best_gap: F64, tolerance: F64) -> Bool {
+  match @kind {
+    :crossing => @gap <= best_gap
+    :stopped => @gap <= best_gap or @gap <= tolerance
+    // This only ties with a crossing if one joint makes no difference, and then it needn't turn.
+    :resting => @gap <= best_gap
+      and not candidates.any(each => each.kind == :crossing and each.gap <= best_gap)
+  }
+}
+
+// Of the valid candidates, returns the one whose elbow moves least.
+fn nearest(candidates: [Candidate], best_gap: F64, tolerance: F64) -> Candidate? {
   claim if result is some(chosen) {
     any each in candidates { identical(each, chosen) }
   }
 
-  claim (result is none) == candidates.all(each => not each.gap <= max_gap)
+  claim (result is none)
+    == candidates.all(each => not each.is_valid(candidates, best_gap, tolerance))
   claim if result is some(chosen) {
-    chosen.gap <= max_gap and every other in candidates {
-      not (other.gap <= max_gap and other.elbow_travel < chosen.elbow_travel)
+    chosen.is_valid(candidates, best_gap, tolerance) and every other in candidates {
+      not (other.is_valid(candidates, best_gap, tolerance)
+        and other.elbow_travel < chosen.elbow_travel)
     }
   }
 
   // The first of several equals wins, so the sort settles a tie by the least turning.
-  close_enough = candidates.filter(each => each.gap <= max_gap)
-  close_enough.sorted_by(each => each.turning).min_by(each => each.elbow_travel)
+  valid = candidates.filter(each => each.is_valid(candidates, best_gap, tolerance))
+  valid.sorted_by(each => each.turning).min_by(each => each.elbow_travel)
 }
 
 // Returns where the shoulder, the elbow and the hand are.
@@ -65,6 +81,23 @@ fn Arm.points(self, attempt: Attempt) -> (Point, Point, Point) {
 fn Arm.scale(self, attempt: Attempt) -> F64 {
   (shoulder, elbow, hand) = @points(attempt)
   shoulder.length() + distance(shoulder, elbow) + distance(elbow, hand)
+}
+
+// Returns how much two gaps may differ by rounding. An angle with many whole turns is less exact.
+fn Arm.gap_rounding(self, start: Attempt) -> F64 {
+  largest_angle = max(start.pose[@shoulder].abs(), start.pose[@elbow].abs())
+  (rounding + min(4.0 * F64.epsilon() * largest_angle, 1.0)) * @scale(start)
+}
+
+// Returns the poses that aim for the two crossings, as far as the limits allow.
+fn Arm.crossings(self, limb: Limb, start: Attempt) -> List<Candidate> {
+  claim if limb.allows(start.pose) {
+    every each in result { limb.allows(each.attempt.pose) }
+  }
+
+  @crossing_angles(start).map(angle => {
+    @candidate(start, @posed(limb, start, @shoulder, angle), :crossing)
+  })
 }
 
 // Returns the two shoulder angles that put the elbow where the circles cross. If they don't cross,
@@ -102,21 +135,36 @@ fn Arm.on_limits(self, limb: Limb, start: Attempt) -> List<Candidate> {
   var candidates = List<Candidate>()
   for joint in [@shoulder, @elbow] {
     for limit in [limb.links[joint].min_angle, limb.links[joint].max_angle] {
-      if limit.is_finite() { candidates.push(@candidate(limb, start, joint, limit)) }
+      if not limit.is_finite() { continue }
+
+      attempt = @posed(limb, start, joint, limit)
+      kind: Kind = if @is_stopped(limb, attempt, joint) { :stopped } else { :resting }
+      candidates.push(@candidate(start, attempt, kind))
     }
   }
 
   candidates
 }
 
+// Whether a joint is on a limit, and turning past it would bring the hand nearer to the target.
+fn Arm.is_stopped(self, limb: Limb, attempt: Attempt, joint: Int) -> Bool {
+  hand = attempt.positions[@target.link].tip
+  pull = angle_between(hand - attempt.positions[joint].start, @target.at - hand).sin()
+  limit = if pull > 0.0 { limb.links[joint].max_angle } else { limb.links[joint].min_angle }
+  pull.abs() > angle_rounding and attempt.pose[joint].is_near(limit, angle_rounding)
+}
+
 // Sets one joint, and turns the other to point the hand at the target.
-fn Arm.candidate(self, limb: Limb, start: Attempt, joint: Int, angle: F64) -> Candidate {
-  claim if limb.allows(start.pose) { limb.allows(result.attempt.pose) }
+fn Arm.posed(self, limb: Limb, start: Attempt, joint: Int, angle: F64) -> Attempt {
+  claim if limb.allows(start.pose) { limb.allows(result.pose) }
 
   other = if joint == @shoulder { @elbow } else { @shoulder }
-  attempt = limb.aimed(limb.with_angle(start, joint, angle), other, @target)
+  limb.aimed(limb.with_angle(start, joint, angle), other, @target)
+}
 
+fn Arm.candidate(self, start: Attempt, take attempt: Attempt, kind: Kind) -> Candidate {
   Candidate {
+    kind,
     gap: gap(@target, attempt.positions),
     elbow_travel: distance(attempt.positions[@elbow].start, start.positions[@elbow].start),
     turning: [@shoulder, @elbow].sum(each => (attempt.pose[each] - start.pose[each]).abs()),

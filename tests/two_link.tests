@@ -34,6 +34,54 @@ test "a crossing that's right on the limits counts" {
   expect solution.is_reached() and solution.at_limit == [0, 1]
 }
 
+test "a near elbow that a limit stops within tolerance is kept, and comes as close as it can" {
+  (limit, shoulder, gap) = each((-1.569, 0.92615, 0.0043), (-1.568, 0.92551, 0.0067))
+  rig = Rig.chain([free(3.0), hinge(4.0, limit, 3.0)])
+  solution = solve(rig, [0.8, -1.4], [target(1, 5.0, 0.0)], Options { tolerance: 0.01 })
+  expect solution.angles[0].is_near(shoulder, 1e-5) and solution.angles[1] == limit
+  expect solution.is_reached() and solution.gaps[0].distance.is_near(gap, 1e-4)
+}
+
+test "a near elbow that a limit stops outside tolerance flips" {
+  rig = Rig.chain([free(3.0), hinge(4.0, -1.568, 3.0)])
+  targets = [target(1, 5.0, 0.0)]
+  gap = solve(rig, [0.8, -1.4], targets, Options { tolerance: 0.01 }).gaps[0].distance
+  expect solve(rig, [0.8, -1.4], targets, Options { tolerance: gap }).angles[1] == -1.568
+
+  flipped = solve(rig, [0.8, -1.4], targets, Options { tolerance: gap.nextafter(0.0) })
+  expect flipped.angles[1].is_near(pi / 2.0, 1e-14)
+}
+
+test "a loose tolerance doesn't stop an elbow short of a crossing on its own side" {
+  rig = Rig.chain([free(3.0), hinge(4.0, each(0.0, 0.1), 3.0)])
+  solution = solve(rig, [1.0, 1.0], [target(1, 6.9, 0.0)], Options { tolerance: each(0.2, 2.0) })
+  expect solution.gaps[0].distance < 1e-14
+}
+
+test "rounding doesn't flip the elbow of an arm that has made many turns" {
+  turns = tau * each(100.0, -1e6)
+  shoulder = F64(each(1..=20)) / 7.0
+  pose = each([turns + shoulder, 1.0], [shoulder, turns + 1.0])
+  solution = solve(arm(), pose, [target(1, each(4.0, 5.0, 6.0), 0.0)], Options { tolerance: 0.0 })
+  expect solution.positions[1].start.y > 0.0 and solution.gaps[0].distance < 1e-8
+}
+
+test "of two elbows that miss equally, the nearer is chosen" {
+  side = each(1.0, -1.0)
+  rig = Rig.chain([free(3.0), hinge(4.0, -1.0, 1.0)])
+  expect solve(rig, [side, each(-0.5, 0.5)], [target(1, 5.0, 0.0)]).angles[1] == -side
+}
+
+test "an elbow that makes no difference doesn't turn" {
+  rig = Rig.chain([free(3.0), hinge(0.0, -1.0, 1.0)])
+  expect solve(rig, [F64(each(-3..=3)), 0.3], [target(1, F64(each(-3..=3)), 1.0)]).angles[1] == 0.3
+}
+
+test "two joints in one place turn no more than they have to" {
+  rig = Rig.chain([free(0.0), hinge(1.0, -1.5, -0.2)])
+  expect solve(rig, [1.0, -0.3], [target(1, 0.0, 3.0)]).angles[1] == -0.2
+}
+
 test "an arm stretches toward a target that's too far" {
   rig = Rig.chain([free(3.0), hinge(4.0, 0.0, 3.0)])
   solution = solve(rig, [F64(each(-3..=3)), 1.0], [target(1, 6.0, 8.0)])
