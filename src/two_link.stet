@@ -29,6 +29,7 @@ pub fn Arm.of(limb: Limb) -> Arm? {
 }
 
 // Returns the valid pose that has the nearest elbow, or `start` if that's no closer to the target.
+// It's for an arm that isn't within tolerance yet.
 pub fn Arm.solve(self, limb: Limb, start: Attempt, tolerance: F64) -> Attempt {
   claim if limb.allows(start.pose) { limb.allows(result.pose) }
 
@@ -38,7 +39,9 @@ pub fn Arm.solve(self, limb: Limb, start: Attempt, tolerance: F64) -> Attempt {
   best_gap = least.gap + @gap_rounding(start)
   chosen = nearest(candidates, best_gap, tolerance) else panic("some candidate has the least gap")
 
-  if chosen.gap < gap(@target, start.positions) { chosen.attempt } else { start }
+  // If the arm is as close as it can get already, then no elbow is nearer than the one it has.
+  is_closer = chosen.gap + rounding * @scale(start) < gap(@target, start.positions)
+  if is_closer or chosen.gap <= tolerance { chosen.attempt } else { start }
 }
 
 // A pose is valid if no other comes closer, or if it reaches and only a limit holds it back.

@@ -98,6 +98,12 @@ test "the elbow stays put when the hand goes to the shoulder" {
   expect solution.is_reached() and solution.angles[0] == 0.7
 }
 
+test "an arm that's folded onto its shoulder doesn't swing for a gain that's only rounding" {
+  rig = Rig.chain([hinge(3.0, 0.0, pi), hinge(3.0, 0.0, pi)])
+  pose: List<F64> = [0.75 * pi, pi]
+  expect solve(rig, pose, [target(1, 1.0, 0.0)]).angles == pose
+}
+
 test "a link may be very short, or have no length" {
   length = each(0.0, 1e-9)
   rig = Rig.chain(each([free(length), free(1.0)], [free(1.0), free(length)]))
