@@ -14,7 +14,17 @@ pub fn Link.allows(self, angle: F64) -> Bool {
 }
 
 pub spec fn within_limits(links: [Link], pose: [F64]) -> Bool {
-  pose.size == links.size and every index, link in links { link.allows(pose[index]) }
+  pose.size == links.size and every index, link in links {
+    pose[index].is_finite() and link.min_angle <= pose[index] <= link.max_angle
+  }
+}
+
+// Whether a rig accepts this link.
+pub spec fn Link.is_valid(self) -> Bool {
+  0.0 <= @length <= 1e100
+    and @min_angle <= @max_angle
+    and @min_angle < F64.infinity()
+    and @max_angle > -F64.infinity()
 }
 
 internal fn Link.allows_some_angle(self) -> Bool {

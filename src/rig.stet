@@ -12,7 +12,16 @@ pub type Rig {
   pub readonly links: List<Link>,
   pub readonly parents: List<Int?>,
 }
-  claim every link in @links { link.allows_some_angle() }
+  claim is_in_range(@base)
+  claim every link in @links { link.is_valid() }
+  claim is_tree(@parents, @links.size)
+
+// There's a parent or none for each link, and a parent comes before its child, so there's no cycle.
+pub spec fn is_tree(parents: [Int?], link_count: Int) -> Bool {
+  parents.size == link_count and every index, parent in parents {
+    if parent is some(above) { 0 <= above < index }
+  }
+}
 
 // Where a link lies. Its direction has a length of 1.
 pub data Position { start: Point, tip: Point, direction: Point }
@@ -22,14 +31,37 @@ pub fn Rig.new() -> Rig { Rig { base: vec2(0.0, 0.0), links: [], parents: [] } }
 
 // Returns a rig in which each link hangs from the one before it.
 pub fn Rig.chain(links: [Link]) -> Rig fails Problem {
+  claim succeeds == every link in links { link.is_valid() }
+  claim if succeeds { identical(result.links, links) and is_chain(result.parents) }
+
   var rig = Rig.new(), last: Int? = none
-  for link in links { last = rig.add(link, parent: last) }
+  for index, link in links {
+    invariant identical(rig.links, links[..index]) and is_chain(rig.parents)
+    invariant last == if index == 0 { none } else { index - 1 }
+
+    last = rig.add(link, parent: last)
+  }
 
   rig
 }
 
+pub spec fn is_chain(parents: [Int?]) -> Bool {
+  every index, parent in parents {
+    if parent is some(above) { above == index - 1 } else { index == 0 }
+  }
+}
+
 // Hangs a link from the tip of its parent, or else from the base, and returns its index.
 pub fn Rig.add(edit self, link: Link, parent: Int? = none) -> Int fails Problem {
+  claim succeeds == (link.is_valid() and if parent is some(above) { 0 <= above < old @links.size })
+  claim if fails { identical(self, old self) }
+  claim if succeeds {
+    result == old @links.size
+      and identical(@links, old @links + [link])
+      and identical(@parents, old @parents + [parent])
+      and identical(@base, old @base)
+  }
+
   index = @links.size
   if not 0.0 <= link.length <= max_distance { fail :bad_length(index) }
   if not link.allows_some_angle() { fail :bad_limits(index) }
@@ -41,6 +73,10 @@ pub fn Rig.add(edit self, link: Link, parent: Int? = none) -> Int fails Problem 
 }
 
 pub fn Rig.move_base(edit self, base: Point) fails Problem {
+  claim succeeds == (base.x.abs() <= 1e100 and base.y.abs() <= 1e100)
+  claim identical(@base, if succeeds { base } else { old @base })
+  claim identical(@links, old @links) and identical(@parents, old @parents)
+
   if not is_in_range(base) { fail :bad_base }
   @base = base
 }
@@ -49,12 +85,29 @@ pub fn Rig.has_link(self, index: Int) -> Bool { 0 <= index < @links.size }
 
 // Returns where each link lies in a pose, which needn't be within the limits.
 pub fn Rig.positions(self, pose: [F64]) -> List<Position> fails Problem {
+  claim succeeds == (pose.size == @links.size and pose.all(angle => angle.is_finite()))
+
   @check_angles(pose)
   place(@links, @parents, @mount(), pose)
 }
 
 // Returns the pose with each angle that's past a limit moved back to that limit.
 pub fn Rig.clamp(self, pose: [F64]) -> List<F64> fails Problem {
+  claim succeeds == (pose.size == @links.size and pose.all(angle => angle.is_finite()))
+  claim if succeeds {
+    within_limits(@links, result) and every index, link in @links {
+      angle = pose[index]
+      result[index]
+        == if angle < link.min_angle {
+          link.min_angle
+        } else if angle > link.max_angle {
+          link.max_angle
+        } else {
+          angle
+        }
+    }
+  }
+
   @check_angles(pose)
   List.filled_by(pose.size, index => @links[index].clamp(pose[index]))
 }
