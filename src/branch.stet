@@ -1,6 +1,7 @@
 // Splits a rig into branches that can't move each other's tips, so that each is solved by itself.
 import ./link { Link }
-import ./target { Target }
+import ./rig { is_tree }
+import ./target { Target, are_on_links }
 
 // A joint that can turn, has none above it that can, and has a target beyond it, along with every
 // link on the way to its targets.
@@ -12,14 +13,38 @@ pub data Branch {
   targets: List<Target> = [],
 }
 
+// Whether this is a tree of its own, made from a rig that has this many links.
+pub spec fn Branch.fits(self, link_count: Int) -> Bool {
+  @members.size > 0
+    and (every index in @members { 0 <= index < link_count })
+    and is_tree(@parents, @members.size)
+    and are_on_links(@targets, @members.size)
+}
+
 // Which branch a link is in, and which member of it.
 data Place { branch: Int, member: Int }
 
+spec fn are_places_in(places: [Place?], branches: [Branch]) -> Bool {
+  every index, each in places {
+    if each is some(place) {
+      0 <= place.branch < branches.size
+        and 0 <= place.member < branches[place.branch].members.size
+        and branches[place.branch].members[place.member] == index
+    }
+  }
+}
+
 // Leaves out links that lead to no target, and targets that no joint can move toward.
 pub fn split(links: [Link], parents: [Int?], targets: [Target]) -> List<Branch> {
+  proved require is_tree(parents, links.size) and are_on_links(targets, links.size)
+  claim every branch in result { branch.fits(links.size) }
+
   is_needed = leads_to_target(parents, targets)
   var branches = List<Branch>(), places = List<Place?>.filled(links.size, none)
   for index, link in links {
+    invariant places.size == links.size and are_places_in(places, branches)
+    invariant every each in branches { each.fits(links.size) }
+
     above = if parents[index] is some(parent) { places[parent] } else { none }
     if not is_needed[index] or (above is none and not link.can_turn()) { continue }
 
@@ -31,6 +56,9 @@ pub fn split(links: [Link], parents: [Int?], targets: [Target]) -> List<Branch> 
   }
 
   for target in targets {
+    invariant places.size == links.size and are_places_in(places, branches)
+    invariant every each in branches { each.fits(links.size) }
+
     place = places[target.link] else continue
     branches[place.branch].targets.push(Target { link: place.member, at: target.at })
   }

@@ -17,7 +17,8 @@ const sweeps_per_stretch = 40
 // Plain sweeps crawl when a limb is stiff, or when its tips pull against each other. So each one
 // starts from where the joints were heading, which is Nesterov's momentum with restarts.
 pub fn descend(limb: Limb, take from: Attempt, tolerance: F64, edit sweeps_left: Size) -> Attempt {
-  claim if limb.allows(old from.pose) { limb.allows(result.pose) }
+  proved require limb.allows(from.pose)
+  claim limb.allows(result.pose)
 
   var best = from, previous = copy best.pose, streak = 0.0
   for done in 0..sweeps_left {

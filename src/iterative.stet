@@ -16,7 +16,8 @@ const first_bend = 0.6
 
 // Returns the best pose that it found, and the number of sweeps that it made.
 pub fn solve(limb: Limb, take start: Attempt, options: Options) -> (Attempt, Int) {
-  claim if limb.allows(old start.pose) { limb.allows(result.0.pose) }
+  proved require limb.allows(start.pose)
+  claim limb.allows(result.0.pose)
 
   var sweeps_left = options.max_sweeps
   var best = descend(limb, start, options.tolerance, edit sweeps_left)
@@ -50,7 +51,8 @@ fn least_squared_gap(limb: Limb) -> F64 {
 
 // Moves each joint to a random allowed angle that's no more than `size` away.
 fn nudge(limb: Limb, pose: [F64], size: F64, edit rng: random.Rng) -> List<F64> {
-  claim if limb.allows(pose) { limb.allows(result) }
+  proved require limb.allows(pose)
+  claim limb.allows(result)
 
   List.filled_by(pose.size, index => {
     link = limb.links[index]

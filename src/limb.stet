@@ -2,20 +2,28 @@
 import ./branch { Branch }
 import ./geometry { angle_between }
 import ./link { Link, within_limits }
-import ./rig { Position, Rig, place }
-import ./target { Target, gap, total_squared_gap }
+import ./rig { Position, Rig, is_tree, place }
+import ./target { Target, are_on_links, gap, total_squared_gap }
 
 // A locked joint has both its limits at its angle here, so the solvers only deal with limits.
-pub data Limb {
-  links: List<Link>,
-  parents: List<Int?>,
-  mount: Position,
-  start: List<F64>,
-  targets: List<Target>,
+pub type Limb {
+  pub readonly links: List<Link>,
+  pub readonly parents: List<Int?>,
+  pub readonly mount: Position,
+  pub readonly start: List<F64>,
+  pub readonly targets: List<Target>,
 }
+  claim @links.size > 0 and is_tree(@parents, @links.size)
+  claim within_limits(@links, @start)
+  claim are_on_links(@targets, @links.size)
 
 // A pose of a limb, and how well it does.
-pub data Attempt { pose: List<F64>, positions: List<Position>, squared_gap: F64 }
+pub type Attempt {
+  pub readonly pose: List<F64>,
+  pub readonly positions: List<Position>,
+  pub readonly squared_gap: F64,
+}
+  claim @positions.size == @pose.size
 
 // `links` are the rig's with their locks, and `positions` are where `pose` puts them.
 pub fn Limb.new(
@@ -25,7 +33,7 @@ pub fn Limb.new(
   pose: [F64],
   positions: [Position],
 ) -> Limb {
-  claim if within_limits(links, pose) { result.allows(result.start) }
+  proved require branch.fits(links.size) and within_limits(links, pose)
   claim identical(result.links, branch.members.map(index => links[index]))
 
   parent = rig.parents[branch.members[0]]
@@ -38,12 +46,10 @@ pub fn Limb.new(
   }
 }
 
-// Whether a pose is within the limits, as the one that the limb started in was.
-pub spec fn Limb.allows(self, pose: [F64]) -> Bool {
-  within_limits(@links, @start) and within_limits(@links, pose)
-}
+pub spec fn Limb.allows(self, pose: [F64]) -> Bool { within_limits(@links, pose) }
 
 pub fn Limb.attempt(self, take pose: List<F64>) -> Attempt {
+  proved require pose.size == @links.size
   claim identical(result.pose, old pose)
 
   positions = place(@links, @parents, @mount, pose)
@@ -73,7 +79,8 @@ pub fn Limb.turning_joints(self) -> List<Int> {
 
 // Turns one joint as near to an angle as its limits allow.
 pub fn Limb.with_angle(self, from: Attempt, joint: Int, angle: F64) -> Attempt {
-  claim if @allows(from.pose) { @allows(result.pose) }
+  proved require @allows(from.pose)
+  claim @allows(result.pose)
 
   var pose = copy from.pose
   pose[joint] = @links[joint].closest_angle(angle, near: @start[joint])
@@ -82,7 +89,8 @@ pub fn Limb.with_angle(self, from: Attempt, joint: Int, angle: F64) -> Attempt {
 
 // Turns one joint to bring a tip as near to its target as that joint can.
 pub fn Limb.aimed(self, from: Attempt, joint: Int, target: Target) -> Attempt {
-  claim if @allows(from.pose) { @allows(result.pose) }
+  proved require @allows(from.pose)
+  claim @allows(result.pose)
 
   pivot = from.positions[joint].start
   turn = angle_between(from.positions[target.link].tip - pivot, target.at - pivot)
@@ -92,7 +100,7 @@ pub fn Limb.aimed(self, from: Attempt, joint: Int, target: Target) -> Attempt {
 // Moves each joint this share of the way from one pose to another, as far as its limits allow.
 // A share over 1 goes past the other pose, and one under 0 goes away from it.
 pub fn Limb.blend(self, from: [F64], to: [F64], share: F64) -> Attempt {
-  claim if @allows(@start) { @allows(result.pose) }
+  claim @allows(result.pose)
 
   @attempt(List.filled_by(@links.size, index => {
     @links[index].clamp(from[index] + share * (to[index] - from[index]))

@@ -5,7 +5,7 @@ import ./limb { Attempt, Limb }
 import ./link { Link, within_limits }
 import ./options { Options }
 import ./rig { Position, Rig }
-import ./target { Target }
+import ./target { Target, are_on_links }
 import ./two_link { Arm }
 
 // Returns the new pose, and the most sweeps that any limb took. `positions` are those of `pose`.
@@ -16,7 +16,8 @@ pub fn solve_limbs(
   targets: [Target],
   options: Options,
 ) -> (List<F64>, Int) {
-  claim if within_limits(rig.links, pose) { within_limits(rig.links, result.0) }
+  proved require within_limits(rig.links, pose) and are_on_links(targets, rig.links.size)
+  claim within_limits(rig.links, result.0)
   claim every index in options.locked { identical(result.0[index], pose[index]) }
 
   links = with_locks(rig.links, pose, options.locked)
@@ -35,7 +36,7 @@ pub fn solve_limbs(
 }
 
 fn solve_limb(limb: Limb, options: Options) -> (Attempt, Int) {
-  claim if limb.allows(limb.start) { limb.allows(result.0.pose) }
+  claim limb.allows(result.0.pose)
 
   // A limb whose targets are all within tolerance doesn't move.
   claim if limb.is_solved_by(limb.attempt(limb.start), options.tolerance) {

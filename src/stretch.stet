@@ -12,7 +12,8 @@ const halvings = 52
 // Scales every bend by one factor, from 0 to 2, so that the chain spans the distance to its only
 // target, and then aims it there. Returns none unless the limb has one target, and it's far out.
 pub fn stretch(limb: Limb, from: Attempt) -> Attempt? {
-  claim if limb.allows(from.pose) and result is some(stretched) { limb.allows(stretched.pose) }
+  proved require limb.allows(from.pose)
+  claim if result is some(stretched) { limb.allows(stretched.pose) }
 
   [target] = limb.targets else return none
   straight = straightened(limb, from.pose)

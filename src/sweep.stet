@@ -32,7 +32,8 @@ fn Pull.turned(self, angle: F64) -> Pull {
 // Returns the pose after each joint has been turned once. Damping, which is a squared length, acts
 // like one more target that holds each joint where it is.
 pub fn sweep(limb: Limb, from: Attempt, damping: F64) -> List<F64> {
-  claim if limb.allows(from.pose) { limb.allows(result) }
+  proved require limb.allows(from.pose)
+  claim limb.allows(result)
 
   var pose = copy from.pose, pulls = List.filled(limb.links.size, Pull {})
   for target in limb.targets {

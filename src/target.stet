@@ -5,6 +5,10 @@ import ./rig { Position }
 // Asks for the tip of a link to be at a point. Any link may have one, or several.
 pub data Target { link: Int, at: Point }
 
+pub spec fn are_on_links(targets: [Target], link_count: Int) -> Bool {
+  every target in targets { 0 <= target.link < link_count }
+}
+
 pub fn gap(target: Target, positions: [Position]) -> F64 {
   distance(positions[target.link].tip, target.at)
 }

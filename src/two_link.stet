@@ -31,7 +31,8 @@ pub fn Arm.of(limb: Limb) -> Arm? {
 // Returns the valid pose that has the nearest elbow, or `start` if that's no closer to the target.
 // It's for an arm that isn't within tolerance yet.
 pub fn Arm.solve(self, limb: Limb, start: Attempt, tolerance: F64) -> Attempt {
-  claim if limb.allows(start.pose) { limb.allows(result.pose) }
+  proved require limb.allows(start.pose)
+  claim limb.allows(result.pose)
 
   // The best pose either has the elbow where the circles meet, or has a joint on a limit.
   candidates = @crossings(limb, start) + @on_limits(limb, start)
@@ -94,9 +95,8 @@ fn Arm.gap_rounding(self, start: Attempt) -> F64 {
 
 // Returns the poses that aim for the two crossings, as far as the limits allow.
 fn Arm.crossings(self, limb: Limb, start: Attempt) -> List<Candidate> {
-  claim if limb.allows(start.pose) {
-    every each in result { limb.allows(each.attempt.pose) }
-  }
+  proved require limb.allows(start.pose)
+  claim every each in result { limb.allows(each.attempt.pose) }
 
   @crossing_angles(start).map(angle => {
     @candidate(start, @posed(limb, start, @shoulder, angle), :crossing)
@@ -131,9 +131,8 @@ fn excess(a: F64, b: F64, third: F64) -> F64 { max(a + b - third, 0.0) }
 
 // Returns the best pose for each limit that a joint can rest on.
 fn Arm.on_limits(self, limb: Limb, start: Attempt) -> List<Candidate> {
-  claim if limb.allows(start.pose) {
-    every each in result { limb.allows(each.attempt.pose) }
-  }
+  proved require limb.allows(start.pose)
+  claim every each in result { limb.allows(each.attempt.pose) }
 
   var candidates = List<Candidate>()
   for joint in [@shoulder, @elbow] {
@@ -159,7 +158,8 @@ fn Arm.is_stopped(self, limb: Limb, attempt: Attempt, joint: Int) -> Bool {
 
 // Sets one joint, and turns the other to point the hand at the target.
 fn Arm.posed(self, limb: Limb, start: Attempt, joint: Int, angle: F64) -> Attempt {
-  claim if limb.allows(start.pose) { limb.allows(result.pose) }
+  proved require limb.allows(start.pose)
+  claim limb.allows(result.pose)
 
   other = if joint == @shoulder { @elbow } else { @shoulder }
   limb.aimed(limb.with_angle(start, joint, angle), other, @target)
