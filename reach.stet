@@ -5,6 +5,8 @@
 
 pub module
 
+must only panic explicitly
+
 import ./src/geometry
 import ./src/link { within_limits }
 import ./src/options
@@ -28,6 +30,8 @@ pub type Target = target.Target
 // that's out of reach isn't a failure: the solution has the gap that's left.
 pub fn solve(rig: Rig, pose: [F64], targets: [Target], options: Options = Options {}) -> Solution
     fails Problem {
+  claim terminates
+  claim never panics except [geometry.not_finite]
   claim succeeds == is_valid_input(rig, pose, targets, options)
 
   // Every angle is within its limits, and locked joints come back exactly as given.

@@ -68,6 +68,8 @@ pub fn split(links: [Link], parents: [Int?], targets: [Target]) -> List<Branch> 
 
 // Says of each link whether there's a target on it or beyond it.
 fn leads_to_target(parents: [Int?], targets: [Target]) -> List<Bool> {
+  proved require is_tree(parents, parents.size) and are_on_links(targets, parents.size)
+
   var leads = List.filled(parents.size, false)
   for target in targets { leads[target.link] = true }
   for index, parent in reverse parents {

@@ -49,9 +49,9 @@ pub fn descend(limb: Limb, take from: Attempt, tolerance: F64, edit sweeps_left:
 
 // Left to themselves, the joints that go first would do all the turning, and put a kink near the
 // tip. So the first sweeps are damped, by enough to share the turn among all the joints.
-fn damping(limb: Limb, sweeps_done: Int) -> F64 {
+fn damping(limb: Limb, sweeps_done: Size) -> F64 {
   if sweeps_done >= damped_sweeps { return 0.0 }
 
-  span = limb.spans().max_by(each => each) else panic("a limb has at least one link")
+  span = limb.spans().max_by(each => each) else never
   (span * span * F64(limb.links.size) / 4.0).ldexp(-sweeps_done)
 }

@@ -6,6 +6,10 @@ pub type Point = Vec2<F64>
 // Distances are squared and then added up, which could overflow an F64 if they were much larger.
 pub const max_distance = 1e100
 
+// The package's only panic. Numbers that are in range should never lead to an infinity or a NaN,
+// but the prover can't follow sines and cosines, so that's checked wherever a rule depends on it.
+pub fn not_finite() -> never { panic("reach worked out a number that isn't finite") }
+
 // This is false for a NaN too.
 pub fn is_in_range(point: Point) -> Bool {
   point.x.abs() <= max_distance and point.y.abs() <= max_distance

@@ -33,6 +33,7 @@ pub fn Limb.new(
   pose: [F64],
   positions: [Position],
 ) -> Limb {
+  proved require rig.links.size == links.size == positions.size
   proved require branch.fits(links.size) and within_limits(links, pose)
   claim identical(result.links, branch.members.map(index => links[index]))
 
@@ -46,6 +47,8 @@ pub fn Limb.new(
   }
 }
 
+pub spec fn Limb.has_link(self, index: Int) -> Bool { 0 <= index < @links.size }
+
 pub spec fn Limb.allows(self, pose: [F64]) -> Bool { within_limits(@links, pose) }
 
 pub fn Limb.attempt(self, take pose: List<F64>) -> Attempt {
@@ -58,6 +61,7 @@ pub fn Limb.attempt(self, take pose: List<F64>) -> Attempt {
 }
 
 pub fn Limb.is_solved_by(self, attempt: Attempt, tolerance: F64) -> Bool {
+  proved require attempt.pose.size == @links.size
   claim result == every target in @targets { gap(target, attempt.positions) <= tolerance }
 
   @targets.all(target => gap(target, attempt.positions) <= tolerance)
@@ -65,6 +69,8 @@ pub fn Limb.is_solved_by(self, attempt: Attempt, tolerance: F64) -> Bool {
 
 // Returns how far each link's tip would be from the mount if every joint were straight.
 pub fn Limb.spans(self) -> List<F64> {
+  claim result.size == @links.size
+
   var spans = List<F64>()
   for index, link in @links {
     spans.push(link.length + if @parents[index] is some(parent) { spans[parent] } else { 0.0 })
@@ -74,11 +80,14 @@ pub fn Limb.spans(self) -> List<F64> {
 }
 
 pub fn Limb.turning_joints(self) -> List<Int> {
+  claim every index in result { @has_link(index) and @links[index].can_turn() }
+
   List.filled_by(@links.size, index => index).filter(index => @links[index].can_turn())
 }
 
 // Turns one joint as near to an angle as its limits allow.
 pub fn Limb.with_angle(self, from: Attempt, joint: Int, angle: F64) -> Attempt {
+  proved require @has_link(joint)
   proved require @allows(from.pose)
   claim @allows(result.pose)
 
@@ -89,6 +98,7 @@ pub fn Limb.with_angle(self, from: Attempt, joint: Int, angle: F64) -> Attempt {
 
 // Turns one joint to bring a tip as near to its target as that joint can.
 pub fn Limb.aimed(self, from: Attempt, joint: Int, target: Target) -> Attempt {
+  proved require @has_link(joint) and @has_link(target.link)
   proved require @allows(from.pose)
   claim @allows(result.pose)
 
@@ -100,6 +110,7 @@ pub fn Limb.aimed(self, from: Attempt, joint: Int, target: Target) -> Attempt {
 // Moves each joint this share of the way from one pose to another, as far as its limits allow.
 // A share over 1 goes past the other pose, and one under 0 goes away from it.
 pub fn Limb.blend(self, from: [F64], to: [F64], share: F64) -> Attempt {
+  proved require from.size == to.size == @links.size
   claim @allows(result.pose)
 
   @attempt(List.filled_by(@links.size, index => {

@@ -1,5 +1,6 @@
 // One link, and the angles that its joint may take.
 import math { pi, tau }
+import ./geometry { not_finite }
 
 // An angle this near a limit is put on it. Otherwise rounding would decide whether a straightened
 // elbow is reported as being at its limit.
@@ -42,9 +43,9 @@ internal fn Link.locked_at(self, angle: F64) -> Link {
 }
 
 internal fn Link.clamp(self, angle: F64) -> F64 {
-  require angle.is_finite()
   claim if @allows_some_angle() { @allows(result) }
 
+  if not angle.is_finite() { not_finite() }
   angle.clamp(@min_angle, @max_angle)
 }
 

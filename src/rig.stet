@@ -31,6 +31,7 @@ pub fn Rig.new() -> Rig { Rig { base: vec2(0.0, 0.0), links: [], parents: [] } }
 
 // Returns a rig in which each link hangs from the one before it.
 pub fn Rig.chain(links: [Link]) -> Rig fails Problem {
+  claim never panics
   claim succeeds == every link in links { link.is_valid() }
   claim if succeeds { identical(result.links, links) and is_chain(result.parents) }
 
@@ -53,6 +54,7 @@ pub spec fn is_chain(parents: [Int?]) -> Bool {
 
 // Hangs a link from the tip of its parent, or else from the base, and returns its index.
 pub fn Rig.add(edit self, link: Link, parent: Int? = none) -> Int fails Problem {
+  claim never panics
   claim succeeds == (link.is_valid() and if parent is some(above) { 0 <= above < old @links.size })
   claim if fails { identical(self, old self) }
   claim if succeeds {
@@ -73,6 +75,7 @@ pub fn Rig.add(edit self, link: Link, parent: Int? = none) -> Int fails Problem 
 }
 
 pub fn Rig.move_base(edit self, base: Point) fails Problem {
+  claim never panics
   claim succeeds == (base.x.abs() <= 1e100 and base.y.abs() <= 1e100)
   claim identical(@base, if succeeds { base } else { old @base })
   claim identical(@links, old @links) and identical(@parents, old @parents)
@@ -85,6 +88,7 @@ pub fn Rig.has_link(self, index: Int) -> Bool { 0 <= index < @links.size }
 
 // Returns where each link lies in a pose, which needn't be within the limits.
 pub fn Rig.positions(self, pose: [F64]) -> List<Position> fails Problem {
+  claim never panics
   claim succeeds == (pose.size == @links.size and pose.all(angle => angle.is_finite()))
 
   @check_angles(pose)
@@ -93,6 +97,7 @@ pub fn Rig.positions(self, pose: [F64]) -> List<Position> fails Problem {
 
 // Returns the pose with each angle that's past a limit moved back to that limit.
 pub fn Rig.clamp(self, pose: [F64]) -> List<F64> fails Problem {
+  claim never panics
   claim succeeds == (pose.size == @links.size and pose.all(angle => angle.is_finite()))
   claim if succeeds {
     within_limits(@links, result) and every index, link in @links {
@@ -114,6 +119,7 @@ pub fn Rig.clamp(self, pose: [F64]) -> List<F64> fails Problem {
 
 // Fails unless the pose has an angle for each link, within that link's limits.
 pub fn Rig.check_pose(self, pose: [F64]) fails Problem {
+  claim never panics
   claim succeeds == within_limits(@links, pose)
 
   @check_angles(pose)
@@ -137,6 +143,9 @@ internal fn Rig.mount(self) -> Position {
 // Lays out links, with those that have no parent hanging from the mount. It turns each parent's
 // direction, and doesn't add up angles, since one huge angle would swallow the others.
 internal fn place(links: [Link], parents: [Int?], mount: Position, pose: [F64]) -> List<Position> {
+  proved require is_tree(parents, links.size) and pose.size == links.size
+  claim result.size == links.size
+
   var positions = List<Position>()
   positions.reserve(links.size)
   for index, link in links {

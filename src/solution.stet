@@ -1,7 +1,7 @@
 // What a solve reports.
 import ./options { Options }
 import ./rig { Position, Rig, place }
-import ./target { Target, gap, total_squared_gap }
+import ./target { Target, are_on_links, gap, total_squared_gap }
 
 pub data Solution {
   // An angle for each link, which can be the current pose of the next solve.
@@ -34,6 +34,7 @@ pub fn report(
   options: Options,
   sweeps: Int,
 ) -> Solution {
+  proved require angles.size == rig.links.size and are_on_links(targets, rig.links.size)
   claim identical(result.angles, old angles)
   claim identical(result.positions, place(rig.links, rig.parents, rig.mount(), result.angles))
   claim result.has_true_gaps(targets, options.tolerance)
@@ -52,6 +53,7 @@ pub fn report(
 }
 
 fn joints_at_limit(rig: Rig, angles: [F64], locked: [Int]) -> List<Int> {
+  proved require angles.size == rig.links.size
   claim lists_limits(result, rig, angles, locked)
 
   locks = Set.of(locked)

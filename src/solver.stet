@@ -16,6 +16,8 @@ pub fn solve_limbs(
   targets: [Target],
   options: Options,
 ) -> (List<F64>, Int) {
+  proved require positions.size == pose.size
+    and every index in options.locked { rig.has_link(index) }
   proved require within_limits(rig.links, pose) and are_on_links(targets, rig.links.size)
   claim within_limits(rig.links, result.0)
   claim every index in options.locked { identical(result.0[index], pose[index]) }
@@ -51,8 +53,8 @@ fn solve_limb(limb: Limb, options: Options) -> (Attempt, Int) {
 }
 
 fn with_locks(links: [Link], pose: [F64], locked: [Int]) -> List<Link> {
+  proved require pose.size == links.size and every index in locked { 0 <= index < links.size }
   claim result.size == links.size
-  claim every index in locked { 0 <= index < links.size and index < pose.size }
   claim every index, link in links {
     identical(result[index], if locked.has(index) { link.locked_at(pose[index]) } else { link })
   }

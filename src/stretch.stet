@@ -33,6 +33,8 @@ pub fn stretch(limb: Limb, from: Attempt) -> Attempt? {
 
 // Returns the pose with every joint after the first as straight as its limits allow.
 fn straightened(limb: Limb, pose: [F64]) -> List<F64> {
+  proved require pose.size == limb.links.size
+
   List.filled_by(pose.size, index => {
     if index == 0 { pose[0] } else { limb.links[index].closest_angle(0.0, near: pose[index]) }
   })

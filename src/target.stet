@@ -10,10 +10,14 @@ pub spec fn are_on_links(targets: [Target], link_count: Int) -> Bool {
 }
 
 pub fn gap(target: Target, positions: [Position]) -> F64 {
+  proved require 0 <= target.link < positions.size
+
   distance(positions[target.link].tip, target.at)
 }
 
 pub fn total_squared_gap(targets: [Target], positions: [Position]) -> F64 {
+  proved require are_on_links(targets, positions.size)
+
   var total = 0.0
   for target in targets {
     length = gap(target, positions)

@@ -1,6 +1,6 @@
 // Solves a limb with two joints and one target directly. The elbow has to be on a circle around the
 // shoulder and on another around the target, so it goes where the two cross.
-import ./geometry { Point, angle_between, distance }
+import ./geometry { Point, angle_between, distance, not_finite }
 import ./limb { Attempt, Limb }
 import ./target { Target, gap }
 
@@ -21,8 +21,15 @@ type Kind = crossing | stopped | resting
 // A pose that may be the answer, and how far it is from the target and from the current pose.
 data Candidate { attempt: Attempt, kind: Kind, gap: F64, elbow_travel: F64, turning: F64 }
 
+// Whether its joints and its target are among this many links.
+pub spec fn Arm.fits(self, link_count: Int) -> Bool {
+  0 <= @shoulder < link_count and 0 <= @elbow < link_count and 0 <= @target.link < link_count
+}
+
 // Returns none if the limb has any other shape.
 pub fn Arm.of(limb: Limb) -> Arm? {
+  claim if result is some(arm) { arm.fits(limb.links.size) }
+
   [target] = limb.targets else return none
   [shoulder, elbow] = limb.turning_joints() else return none
   Arm { shoulder, elbow, target }
@@ -31,14 +38,14 @@ pub fn Arm.of(limb: Limb) -> Arm? {
 // Returns the valid pose that has the nearest elbow, or `start` if that's no closer to the target.
 // It's for an arm that isn't within tolerance yet.
 pub fn Arm.solve(self, limb: Limb, start: Attempt, tolerance: F64) -> Attempt {
-  proved require limb.allows(start.pose)
+  proved require @fits(limb.links.size) and limb.allows(start.pose)
   claim limb.allows(result.pose)
 
   // The best pose either has the elbow where the circles meet, or has a joint on a limit.
   candidates = @crossings(limb, start) + @on_limits(limb, start)
-  least = candidates.min_by(each => each.gap) else panic("there are always two crossings")
+  least = candidates.min_by(each => each.gap) else never
   best_gap = least.gap + @gap_rounding(start)
-  chosen = nearest(candidates, best_gap, tolerance) else panic("some candidate has the least gap")
+  chosen = nearest(candidates, best_gap, tolerance) else not_finite()
 
   // If the arm is as close as it can get already, then no elbow is nearer than the one it has.
   is_closer = chosen.gap + rounding * @scale(start) < gap(@target, start.positions)
@@ -78,24 +85,31 @@ fn nearest(candidates: [Candidate], best_gap: F64, tolerance: F64) -> Candidate?
 
 // Returns where the shoulder, the elbow and the hand are.
 fn Arm.points(self, attempt: Attempt) -> (Point, Point, Point) {
+  proved require @fits(attempt.pose.size)
+
   positions = attempt.positions
   (positions[@shoulder].start, positions[@elbow].start, positions[@target.link].tip)
 }
 
 fn Arm.scale(self, attempt: Attempt) -> F64 {
+  proved require @fits(attempt.pose.size)
+
   (shoulder, elbow, hand) = @points(attempt)
   shoulder.length() + distance(shoulder, elbow) + distance(elbow, hand)
 }
 
 // Returns how much two gaps may differ by rounding. An angle with many whole turns is less exact.
 fn Arm.gap_rounding(self, start: Attempt) -> F64 {
+  proved require @fits(start.pose.size)
+
   largest_angle = max(start.pose[@shoulder].abs(), start.pose[@elbow].abs())
   (rounding + min(4.0 * F64.epsilon() * largest_angle, 1.0)) * @scale(start)
 }
 
 // Returns the poses that aim for the two crossings, as far as the limits allow.
 fn Arm.crossings(self, limb: Limb, start: Attempt) -> List<Candidate> {
-  proved require limb.allows(start.pose)
+  proved require @fits(limb.links.size) and limb.allows(start.pose)
+  claim result.size == 2
   claim every each in result { limb.allows(each.attempt.pose) }
 
   @crossing_angles(start).map(angle => {
@@ -106,6 +120,8 @@ fn Arm.crossings(self, limb: Limb, start: Attempt) -> List<Candidate> {
 // Returns the two shoulder angles that put the elbow where the circles cross. If they don't cross,
 // both put it where they're closest. The first bends the elbow counterclockwise.
 fn Arm.crossing_angles(self, start: Attempt) -> [F64; 2] {
+  proved require @fits(start.pose.size)
+
   (shoulder, elbow, hand) = @points(start)
   current = start.pose[@shoulder]
   span = distance(shoulder, @target.at)
@@ -131,7 +147,7 @@ fn excess(a: F64, b: F64, third: F64) -> F64 { max(a + b - third, 0.0) }
 
 // Returns the best pose for each limit that a joint can rest on.
 fn Arm.on_limits(self, limb: Limb, start: Attempt) -> List<Candidate> {
-  proved require limb.allows(start.pose)
+  proved require @fits(limb.links.size) and limb.allows(start.pose)
   claim every each in result { limb.allows(each.attempt.pose) }
 
   var candidates = List<Candidate>()
@@ -150,6 +166,8 @@ fn Arm.on_limits(self, limb: Limb, start: Attempt) -> List<Candidate> {
 
 // Whether a joint is on a limit, and turning past it would bring the hand nearer to the target.
 fn Arm.is_stopped(self, limb: Limb, attempt: Attempt, joint: Int) -> Bool {
+  proved require @fits(limb.links.size) and limb.allows(attempt.pose) and limb.has_link(joint)
+
   hand = attempt.positions[@target.link].tip
   pull = angle_between(hand - attempt.positions[joint].start, @target.at - hand).sin()
   limit = if pull > 0.0 { limb.links[joint].max_angle } else { limb.links[joint].min_angle }
@@ -158,7 +176,8 @@ fn Arm.is_stopped(self, limb: Limb, attempt: Attempt, joint: Int) -> Bool {
 
 // Sets one joint, and turns the other to point the hand at the target.
 fn Arm.posed(self, limb: Limb, start: Attempt, joint: Int, angle: F64) -> Attempt {
-  proved require limb.allows(start.pose)
+  proved require limb.has_link(joint)
+  proved require @fits(limb.links.size) and limb.allows(start.pose)
   claim limb.allows(result.pose)
 
   other = if joint == @shoulder { @elbow } else { @shoulder }
@@ -166,6 +185,8 @@ fn Arm.posed(self, limb: Limb, start: Attempt, joint: Int, angle: F64) -> Attemp
 }
 
 fn Arm.candidate(self, start: Attempt, take attempt: Attempt, kind: Kind) -> Candidate {
+  proved require @fits(start.pose.size) and @fits(attempt.pose.size)
+
   Candidate {
     kind,
     gap: gap(@target, attempt.positions),
