@@ -14,7 +14,7 @@ import ./src/problem
 import ./src/rig
 import ./src/solution { lists_limits, report }
 import ./src/solver { solve_limbs }
-import ./src/target { total_squared_gap }
+import ./src/target { sum_of_squared_gaps, total_squared_gap }
 
 pub type Gap = solution.Gap
 pub type Link = link.Link
@@ -49,7 +49,7 @@ pub fn solve(rig: Rig, pose: [F64], targets: [Target], options: Options = Option
   claim if succeeds {
     identical(result.positions, rig.positions(result.angles))
       and result.has_true_gaps(targets, options.tolerance)
-      and identical(result.total_squared_gap, total_squared_gap(targets, result.positions))
+      and identical(result.total_squared_gap, sum_of_squared_gaps(targets, result.positions))
       and lists_limits(result.at_limit, rig, result.angles, options.locked)
   }
 
@@ -61,17 +61,20 @@ pub fn solve(rig: Rig, pose: [F64], targets: [Target], options: Options = Option
     }
   }
 
-  // The total squared gap never grows.
+  // The total squared gap never grows, and is never a NaN.
   claim if succeeds {
-    not (result.total_squared_gap > total_squared_gap(targets, rig.positions(pose)))
+    result.total_squared_gap <= sum_of_squared_gaps(targets, rig.positions(pose)) < F64.infinity()
   }
 
   check_input(rig, pose, targets, options)
 
   before = rig.positions(pose)
+  total_before = total_squared_gap(targets, before)
+  if not total_before.is_finite() { geometry.not_finite() }
+
   (angles, sweeps) = solve_limbs(rig, pose, before, targets, options)
   solved = report(rig, angles, targets, options, sweeps)
-  if solved.total_squared_gap <= total_squared_gap(targets, before) { return solved }
+  if solved.total_squared_gap <= total_before { return solved }
 
   // No limb's total grew, but this one is added up in another order. So rounding can make it
   // larger, if there was next to nothing to gain.

@@ -1,7 +1,7 @@
 // What a solve reports.
 import ./options { Options }
 import ./rig { Position, Rig, place }
-import ./target { Target, are_on_links, gap, total_squared_gap }
+import ./target { Target, are_on_links, gap, sum_of_squared_gaps, total_squared_gap }
 
 pub data Solution {
   // An angle for each link, which can be the current pose of the next solve.
@@ -38,7 +38,7 @@ pub fn report(
   claim identical(result.angles, old angles)
   claim identical(result.positions, place(rig.links, rig.parents, rig.mount(), result.angles))
   claim result.has_true_gaps(targets, options.tolerance)
-  claim identical(result.total_squared_gap, total_squared_gap(targets, result.positions))
+  claim identical(result.total_squared_gap, sum_of_squared_gaps(targets, result.positions))
   claim lists_limits(result.at_limit, rig, result.angles, options.locked)
 
   positions = place(rig.links, rig.parents, rig.mount(), angles)

@@ -17,6 +17,7 @@ pub fn gap(target: Target, positions: [Position]) -> F64 {
 
 pub fn total_squared_gap(targets: [Target], positions: [Position]) -> F64 {
   proved require are_on_links(targets, positions.size)
+  claim identical(result, sum_of_squared_gaps(targets, positions))
 
   var total = 0.0
   for target in targets {
@@ -25,4 +26,11 @@ pub fn total_squared_gap(targets: [Target], positions: [Position]) -> F64 {
   }
 
   total
+}
+
+pub spec fn sum_of_squared_gaps(targets: [Target], positions: [Position]) -> F64 {
+  target = targets.last() else return 0.0
+  link = positions.get(target.link) else return F64.nan()
+  length = (link.tip.x - target.at.x).hypot(link.tip.y - target.at.y)
+  sum_of_squared_gaps(targets[..targets.size - 1], positions) + length * length
 }

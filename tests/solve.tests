@@ -58,6 +58,17 @@ test "a gap that's too small to square is still a gap" {
   expect solution.gaps == [Gap { distance: 1e-200, is_reached: false }]
 }
 
+// Beside 1e16, a squared gap just under 1 rounds to nothing, and one just over 1 rounds to 2.
+test "a gain isn't taken if rounding would report it as a loss" {
+  rig = Rig.chain([free(0.0), free(1e3)])
+  near = [target(1, 1e3 + 0.99, 0.0), target(1, 1e3, 0.99)]
+  options = Options { locked: [0] }
+  expect solve(rig, [0.0, 0.0], near, options).gaps[0].distance > 1.0
+
+  solution = solve(rig, [0.0, 0.0], [target(0, 1e8, 0.0)] + near, options)
+  expect solution.total_squared_gap == 1e16 and solution.angles == [0.0, 0.0]
+}
+
 test "a pose with nothing to gain is left alone" {
   pose: List<F64> = [0.0, 0.0, 0.0]
   expect solve(rope(3), pose, []).angles == pose
