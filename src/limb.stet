@@ -80,7 +80,9 @@ pub fn Limb.spans(self) -> List<F64> {
 }
 
 pub fn Limb.turning_joints(self) -> List<Int> {
-  claim every index in result { @has_link(index) and @links[index].can_turn() }
+  claim every index in result { @has_link(index) }
+  claim every index, link in @links { result.has(index) == (link.min_angle < link.max_angle) }
+  claim every at in 1..result.size { result[at - 1] < result[at] }
 
   List.filled_by(@links.size, index => index).filter(index => @links[index].can_turn())
 }

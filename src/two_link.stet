@@ -28,7 +28,15 @@ pub spec fn Arm.fits(self, link_count: Int) -> Bool {
 
 // Returns none if the limb has any other shape.
 pub fn Arm.of(limb: Limb) -> Arm? {
-  claim if result is some(arm) { arm.fits(limb.links.size) }
+  claim (result is not none) == (limb.targets.size == 1 and limb.turning_joints().size == 2)
+  claim if result is some(arm) {
+    arm.fits(limb.links.size)
+      and arm.shoulder < arm.elbow
+      and identical(arm.target, limb.targets[0])
+      and every index, link in limb.links {
+        (link.min_angle < link.max_angle) == (index == arm.shoulder or index == arm.elbow)
+      }
+  }
 
   [target] = limb.targets else return none
   [shoulder, elbow] = limb.turning_joints() else return none
@@ -40,16 +48,67 @@ pub fn Arm.of(limb: Limb) -> Arm? {
 pub fn Arm.solve(self, limb: Limb, start: Attempt, tolerance: F64) -> Attempt {
   proved require @fits(limb.links.size) and limb.allows(start.pose)
   claim limb.allows(result.pose)
+  claim @has_nearer_elbow(limb, start, tolerance, result.pose)
+
+  (candidates, best_gap) = @search(limb, start)
+  chosen = nearest(candidates, best_gap, tolerance) else not_finite()
+  if @is_gain(chosen, start, tolerance) { chosen.attempt } else { start }
+}
+
+// The elbow rule. The pose is that of a valid candidate, and no valid one has its elbow nearer to
+// where it is now. But the arm stays as it is if that candidate neither reaches nor comes closer.
+pub spec fn Arm.has_nearer_elbow(
+  self,
+  limb: Limb,
+  start: Attempt,
+  tolerance: F64,
+  pose: [F64],
+) -> Bool {
+  if not (@fits(limb.links.size) and limb.allows(start.pose)) { return false }
+  if not (@search(limb, start) returns _) { return false }
+
+  (candidates, best_gap) = @search(limb, start)
+  any chosen in candidates {
+    chosen.is_valid(candidates, best_gap, tolerance)
+      and identical(
+        pose,
+        if @is_gain(chosen, start, tolerance) { chosen.attempt.pose } else { start.pose },
+      )
+      and every other in candidates {
+        @has_measured(limb, start, other)
+          and not (other.is_valid(candidates, best_gap, tolerance)
+            and other.elbow_travel < chosen.elbow_travel)
+      }
+  }
+}
+
+// Whether a candidate is within the limits, its gap is the hand's, and its travel is the elbow's.
+spec fn Arm.has_measured(self, limb: Limb, start: Attempt, candidate: Candidate) -> Bool {
+  limb.allows(candidate.attempt.pose)
+    and start.positions.get(@elbow) is some(before)
+    and candidate.attempt.positions.get(@elbow) is some(after)
+    and candidate.attempt.positions.get(@target.link) is some(hand)
+    and identical(candidate.elbow_travel, distance(after.start, before.start))
+    and identical(candidate.gap, distance(hand.tip, @target.at))
+}
+
+// Returns the poses that may be the answer, and the largest gap that counts as their least.
+fn Arm.search(self, limb: Limb, start: Attempt) -> (List<Candidate>, F64) {
+  proved require @fits(limb.links.size) and limb.allows(start.pose)
+  claim every each in result.0 { @has_measured(limb, start, each) }
 
   // The best pose either has the elbow where the circles meet, or has a joint on a limit.
   candidates = @crossings(limb, start) + @on_limits(limb, start)
   least = candidates.min_by(each => each.gap) else never
   best_gap = least.gap + @gap_rounding(start)
-  chosen = nearest(candidates, best_gap, tolerance) else not_finite()
+  (candidates, best_gap)
+}
 
-  // If the arm is as close as it can get already, then no elbow is nearer than the one it has.
-  is_closer = chosen.gap + rounding * @scale(start) < gap(@target, start.positions)
-  if is_closer or chosen.gap <= tolerance { chosen.attempt } else { start }
+// If the arm is as close as it can get already, then no elbow is nearer than the one it has.
+fn Arm.is_gain(self, chosen: Candidate, start: Attempt, tolerance: F64) -> Bool {
+  proved require @fits(start.pose.size)
+
+  chosen.gap <= tolerance or chosen.gap + rounding * @scale(start) < gap(@target, start.positions)
 }
 
 // A pose is valid if no other comes closer, or if it reaches and only a limit holds it back.
@@ -110,7 +169,7 @@ fn Arm.gap_rounding(self, start: Attempt) -> F64 {
 fn Arm.crossings(self, limb: Limb, start: Attempt) -> List<Candidate> {
   proved require @fits(limb.links.size) and limb.allows(start.pose)
   claim result.size == 2
-  claim every each in result { limb.allows(each.attempt.pose) }
+  claim every each in result { @has_measured(limb, start, each) }
 
   @crossing_angles(start).map(angle => {
     @candidate(start, @posed(limb, start, @shoulder, angle), :crossing)
@@ -148,7 +207,7 @@ fn excess(a: F64, b: F64, third: F64) -> F64 { max(a + b - third, 0.0) }
 // Returns the best pose for each limit that a joint can rest on.
 fn Arm.on_limits(self, limb: Limb, start: Attempt) -> List<Candidate> {
   proved require @fits(limb.links.size) and limb.allows(start.pose)
-  claim every each in result { limb.allows(each.attempt.pose) }
+  claim every each in result { @has_measured(limb, start, each) }
 
   var candidates = List<Candidate>()
   for joint in [@shoulder, @elbow] {
