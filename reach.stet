@@ -13,7 +13,7 @@ import ./src/options
 import ./src/problem
 import ./src/rig
 import ./src/solution { lists_limits, report }
-import ./src/solver { solve_limbs }
+import ./src/solver { keeps_limb_rules, solve_limbs }
 import ./src/target { sum_of_squared_gaps, total_squared_gap }
 
 pub type Gap = solution.Gap
@@ -59,6 +59,17 @@ pub fn solve(rig: Rig, pose: [F64], targets: [Target], options: Options = Option
       tip = result.positions[target.link].tip
       (tip.x - target.at.x).hypot(tip.y - target.at.y) <= options.tolerance
     }
+  }
+
+  // Each two-link limb takes the nearer elbow, and a limb that's within tolerance doesn't move.
+  // Those angles are returned unless their total squared gap is larger, and then nothing moves.
+  claim if succeeds {
+    start = rig.positions(pose)
+    found = solve_limbs(rig, pose, start, targets, options).0
+    is_no_worse =
+      sum_of_squared_gaps(targets, rig.positions(found)) <= sum_of_squared_gaps(targets, start)
+    keeps_limb_rules(rig, pose, start, targets, options, found)
+      and identical(result.angles, if is_no_worse { found } else { pose })
   }
 
   // The total squared gap never grows, and is never a NaN.

@@ -21,6 +21,26 @@ pub spec fn Branch.fits(self, link_count: Int) -> Bool {
     and are_on_links(@targets, @members.size)
 }
 
+// Whether the rig's angles put the members in this pose.
+pub spec fn Branch.has_pose(self, angles: [F64], pose: [F64]) -> Bool {
+  pose.size == @members.size and every member, index in @members {
+    0 <= index < angles.size and angles[index] == pose[member]
+  }
+}
+
+// No link is a member twice.
+pub spec fn are_separate(branches: [Branch]) -> Bool {
+  every a, first in branches {
+    every b, second in branches {
+      every i, index in first.members {
+        every j, other in second.members {
+          if index == other { a == b and i == j }
+        }
+      }
+    }
+  }
+}
+
 // Which branch a link is in, and which member of it.
 data Place { branch: Int, member: Int }
 
@@ -34,16 +54,29 @@ spec fn are_places_in(places: [Place?], branches: [Branch]) -> Bool {
   }
 }
 
+spec fn are_all_placed(branches: [Branch], places: [Place?], link_count: Int) -> Bool {
+  every at, branch in branches {
+    every member, index in branch.members {
+      index < link_count
+        and places.get(index) is some(some(place))
+        and place.branch == at
+        and place.member == member
+    }
+  }
+}
+
 // Leaves out links that lead to no target, and targets that no joint can move toward.
 pub fn split(links: [Link], parents: [Int?], targets: [Target]) -> List<Branch> {
   proved require is_tree(parents, links.size) and are_on_links(targets, links.size)
   claim every branch in result { branch.fits(links.size) }
+  claim are_separate(result)
 
   is_needed = leads_to_target(parents, targets)
   var branches = List<Branch>(), places = List<Place?>.filled(links.size, none)
   for index, link in links {
     invariant places.size == links.size and are_places_in(places, branches)
     invariant every each in branches { each.fits(links.size) }
+    invariant are_all_placed(branches, places, index)
 
     above = if parents[index] is some(parent) { places[parent] } else { none }
     if not is_needed[index] or (above is none and not link.can_turn()) { continue }
@@ -58,6 +91,7 @@ pub fn split(links: [Link], parents: [Int?], targets: [Target]) -> List<Branch> 
   for target in targets {
     invariant places.size == links.size and are_places_in(places, branches)
     invariant every each in branches { each.fits(links.size) }
+    invariant are_all_placed(branches, places, links.size)
 
     place = places[target.link] else continue
     branches[place.branch].targets.push(Target { link: place.member, at: target.at })

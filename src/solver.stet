@@ -1,5 +1,5 @@
 // Solves each limb of a rig, and puts their angles together.
-import ./branch { split }
+import ./branch { Branch, are_separate, split }
 import ./iterative
 import ./limb { Attempt, Limb }
 import ./link { Link, within_limits }
@@ -21,35 +21,89 @@ pub fn solve_limbs(
   proved require within_limits(rig.links, pose) and are_on_links(targets, rig.links.size)
   claim within_limits(rig.links, result.0)
   claim every index in options.locked { identical(result.0[index], pose[index]) }
+  claim keeps_limb_rules(rig, pose, positions, targets, options, result.0)
 
   links = with_locks(rig.links, pose, options.locked)
   var angles = copy pose, most_sweeps = 0
-  for branch in split(links, rig.parents, targets) {
+  branches = split(links, rig.parents, targets)
+  spec var poses = List<List<F64>>()
+  for done, branch in branches {
+    invariant poses.size == done
+    invariant every at in 0..done { branches[at].has_pose(angles, poses[at]) }
+    invariant every at in 0..done {
+      keeps_rules(Limb.new(rig, branches[at], links, pose, positions), options.tolerance, poses[at])
+    }
+
     limb = Limb.new(rig, branch, links, pose, positions)
     (best, sweeps) = solve_limb(limb, options)
     most_sweeps = max(most_sweeps, sweeps)
-    for member, index in branch.members {
-      // Limits alone would let a locked -0.0 come back as 0.0.
-      if links[index].can_turn() { angles[index] = best.pose[member] }
-    }
+    put_angles(edit angles, branch, links, best.pose)
+    spec poses = poses + [best.pose]
   }
 
   (angles, most_sweeps)
 }
 
+// Whether `angles` keep `keeps_rules` for each limb of the rig.
+pub spec fn keeps_limb_rules(
+  rig: Rig,
+  pose: [F64],
+  positions: [Position],
+  targets: [Target],
+  options: Options,
+  angles: [F64],
+) -> Bool {
+  require within_limits(rig.links, pose) and positions.size == pose.size
+  require are_on_links(targets, rig.links.size)
+  require every index in options.locked { rig.has_link(index) }
+
+  links = with_locks(rig.links, pose, options.locked)
+  every branch in split(links, rig.parents, targets) {
+    limb = Limb.new(rig, branch, links, pose, positions)
+    any limb_pose: List<F64> {
+      branch.has_pose(angles, limb_pose) and keeps_rules(limb, options.tolerance, limb_pose)
+    }
+  }
+}
+
+// A limb whose targets are all within tolerance doesn't move. Any other that has two joints and one
+// target takes the nearer elbow.
+spec fn keeps_rules(limb: Limb, tolerance: F64, pose: [F64]) -> Bool {
+  start = limb.attempt(limb.start)
+  if limb.is_solved_by(start, tolerance) { return identical(pose, limb.start) }
+
+  arm = Arm.of(limb) else return true
+  arm.has_nearer_elbow(limb, start, tolerance, pose)
+}
+
 fn solve_limb(limb: Limb, options: Options) -> (Attempt, Int) {
   claim limb.allows(result.0.pose)
-
-  // A limb whose targets are all within tolerance doesn't move.
-  claim if limb.is_solved_by(limb.attempt(limb.start), options.tolerance) {
-    identical(result.0.pose, limb.start)
-  }
+  claim keeps_rules(limb, options.tolerance, result.0.pose)
 
   start = limb.attempt(limb.start)
   if limb.is_solved_by(start, options.tolerance) { return (start, 0) }
   if Arm.of(limb) is some(arm) { return (arm.solve(limb, start, options.tolerance), 0) }
 
   iterative.solve(limb, start, options)
+}
+
+// Copies a limb's pose into the whole rig's.
+fn put_angles(edit angles: List<F64>, branch: Branch, links: [Link], pose: [F64]) {
+  proved require branch.fits(links.size) and are_separate([branch])
+  proved require within_limits(links, angles)
+  proved require within_limits(branch.members.map(index => links[index]), pose)
+  claim within_limits(links, angles) and branch.has_pose(angles, pose)
+  claim every index, link in links {
+    identical(angles[index], (old angles)[index]) or (link.can_turn() and branch.members.has(index))
+  }
+
+  for member, index in branch.members {
+    invariant within_limits(links, angles)
+    invariant every at in 0..member { angles[branch.members[at]] == pose[at] }
+
+    // Limits alone would let a locked -0.0 come back as 0.0.
+    if links[index].can_turn() { angles[index] = pose[member] }
+  }
 }
 
 fn with_locks(links: [Link], pose: [F64], locked: [Int]) -> List<Link> {
