@@ -48,6 +48,7 @@ pub fn solve(rig: Rig, pose: [F64], targets: [Target], options: Options = Option
   // The report is true of the angles, and a target is called reached only within tolerance.
   claim if succeeds {
     identical(result.positions, rig.positions(result.angles))
+      and rig.lays_out(result.angles, result.positions)
       and result.has_true_gaps(targets, options.tolerance)
       and identical(result.total_squared_gap, sum_of_squared_gaps(targets, result.positions))
       and lists_limits(result.at_limit, rig, result.angles, options.locked)

@@ -2,7 +2,7 @@
 import ./branch { Branch }
 import ./geometry { angle_between }
 import ./link { Link, within_limits }
-import ./rig { Position, Rig, is_tree, place }
+import ./rig { Position, Rig, is_layout, is_tree, place }
 import ./target { Target, are_on_links, gap, total_squared_gap }
 
 // A locked joint has both its limits at its angle here, so the solvers only deal with limits.
@@ -54,6 +54,7 @@ pub spec fn Limb.allows(self, pose: [F64]) -> Bool { within_limits(@links, pose)
 pub fn Limb.attempt(self, take pose: List<F64>) -> Attempt {
   proved require pose.size == @links.size
   claim identical(result.pose, old pose)
+  claim is_layout(result.positions, @links, @parents, @mount, result.pose)
 
   positions = place(@links, @parents, @mount, pose)
   squared_gap = total_squared_gap(@targets, positions)

@@ -90,6 +90,7 @@ pub fn Rig.has_link(self, index: Int) -> Bool { 0 <= index < @links.size }
 pub fn Rig.positions(self, pose: [F64]) -> List<Position> fails Problem {
   claim never panics
   claim succeeds == (pose.size == @links.size and pose.all(angle => angle.is_finite()))
+  claim if succeeds { @lays_out(pose, result) }
 
   @check_angles(pose)
   place(@links, @parents, @mount(), pose)
@@ -145,6 +146,7 @@ internal fn Rig.mount(self) -> Position {
 internal fn place(links: [Link], parents: [Int?], mount: Position, pose: [F64]) -> List<Position> {
   proved require is_tree(parents, links.size) and pose.size == links.size
   claim result.size == links.size
+  claim is_layout(result, links, parents, mount, pose)
 
   var positions = List<Position>()
   positions.reserve(links.size)
@@ -156,4 +158,28 @@ internal fn place(links: [Link], parents: [Int?], mount: Position, pose: [F64]) 
   }
 
   positions
+}
+
+// Each link starts at its parent's tip, turns from its direction by the angle, and has its length.
+pub spec fn is_layout(
+  positions: [Position],
+  links: [Link],
+  parents: [Int?],
+  mount: Position,
+  pose: [F64],
+) -> Bool {
+  is_tree(parents, links.size)
+    and positions.size == pose.size == links.size
+    and every index, position in positions {
+      parent = if parents[index] is some(above) { positions[above] } else { mount }
+      turn = vec2(pose[index].cos_full_range(), pose[index].sin_full_range())
+      identical(position.start, parent.tip)
+        and identical(position.direction, parent.direction.rotate(turn))
+        and identical(position.tip, position.start + position.direction * links[index].length)
+    }
+}
+
+pub spec fn Rig.lays_out(self, pose: [F64], positions: [Position]) -> Bool {
+  base = Position { start: @base, tip: @base, direction: vec2(1.0, 0.0) }
+  is_layout(positions, @links, @parents, base, pose)
 }

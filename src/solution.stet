@@ -79,11 +79,13 @@ pub spec fn Solution.has_true_gaps(self, targets: [Target], tolerance: F64) -> B
   }
 }
 
-// A joint is listed just if it isn't locked, and is on one of its limits but not both.
+// A joint is listed, once and in order, just if it isn't locked, and is on one limit but not both.
 pub spec fn lists_limits(listed: [Int], rig: Rig, angles: [F64], locked: [Int]) -> Bool {
-  (every index in listed { 0 <= index < rig.links.size }) and every index, link in rig.links {
-    angles.get(index) is some(angle)
-      and listed.has(index)
-        == (not locked.has(index) and (angle == link.min_angle) != (angle == link.max_angle))
-  }
+  (every at in 1..listed.size { listed[at - 1] < listed[at] })
+    and (every index in listed { 0 <= index < rig.links.size })
+    and every index, link in rig.links {
+      angles.get(index) is some(angle)
+        and listed.has(index)
+          == (not locked.has(index) and (angle == link.min_angle) != (angle == link.max_angle))
+    }
 }
