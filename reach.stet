@@ -7,6 +7,7 @@ pub module
 
 must only panic explicitly
 
+import ./src/branch { has_target_beyond }
 import ./src/geometry
 import ./src/link { within_limits }
 import ./src/options
@@ -43,6 +44,13 @@ pub fn solve(rig: Rig, pose: [F64], targets: [Target], options: Options = Option
 
   claim if succeeds {
     every index in options.locked { identical(result.angles[index], pose[index]) }
+  }
+
+  // So does a joint that has no target beyond it.
+  claim if succeeds {
+    every index, angle in pose {
+      has_target_beyond(rig.parents, targets, index) or identical(result.angles[index], angle)
+    }
   }
 
   // The report is true of the angles, and a target is called reached only within tolerance.

@@ -71,12 +71,27 @@ pub fn split(links: [Link], parents: [Int?], targets: [Target]) -> List<Branch> 
   claim every branch in result { branch.fits(links.size) }
   claim are_separate(result)
 
+  // A joint that can turn is solved for just if that could move a tip that has a target.
+  claim every index, link in links {
+    if link.can_turn() {
+      (any branch in result { branch.members.has(index) })
+        == has_target_beyond(parents, targets, index)
+    }
+  }
+
   is_needed = leads_to_target(parents, targets)
   var branches = List<Branch>(), places = List<Place?>.filled(links.size, none)
   for index, link in links {
     invariant places.size == links.size and are_places_in(places, branches)
     invariant every each in branches { each.fits(links.size) }
     invariant are_all_placed(branches, places, index)
+    invariant every at, each in places {
+      if each is none {
+        at >= index or not (is_needed[at] and links[at].can_turn())
+      } else {
+        is_needed[at]
+      }
+    }
 
     above = if parents[index] is some(parent) { places[parent] } else { none }
     if not is_needed[index] or (above is none and not link.can_turn()) { continue }
@@ -103,12 +118,34 @@ pub fn split(links: [Link], parents: [Int?], targets: [Target]) -> List<Branch> 
 // Says of each link whether there's a target on it or beyond it.
 fn leads_to_target(parents: [Int?], targets: [Target]) -> List<Bool> {
   proved require is_tree(parents, parents.size) and are_on_links(targets, parents.size)
+  claim result.size == parents.size
+  claim every index, does_lead in result { does_lead == has_target_beyond(parents, targets, index) }
 
   var leads = List.filled(parents.size, false)
   for target in targets { leads[target.link] = true }
   for index, parent in reverse parents {
+    invariant leads.size == parents.size
+    invariant every link in index..parents.size {
+      leads[link] == has_target_beyond(parents, targets, link)
+    }
+
+    invariant every link in 0..index {
+      leads[link]
+        == ((any target in targets { target.link == link }) or any child in index..parents.size {
+          parents[child] == link and has_target_beyond(parents, targets, child)
+        })
+    }
+
     if leads[index] and parent is some(above) { leads[above] = true }
   }
 
   leads
+}
+
+pub spec fn has_target_beyond(parents: [Int?], targets: [Target], link: Int) -> Bool {
+  decreases max(parents.size - link, 0)
+
+  (any target in targets { target.link == link }) or any child, parent in parents {
+    child > link and parent == link and has_target_beyond(parents, targets, child)
+  }
 }

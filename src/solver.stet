@@ -1,5 +1,5 @@
 // Solves each limb of a rig, and puts their angles together.
-import ./branch { Branch, are_separate, split }
+import ./branch { Branch, are_separate, has_target_beyond, split }
 import ./iterative
 import ./limb { Attempt, Limb }
 import ./link { Link, within_limits }
@@ -21,6 +21,10 @@ pub fn solve_limbs(
   proved require within_limits(rig.links, pose) and are_on_links(targets, rig.links.size)
   claim within_limits(rig.links, result.0)
   claim every index in options.locked { identical(result.0[index], pose[index]) }
+  claim every index, angle in pose {
+    has_target_beyond(rig.parents, targets, index) or identical(result.0[index], angle)
+  }
+
   claim keeps_limb_rules(rig, pose, positions, targets, options, result.0)
 
   links = with_locks(rig.links, pose, options.locked)
