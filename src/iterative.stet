@@ -32,7 +32,7 @@ pub fn solve(limb: Limb, take start: Attempt, options: Options) -> (Attempt, Int
     to_beat = best.squared_gap * (1.0 - least_nudge_gain)
     if sweeps_left == 0 or to_beat <= floor or limb.is_solved_by(best, options.tolerance) { break }
 
-    nudged = limb.attempt(nudge(limb, best.pose, size, edit rng))
+    nudged = limb.unwound(nudge(limb, best.pose, size, edit rng))
     found = descend(limb, nudged, options.tolerance, edit sweeps_left)
     if found.squared_gap < to_beat { best = found }
     size = min(2.0 * size, pi)

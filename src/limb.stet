@@ -88,6 +88,16 @@ pub fn Limb.turning_joints(self) -> List<Int> {
   List.filled_by(@links.size, index => index).filter(index => @links[index].can_turn())
 }
 
+// Tries a pose, but without any whole turn that a joint has gained since the start.
+pub fn Limb.unwound(self, pose: [F64]) -> Attempt {
+  proved require pose.size == @links.size
+  claim @allows(result.pose)
+
+  @attempt(List.filled_by(pose.size, index => {
+    @links[index].closest_angle(pose[index], near: @start[index])
+  }))
+}
+
 // Turns one joint as near to an angle as its limits allow.
 pub fn Limb.with_angle(self, from: Attempt, joint: Int, angle: F64) -> Attempt {
   proved require @has_link(joint)

@@ -20,6 +20,10 @@ test "rounding neither lifts a joint off its limit nor sends it the long way rou
   expect hinge(0.0, 7.0).closest_angle(each(1e-16, -1e-16), near: 1.0) == 0.0
 }
 
+test "an angle that's just inside a limit isn't put on it" {
+  expect hinge(0.0, 7.0).closest_angle(1e-13, near: 1.0) == 1e-13
+}
+
 test "angles whose difference would overflow still give an allowed one" {
   link = hinge(-F64.infinity(), F64.max_value())
   expect link.allows(link.closest_angle(F64.max_value(), near: -F64.max_value()))

@@ -28,7 +28,7 @@ pub fn stretch(limb: Limb, from: Attempt) -> Attempt? {
     if distance(limb.mount.tip, tip) > span { low = middle } else { high = middle }
   }
 
-  limb.aimed(limb.blend(straight, from.pose, low), 0, target)
+  limb.aimed(limb.unwound(limb.blend(straight, from.pose, low).pose), 0, target)
 }
 
 // Returns the pose with every joint after the first as straight as its limits allow.

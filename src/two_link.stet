@@ -184,12 +184,13 @@ fn Arm.crossing_angles(self, start: Attempt) -> [F64; 2] {
   (shoulder, elbow, hand) = @points(start)
   current = start.pose[@shoulder]
   span = distance(shoulder, @target.at)
+  upper_arm = distance(shoulder, elbow)
 
-  // Circles with the same center are equally close all the way round, so the elbow can stay.
-  if span <= rounding * @scale(start) { return [current, current] }
+  // If the circles have the same center, or the first is a point, then the shoulder can stay.
+  if min(span, upper_arm) <= rounding * @scale(start) { return [current, current] }
 
   aimed = current + angle_between(elbow - shoulder, @target.at - shoulder)
-  spread = corner_angle(distance(shoulder, elbow), span, opposite: distance(elbow, hand))
+  spread = corner_angle(upper_arm, span, opposite: distance(elbow, hand))
   [aimed - spread, aimed + spread]
 }
 

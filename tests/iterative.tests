@@ -118,3 +118,38 @@ test "damping doesn't freeze a tree with very many arms" {
     List.filled_by(100_000, i => target(rig.add(free(1.0), 0), 1.0 + F64(i).cos(), F64(i).sin()))
   expect solve(rig, List.filled(100_001, 0.0), targets, Options { tolerance: 1e-3 }).is_reached()
 }
+
+// Returns a target that's at least 90% of a rope's length away, so that a stretch may be tried.
+fn far_target(edit rng: random.Rng, size: Int) -> Target {
+  span = F64(size) * (1.0 - 0.1 * rng.float().powi(3))
+  heading = pi * rng.normal()
+  target(size - 1, span * heading.cos(), span * heading.sin())
+}
+
+fn expect_short_turns(seed: u32) {
+  var rng = random.new(seed)
+  for _ in 0..10 {
+    pose = List.filled_by(rng.between(2, 6), _ => 10.0 * rng.normal())
+    options = Options { tolerance: 1e-9, max_sweeps: rng.below(200) }
+    solution = solve(rope(pose.size), pose, [far_target(edit rng, pose.size)], options)
+    expect (every joint, angle in solution.angles { angle.is_near(pose[joint], pi + 1e-12) })
+  }
+}
+
+test "a free joint never goes the long way round" (seed: u32) { expect_short_turns(seed) }
+
+test "a stretch doesn't send a free joint the long way round" { expect_short_turns(10) }
+
+test "a stretch never makes the gap grow" (seed: u32) {
+  var rng = random.new(seed)
+  for _ in 0..10 {
+    pose = List.filled_by(5, _ => 0.5 * rng.normal())
+    rig = Rig.chain(
+      pose.map(angle => hinge(1.0, angle - 2.0 * rng.float(), angle + 2.0 * rng.float()))
+    )
+    targets = [far_target(edit rng, 5)]
+    before = solve(rig, pose, targets, Options { max_sweeps: 40 })
+    expect solve(rig, pose, targets, Options { max_sweeps: 41 }).total_squared_gap
+      <= before.total_squared_gap
+  }
+}

@@ -43,3 +43,19 @@ test "a limb that's within tolerance doesn't move, even while another does" {
   moved = solve(rig, pose, targets, Options { tolerance: gap.nextafter(0.0) })
   expect moved.is_reached() and moved.angles[..size] != pose[..size]
 }
+
+test "each limb is solved as it would be alone, whatever the order of links and targets" {
+  var rig = rope(1)
+  for parent in [0, 0, 1, 2, 3] { _ = rig.add(free(1.0), parent) }
+
+  pose = List.filled(6, 0.5)
+  options = Options { locked: [0] }
+  (fixed, long, short) = (target(0, 9.0, 9.0), target(5, 2.0, -1.0), target(4, 0.0, 1.5))
+  together = solve(rig, pose, each([fixed, long, short], [short, fixed, long]), options)
+  long_alone = solve(rig, pose, [long], options)
+  short_alone = solve(rig, pose, [short], options)
+  expect long_alone.is_reached() and short_alone.is_reached()
+  expect [1, 3, 5].all(joint => together.angles[joint] == long_alone.angles[joint])
+  expect [2, 4].all(joint => together.angles[joint] == short_alone.angles[joint])
+  expect together.sweeps == long_alone.sweeps
+}

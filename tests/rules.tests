@@ -1,4 +1,5 @@
 // The rules in NOTES.md, on random rigs, against a plain model that shares no code with the solver.
+import math { pi }
 import random { Rng }
 import reach { Link, Options, Point, Rig, Solution, Target, solve }
 import vectors { vec2 }
@@ -57,6 +58,8 @@ fn expect_joints_obey(puzzle: Puzzle, solution: Solution) {
   for index, link in puzzle.rig.links {
     angle = solution.angles[index]
     expect angle.is_finite() and link.min_angle <= angle <= link.max_angle
+    if link == free(link.length) { expect angle.is_near(puzzle.pose[index], pi + 1e-12) }
+
     if puzzle.options.locked.has(index) {
       expect angle.bits() == puzzle.pose[index].bits()
     } else if (angle == link.min_angle) != (angle == link.max_angle) {
@@ -121,7 +124,7 @@ fn extreme_puzzle(edit rng: Rng) -> Puzzle {
   Puzzle { rig, pose, targets: [target], options: Options { tolerance: 0.0, max_sweeps: 100 } }
 }
 
-test "the most extreme numbers that are accepted cause no panic and no NaN" (seed: u32) {
+fn expect_extremes_are_handled(seed: u32) {
   var rng = random.new(seed)
   for _ in 0..50 {
     puzzle = extreme_puzzle(edit rng)
@@ -129,4 +132,12 @@ test "the most extreme numbers that are accepted cause no panic and no NaN" (see
     expect_joints_obey(puzzle, solution)
     expect solution.total_squared_gap.is_finite()
   }
+}
+
+test "the most extreme numbers that are accepted cause no panic and no NaN" (seed: u32) {
+  expect_extremes_are_handled(seed)
+}
+
+test "a nudge that no sweep improves doesn't send a free joint the long way round" {
+  expect_extremes_are_handled(2_818_988_014)
 }

@@ -43,6 +43,10 @@ test "a gap that equals the tolerance is reached, and any more isn't" {
   expect not solve(rope(1), [0.0], targets, Options { tolerance: 0.5.nextafter(0.0) }).is_reached()
 }
 
+test "the options have the defaults that the README gives" {
+  expect Options {} == Options { tolerance: 1e-6, locked: [], max_sweeps: 2000, max_nudges: 24 }
+}
+
 test "a solution isn't reached if any one of its targets is missed" {
   missed = each(0..3)
   targets =

@@ -22,6 +22,16 @@ test "a tie goes to the least turning, and then to a counterclockwise elbow" {
   expect solve(arm(), [0.0, each(0.0, 0.1)], targets).angles[1].is_near(pi / 2.0, 1e-14)
 }
 
+test "the turning that breaks a tie includes the shoulder's" {
+  rig = Rig.chain([free(0.0), hinge(1.0, -1.5, 1.5)])
+  angles = solve(rig, [0.0, 0.0], [target(1, 0.3, 0.3)]).angles
+  expect (angles[0].abs() + angles[1].abs()).is_near(pi / 4.0, 1e-14)
+
+  // Here the elbow would turn less by bending clockwise, but the shoulder would go the long way.
+  blocked = Rig.chain([hinge(3.0, -7.0, 0.0), free(4.0)])
+  expect solve(blocked, [0.0, -0.1], [target(1, 5.0, 0.0)]).angles[1].is_near(pi / 2.0, 1e-14)
+}
+
 test "the farther crossing is used if a limit rules out the nearer" {
   links = each([free(3.0), hinge(4.0, 0.0, 3.0)], [hinge(3.0, -1.0, 0.6), free(4.0)])
   solution = solve(Rig.chain(links), [0.5, 0.0], [target(1, 5.0, 0.0)])
@@ -56,6 +66,38 @@ test "a loose tolerance doesn't stop an elbow short of a crossing on its own sid
   rig = Rig.chain([free(3.0), hinge(4.0, each(0.0, 0.1), 3.0)])
   solution = solve(rig, [1.0, 1.0], [target(1, 6.9, 0.0)], Options { tolerance: each(0.2, 2.0) })
   expect solution.gaps[0].distance < 1e-14
+}
+
+test "a near elbow that misses by very little still loses to one that reaches" {
+  rig = Rig.chain([free(3.0), hinge(4.0, -pi / 2.0 + 1e-11, 3.0)])
+  expect solve(rig, [0.8, -1.4], [target(1, 5.0, 0.0)], Options { tolerance: 1e-12 }).is_reached()
+}
+
+test "a straight elbow bends, even if staying on its limit would be within tolerance" {
+  rig = Rig.chain([free(3.0), each(hinge(4.0, 0.0, 3.0), hinge(4.0, -3.0, 0.0))])
+  pose = [each(1.0, -1.0), 0.0]
+  solution = solve(rig, pose, [target(1, 6.9, 0.0)], Options { tolerance: 0.2 })
+  expect solution.gaps[0].distance < 1e-14
+}
+
+test "a gain that's as small as rounding is taken if it reaches the target" {
+  pose = solve(arm(), [0.8, -1.4], [target(1, 5.0, 0.0)]).angles
+  expect solve(arm(), pose, [target(1, 5.0, 4e-14)], Options { tolerance: 1e-14 }).is_reached()
+}
+
+test "rounding doesn't flip the elbow of an arm that's far from the origin" {
+  var rig = arm()
+  rig.move_base(vec2(1e6, 1e6))
+  goal = target(1, 1e6 + 4.0, 1e6 + F64(each(1..=20)) / 7.0)
+  expect solve(rig, [1.5, -1.0], [goal], Options { tolerance: 0.0 }).angles[1] < 0.0
+}
+
+test "a limit that's many turns from 0 still stops a near elbow" {
+  turns = tau * F64(each(1..=200))
+  rig = Rig.chain([free(3.0), hinge(4.0, turns - 1.568, turns + 3.0)])
+  solution =
+    solve(rig, [0.8, turns + each(2.1, 2.9)], [target(1, 5.0, 0.0)], Options { tolerance: 0.01 })
+  expect solution.angles[0].is_near(0.92551, 1e-5) and solution.at_limit == [1]
 }
 
 test "rounding doesn't flip the elbow of an arm that has made many turns" {
