@@ -21,6 +21,13 @@ pub spec fn Branch.fits(self, link_count: Int) -> Bool {
     and are_on_links(@targets, @members.size)
 }
 
+// Whether each member but the first hangs from the same link as it does in the rig.
+spec fn Branch.keeps_parents(self, parents: [Int?]) -> Bool {
+  @fits(parents.size) and every member, index in @members {
+    if @parents[member] is some(above) { parents[index] == @members[above] } else { member == 0 }
+  }
+}
+
 // Whether the rig's angles put the members in this pose.
 pub spec fn Branch.has_pose(self, angles: [F64], pose: [F64]) -> Bool {
   pose.size == @members.size and every member, index in @members {
@@ -69,6 +76,7 @@ spec fn are_all_placed(branches: [Branch], places: [Place?], link_count: Int) ->
 pub fn split(links: [Link], parents: [Int?], targets: [Target]) -> List<Branch> {
   proved require is_tree(parents, links.size) and are_on_links(targets, links.size)
   claim every branch in result { branch.fits(links.size) }
+  claim every branch in result { branch.keeps_parents(parents) }
   claim are_separate(result)
 
   // A joint that can turn is solved for just if that could move a tip that has a target.
@@ -83,7 +91,7 @@ pub fn split(links: [Link], parents: [Int?], targets: [Target]) -> List<Branch> 
   var branches = List<Branch>(), places = List<Place?>.filled(links.size, none)
   for index, link in links {
     invariant places.size == links.size and are_places_in(places, branches)
-    invariant every each in branches { each.fits(links.size) }
+    invariant every each in branches { each.keeps_parents(parents) }
     invariant are_all_placed(branches, places, index)
     invariant every at, each in places {
       if each is none {
@@ -105,7 +113,7 @@ pub fn split(links: [Link], parents: [Int?], targets: [Target]) -> List<Branch> 
 
   for target in targets {
     invariant places.size == links.size and are_places_in(places, branches)
-    invariant every each in branches { each.fits(links.size) }
+    invariant every each in branches { each.keeps_parents(parents) }
     invariant are_all_placed(branches, places, links.size)
 
     place = places[target.link] else continue
