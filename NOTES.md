@@ -23,8 +23,12 @@
   no target beyond it.
 - The elbow rule is for two-link limbs. An arm on a spine that can turn is a longer limb, unless the
   spine is locked.
-- Of two elbows that are equally near and need equal turning, the counterclockwise bend wins.
+- Of two elbows that are equally near and need equal turning, the counterclockwise bend wins. That's
+  for exact ties, so rounding may settle one first.
 - A two-link limb that can't reach takes the pose with the least gap, even if that flips its elbow.
+  It doesn't move for a gain that's only rounding.
+- If rounding would make the total squared gap grow, then no limb moves at all. So a gap may be left
+  if it's some hundred million times smaller than the largest in the same solve.
 - Angles aren't wrapped into one turn. A joint keeps the whole turns that it had, and goes the long
   way round only if a limit blocks the short way.
 - A joint counts as at its limit if it ends there, even if it started there. One that's locked, or

@@ -55,9 +55,12 @@ may jump to a different pose that comes closer. A low `max_nudges` makes that ra
 
 ## How well it does
 A limb with one target and just two joints that can turn is solved directly, by intersecting
-circles. Any other is solved by turning one joint at a time. That's a search, so "not reached"
-doesn't show that no pose could reach. Tips that share a joint settle for the least total squared
-gap, so an impossible target can pull another tip off its own.
+circles. Of its two elbow positions, it takes the one nearer the current elbow. If a limit stops
+that one short of the target, it's still taken so long as the gap is within the tolerance.
+
+Any other limb is solved by turning one joint at a time. That's a search, so "not reached" doesn't
+show that no pose could reach. Tips that share a joint settle for the least total squared gap, so an
+impossible target can pull another tip off its own.
 
 bench/main.stet starts from random poses, with random targets that can all be reached:
 
@@ -72,20 +75,43 @@ bench/main.stet starts from random poses, with random targets that can all be re
 A chain of a million links takes about 5 seconds.
 
 ## What's proved
-For every call of `solve` that returns:
-- Every angle is finite and within its limits, and locked joints come back exactly as given.
-- Each gap is the distance from the reported tip to its target, and it's called reached exactly when
-  that's within the tolerance.
-- The positions are what `rig.positions` gives for the returned angles.
-- `at_limit` has exactly the joints that can turn and are on a limit.
+The proofs are about floating-point numbers as the program works them out, and not exact geometry.
+
+**Every `Rig`** is a tree of valid links, with each parent before its child. `add` and `move_base`
+refuse exactly the bad input, and then change nothing. `chain` hangs each link from the one before,
+and `clamp` moves just the angles that are past a limit. None of these panics, and nor does
+`positions` or `check_pose`.
+
+**Every call of `solve`** ends, and can only panic at the check for NaNs below, or by running out of
+memory. Unless it does:
 - It fails only for bad input, and always does for that (`is_valid_input` in reach.stet).
+- Every angle is finite and within its limits. A joint that's locked, or has no target beyond it,
+  comes back exactly as given.
+- Each link starts at its parent's tip, is turned from it by the returned angle, and has its length.
+- Each gap is the distance from the reported tip to its target, and it's called reached exactly when
+  that's within the tolerance. `is_reached()` is true exactly when every gap is.
+- `total_squared_gap` is the sum of the gaps' squares.
+- `at_limit` has exactly the joints that can turn and are on a limit, in order.
 
-It's also proved that, of the elbow positions that were found and judged close enough, the one
-nearest the current elbow is picked. Finding and measuring them is only tested.
+Two more rules are proved of `solve`, but a limb at a time, and by the limb's own measurements:
+- A limb whose targets are all within tolerance doesn't move.
+- Of the poses that a two-link limb finds and judges valid, it takes the one whose elbow is nearest
+  the current elbow, whatever locked links lie between its joints. It stays put if that pose neither
+  reaches nor comes closer by more than rounding, or if the check on the total undoes the solve.
 
-**Checked on every call:** the total squared gap doesn't grow. `solve` compares its answer with the
-pose that it was given, and returns that pose if rounding made the answer worse.
+Those two proofs stop short of showing that a limb is given the right targets and the right place to
+hang from, that the poses found include both elbows, and that the right ones are judged valid.
 
-**Only tested:** that positions and the total are geometrically right (against a plain model), that
-a two-link limb gets its best pose (against a grid search), that longer limbs reach their targets
-and escape straight lines, and that no accepted input causes a panic or a NaN.
+**Checked on every call,** with a proof that the check can't be skipped:
+- The total squared gap doesn't grow, and isn't a NaN. `solve` compares its answer with the pose
+  that it was given, and returns that pose unless the answer's total is no larger.
+- No angle or total that's returned is infinite or a NaN. The prover can't follow sines and cosines,
+  so the package has one `panic`, for an angle or a starting total that isn't finite.
+
+**Only tested:**
+- Everything that those two proofs stop short of, and how a tie between elbows is broken. Two-link
+  limbs are compared with searches that try many poses.
+- That no accepted input reaches the panic, even with the most extreme numbers.
+- That rounding keeps positions close to those of a plain model.
+- That longer limbs reach their targets and escape straight lines.
+- That a free joint turns the short way round, and that `sweeps` stays within `max_sweeps`.
