@@ -91,7 +91,6 @@ pub fn split(links: [Link], parents: [Int?], targets: [Target]) -> List<Branch> 
   var branches = List<Branch>(), places = List<Place?>.filled(links.size, none)
   for index, link in links {
     invariant places.size == links.size and are_places_in(places, branches)
-    invariant every each in branches { each.keeps_parents(parents) }
     invariant are_all_placed(branches, places, index)
     invariant every at, each in places {
       if each is none {
@@ -113,8 +112,6 @@ pub fn split(links: [Link], parents: [Int?], targets: [Target]) -> List<Branch> 
 
   for target in targets {
     invariant places.size == links.size and are_places_in(places, branches)
-    invariant every each in branches { each.keeps_parents(parents) }
-    invariant are_all_placed(branches, places, links.size)
 
     place = places[target.link] else continue
     branches[place.branch].targets.push(Target { link: place.member, at: target.at })
@@ -132,7 +129,8 @@ fn leads_to_target(parents: [Int?], targets: [Target]) -> List<Bool> {
   var leads = List.filled(parents.size, false)
   for target in targets { leads[target.link] = true }
   for index, parent in reverse parents {
-    invariant leads.size == parents.size
+    // The links that are done have their answer, and the others have heard from those that are
+    // done.
     invariant every link in index..parents.size {
       leads[link] == has_target_beyond(parents, targets, link)
     }

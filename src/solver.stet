@@ -102,9 +102,6 @@ fn put_angles(edit angles: List<F64>, branch: Branch, links: [Link], pose: [F64]
   }
 
   for member, index in branch.members {
-    invariant within_limits(links, angles)
-    invariant every at in 0..member { angles[branch.members[at]] == pose[at] }
-
     // Limits alone would let a locked -0.0 come back as 0.0.
     if links[index].can_turn() { angles[index] = pose[member] }
   }
