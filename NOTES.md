@@ -29,6 +29,9 @@
   It doesn't move for a gain that's only rounding.
 - If rounding would make the total squared gap grow, then no limb moves at all. So a gap may be left
   if it's some hundred million times smaller than the largest in the same solve.
+- Gaps that are over 500 times smaller than the largest in their limb are also swept and nudged by
+  themselves. Those sweeps count toward the limb's `max_sweeps`.
+- If the sweeps run out during a nudge, it isn't kept at the cost of a target that was reached.
 - Angles aren't wrapped into one turn. A joint keeps the whole turns that it had, and goes the long
   way round only if a limit blocks the short way.
 - A joint counts as at its limit if it ends there, even if it started there. One that's locked, or

@@ -60,7 +60,8 @@ that one short of the target, it's still taken so long as the gap is within the 
 
 Any other limb is solved by turning one joint at a time. That's a search, so "not reached" doesn't
 show that no pose could reach. Tips that share a joint settle for the least total squared gap, so an
-impossible target can pull another tip off its own.
+impossible target can pull another tip off its own. It only does so by moving the joints that they
+share, and the other tip's own joints still make up for that if they can.
 
 bench/main.stet starts from random poses, with random targets that can all be reached:
 
@@ -113,5 +114,5 @@ hang from, that the poses found include both elbows, and that the right ones are
   limbs are compared with searches that try many poses.
 - That no accepted input reaches the panic, even with the most extreme numbers.
 - That rounding keeps positions close to those of a plain model.
-- That longer limbs reach their targets and escape straight lines.
+- That longer limbs reach their targets and escape straight lines, even beside a hopeless target.
 - That a free joint turns the short way round, and that `sweeps` stays within `max_sweeps`.

@@ -121,7 +121,7 @@ pub fn split(links: [Link], parents: [Int?], targets: [Target]) -> List<Branch> 
 }
 
 // Says of each link whether there's a target on it or beyond it.
-fn leads_to_target(parents: [Int?], targets: [Target]) -> List<Bool> {
+pub fn leads_to_target(parents: [Int?], targets: [Target]) -> List<Bool> {
   proved require is_tree(parents, parents.size) and are_on_links(targets, parents.size)
   claim result.size == parents.size
   claim every index, does_lead in result { does_lead == has_target_beyond(parents, targets, index) }

@@ -7,6 +7,7 @@ import ./descent { descend }
 import ./geometry { distance }
 import ./limb { Attempt, Limb }
 import ./options { Options }
+import ./target { gap }
 
 // A nudged pose has to win by this share, so that a limb doesn't jump between equally good poses.
 const least_nudge_gain = 1e-6
@@ -14,14 +15,18 @@ const least_nudge_gain = 1e-6
 // About how far the first nudge bends a whole limb. Nudges then double, up to half a turn a joint.
 const first_bend = 0.6
 
+// A gap is small if it's under this share of the largest. Closing one that's any bigger gains
+// enough for a nudge to win.
+const small_gap = 0.002
+
 // Returns the best pose that it found, and the number of sweeps that it made.
 pub fn solve(limb: Limb, take start: Attempt, options: Options) -> (Attempt, Int) {
   proved require limb.allows(start.pose)
   claim limb.allows(result.0.pose)
 
   var sweeps_left = options.max_sweeps
-  var best = descend(limb, start, options.tolerance, edit sweeps_left)
-  floor = least_squared_gap(limb)
+  first = descend(limb, start, options.tolerance, edit sweeps_left)
+  var best = close_small_gaps(limb, first, options.tolerance, edit sweeps_left)
 
   // The seed is fixed, so that the same call always gives the same pose.
   var rng = random.new(1)
@@ -29,16 +34,82 @@ pub fn solve(limb: Limb, take start: Attempt, options: Options) -> (Attempt, Int
   // Random turns add up as the square root of their number.
   var size = first_bend / F64(limb.links.size).sqrt()
   for _ in 0..options.max_nudges {
-    to_beat = best.squared_gap * (1.0 - least_nudge_gain)
-    if sweeps_left == 0 or to_beat <= floor or limb.is_solved_by(best, options.tolerance) { break }
+    if limb.is_solved_by(best, options.tolerance) { break }
 
-    nudged = limb.unwound(nudge(limb, best.pose, size, edit rng))
-    found = descend(limb, nudged, options.tolerance, edit sweeps_left)
-    if found.squared_gap < to_beat { best = found }
+    // The whole limb is nudged, and then each part that has smaller gaps than the one before.
+    sweeps_before = sweeps_left
+    var part = copy limb
+    for _ in limb.targets {
+      invariant part.is_part_of(limb) and part.allows(best.pose)
+
+      best =
+        shake(part, part.attempt(best.pose), size, options.tolerance, edit rng, edit sweeps_left)
+      part = part.with_small_gaps(best, small_gap) else break
+    }
+
+    best = limb.attempt(best.pose)
+    if sweeps_left == sweeps_before { break }  // Nothing was worth a nudge.
     size = min(2.0 * size, pi)
   }
 
   (best, options.max_sweeps - sweeps_left)
+}
+
+// Nudges the joints and sweeps again. Returns `best` unless that turns out better.
+fn shake(
+  limb: Limb,
+  take best: Attempt,
+  size: F64,
+  tolerance: F64,
+  edit rng: random.Rng,
+  edit sweeps_left: Size,
+) -> Attempt {
+  proved require limb.allows(best.pose)
+  claim limb.allows(result.pose)
+
+  to_beat = best.squared_gap * (1.0 - least_nudge_gain)
+  if sweeps_left == 0 or limb.is_solved_by(best, tolerance) or to_beat <= least_squared_gap(limb) {
+    return best
+  }
+
+  nudged = limb.unwound(nudge(limb, best.pose, size, edit rng))
+  found = descend(limb, nudged, tolerance, edit sweeps_left)
+  if not found.squared_gap < to_beat { return best }
+
+  // If the sweeps ran out, then a target that it misses may only be unfinished.
+  closed = close_small_gaps(limb, found, tolerance, edit sweeps_left)
+  if sweeps_left == 0 and loses_target(limb, best, closed, tolerance) { best } else { closed }
+}
+
+// Sweeps are judged by their share of the total, so a large gap hides what they do for a small one.
+// This goes on sweeping for the small gaps alone, and then for any that are small beside those.
+fn close_small_gaps(
+  limb: Limb,
+  take from: Attempt,
+  tolerance: F64,
+  edit sweeps_left: Size,
+) -> Attempt {
+  proved require limb.allows(from.pose)
+  claim limb.allows(result.pose)
+
+  if limb.is_solved_by(from, tolerance) { return from }
+
+  var part = copy limb, best = from
+  for _ in limb.targets {
+    invariant part.is_part_of(limb) and part.allows(best.pose)
+
+    part = part.with_small_gaps(best, small_gap) else break
+    best = descend(part, part.attempt(best.pose), tolerance, edit sweeps_left)
+  }
+
+  limb.attempt(best.pose)
+}
+
+// Whether any target is reached before, and not after.
+fn loses_target(limb: Limb, before: Attempt, after: Attempt, tolerance: F64) -> Bool {
+  proved require before.pose.size == after.pose.size == limb.links.size
+
+  limb.targets.any(each => gap(each, before.positions) <= tolerance < gap(each, after.positions))
 }
 
 // Returns the squared gap that's left in every pose, because the links are too short.

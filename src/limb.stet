@@ -1,5 +1,5 @@
 // The part of a rig that a solver works on: one branch, hanging from a mount that doesn't move.
-import ./branch { Branch }
+import ./branch { Branch, leads_to_target }
 import ./geometry { angle_between }
 import ./link { Link, within_limits }
 import ./rig { Position, Rig, is_layout, is_tree, place }
@@ -44,6 +44,37 @@ pub fn Limb.new(
     mount: if parent is some(index) { positions[index] } else { rig.mount() },
     start: branch.members.map(index => pose[index]),
     targets: branch.targets,
+  }
+}
+
+// Returns the limb with just the targets whose gaps are under a share of the largest, if there are
+// any. Each joint that could move one of the other tips is locked where the attempt has it.
+pub fn Limb.with_small_gaps(take self, attempt: Attempt, share: F64) -> Limb? {
+  proved require @allows(attempt.pose)
+  claim if result is some(part) { part.is_part_of(old self) and part.allows(attempt.pose) }
+
+  size = share * try @targets.map(target => gap(target, attempt.positions)).max_by(each => each)
+  small = @targets.filter(target => gap(target, attempt.positions) < size)
+  if small.is_empty() { return none }
+
+  large = @targets.filter(target => gap(target, attempt.positions) >= size)
+  is_held = leads_to_target(@parents, large)
+  links = List.filled_by(@links.size, index => {
+    if is_held[index] { @links[index].locked_at(attempt.pose[index]) } else { @links[index] }
+  })
+
+  start = List.filled_by(@links.size, index => {
+    if is_held[index] { attempt.pose[index] } else { @start[index] }
+  })
+
+  Limb { ..self, links, start, targets: small }
+}
+
+// Whether it has as many links as the whole, and allows no angle that the whole doesn't.
+pub spec fn Limb.is_part_of(self, whole: Limb) -> Bool {
+  @links.size == whole.links.size and every index, link in @links {
+    whole.links[index].min_angle <= link.min_angle
+      and link.max_angle <= whole.links[index].max_angle
   }
 }
 

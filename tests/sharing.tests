@@ -43,7 +43,7 @@ fn add_arm(edit rig: Rig, edit rng: Rng, parent: Int, span: F64) -> Int {
 
 // The body is so small that an arm can reach an easy target wherever the body ends up. So the least
 // total leaves that target no gap, however hard the hopeless ones pull.
-fn expect_easy_targets_are_reached(seed: u32) {
+fn expect_easy_targets_are_reached(seed: u32, max_sweeps: Size = 2_000) {
   var rng = random.new(seed), rig = Rig.new(), easy = List<Target>(), hopeless = List<Target>()
   body_size = rng.between(1, 3)
   for index in 0..body_size {
@@ -71,10 +71,14 @@ fn expect_easy_targets_are_reached(seed: u32) {
   }
 
   pose = List.filled_by(rig.links.size, _ => if rng.chance(0.3) { 0.0 } else { rng.float() })
-  solution = solve(rig, pose, easy + hopeless, Options { tolerance: 1e-9 })
+  solution = solve(rig, pose, easy + hopeless, Options { tolerance: 1e-9, max_sweeps })
   expect solution.gaps[..easy.size].all(gap => gap.is_reached)
 }
 
 test "a target that costs the others nothing is reached, however far off they are" (seed: u32) {
   expect_easy_targets_are_reached(seed)
+}
+
+test "a nudge that runs out of sweeps doesn't give up a target that was reached" {
+  expect_easy_targets_are_reached(each(3_715, 5_089, 73_837), max_sweeps: each(500, 2_000))
 }
