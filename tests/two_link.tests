@@ -168,6 +168,12 @@ test "the elbow is the joint that turns, and not a locked one before it" {
   expect solution.is_reached() and solution.positions[2].start.y.sign() == side
 }
 
+test "a target that's given twice doesn't flip the elbow" {
+  goal = target(1, 5.0, 0.0)
+  solution = solve(arm(), [each(0.1, 1.0, 3.0), each(-2.0, 0.0, 2.0)], [goal, goal])
+  expect solution.is_reached() and solution.positions[1].start.y.is_near(2.4, 1e-5)
+}
+
 test "the elbow doesn't flip, and no angle jumps, as the target goes round twice" {
   var pose = solve(arm(), [1.0, -1.0], [target(1, 5.0, 0.0)]).angles
   for step in 1..=200 {
