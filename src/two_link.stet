@@ -28,7 +28,10 @@ pub spec fn Arm.fits(self, link_count: Int) -> Bool {
 
 // Returns none if the limb has any other shape.
 pub fn Arm.of(limb: Limb) -> Arm? {
-  claim (result is not none) == (limb.targets.size == 1 and limb.turning_joints().size == 2)
+  claim (result is not none)
+    == (limb.turning_joints().size == 2
+      and limb.targets.size > 0
+      and every target in limb.targets { target.link == limb.targets[0].link })
   claim if result is some(arm) {
     arm.fits(limb.links.size)
       and arm.shoulder < arm.elbow

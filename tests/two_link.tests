@@ -224,3 +224,25 @@ test "a target that some pose reaches is reached, with an elbow at least as near
     expect (solution.positions[1].start - elbow).length() <= (known.start - elbow).length() + 1e-6
   }
 }
+
+// Targets that are spread evenly around a point have their least total with the hand on that point.
+test "a hand with several targets goes to their middle, with an elbow at least as near" (
+  seed: u32,
+) {
+  var rng = random.new(seed)
+  for _ in 0..20 {
+    rig = random_arm(edit rng)
+    known = rig.positions(pose_at(rig, [rng.float(), rng.float()]))[1]
+    (count, spread) = (rng.between(2, 4), if rng.chance(0.3) { 0.0 } else { rng.float() })
+    targets = List.filled_by(count, index => {
+      angle = tau * F64(index) / F64(count)
+      Target { link: 1, at: known.tip + vec2(angle.cos(), angle.sin()) * spread }
+    })
+
+    pose = pose_at(rig, [rng.float(), rng.float()])
+    elbow = rig.positions(pose)[1].start
+    forearm = solve(rig, pose, targets, Options { tolerance: 1e-12 }).positions[1]
+    expect (forearm.start - elbow).length() <= (known.start - elbow).length() + 1e-4
+    expect (forearm.tip - known.tip).length() <= 1e-12
+  }
+}
