@@ -25,6 +25,8 @@
   spine is locked.
 - Of two elbows that are equally near and need equal turning, the counterclockwise bend wins. That's
   for exact ties, so rounding may settle one first.
+- If a two-link limb's tip has several targets, an elbow that a limit stops is valid only if the gap
+  to their middle, plus the distance from there to the farthest, is within tolerance.
 - A two-link limb that can't reach takes the pose with the least gap, even if that flips its elbow.
   It doesn't move for a gain that's only rounding.
 - If rounding would make the total squared gap grow, then no limb moves at all. So a gap may be left

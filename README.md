@@ -54,9 +54,10 @@ To animate, pass each solution's `angles` as the next pose. Later nudges are lar
 may jump to a different pose that comes closer. A low `max_nudges` makes that rarer.
 
 ## How well it does
-A limb with one target and just two joints that can turn is solved directly, by intersecting
-circles. Of its two elbow positions, it takes the one nearer the current elbow. If a limit stops
-that one short of the target, it's still taken so long as the gap is within the tolerance.
+A limb with just two joints that can turn, and with its targets on one tip, is solved directly, by
+intersecting circles. Of its two elbow positions, it takes the one nearer the current elbow. If a
+limit stops that one short of the target, it's still taken so long as the gap is within the
+tolerance. A tip with several targets goes to their middle.
 
 Any other limb is solved by turning one joint at a time. That's a search, so "not reached" doesn't
 show that no pose could reach. Tips that share a joint settle for the least total squared gap, so an

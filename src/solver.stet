@@ -71,13 +71,13 @@ pub spec fn keeps_limb_rules(
 }
 
 // A limb whose targets are all within tolerance doesn't move. Any other that has two joints and one
-// target takes the nearer elbow.
+// hand takes the nearer elbow.
 spec fn keeps_rules(limb: Limb, tolerance: F64, pose: [F64]) -> Bool {
   start = limb.attempt(limb.start)
   if limb.is_solved_by(start, tolerance) { return identical(pose, limb.start) }
 
   arm = Arm.of(limb) else return true
-  arm.has_nearer_elbow(limb, start, tolerance, pose)
+  arm.has_nearer_elbow(limb, start, tolerance - arm.spread, pose)
 }
 
 fn solve_limb(limb: Limb, options: Options) -> (Attempt, Int) {
@@ -86,7 +86,9 @@ fn solve_limb(limb: Limb, options: Options) -> (Attempt, Int) {
 
   start = limb.attempt(limb.start)
   if limb.is_solved_by(start, options.tolerance) { return (start, 0) }
-  if Arm.of(limb) is some(arm) { return (arm.solve(limb, start, options.tolerance), 0) }
+  if Arm.of(limb) is some(arm) {
+    return (arm.solve(limb, start, options.tolerance - arm.spread), 0)
+  }
 
   iterative.solve(limb, start, options)
 }

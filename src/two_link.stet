@@ -1,5 +1,5 @@
-// Solves a limb with two joints and one target directly. The elbow has to be on a circle around the
-// shoulder and on another around the target, so it goes where the two cross.
+// Solves a limb with two joints and one hand directly. The elbow has to be on a circle around the
+// shoulder and on another around the hand's target, so it goes where the two cross.
 import ./geometry { Point, angle_between, distance, not_finite }
 import ./limb { Attempt, Limb }
 import ./target { Target, gap }
@@ -12,7 +12,14 @@ const angle_rounding = 1e-9
 
 // The two joints of a limb that can turn. Any other links are locked, so they're just rigid parts
 // of the upper arm or the forearm.
-pub data Arm { shoulder: Int, elbow: Int, target: Target }
+pub data Arm {
+  shoulder: Int,
+  elbow: Int,
+  // If the hand has several targets, this is their middle, since nearer to that is a smaller total.
+  target: Target,
+  // How far the farthest of them is from the middle, which uses up that much of the tolerance.
+  spread: F64 = 0.0,
+}
 
 // A pose either aims for a crossing, or has a joint on a limit. That joint is stopped if the target
 // pulls it against the limit, and otherwise it's only resting there.
@@ -35,19 +42,28 @@ pub fn Arm.of(limb: Limb) -> Arm? {
   claim if result is some(arm) {
     arm.fits(limb.links.size)
       and arm.shoulder < arm.elbow
-      and identical(arm.target, limb.targets[0])
+      and arm.target.link == limb.targets[0].link
+      and (limb.targets.size > 1 or (identical(arm.target, limb.targets[0]) and arm.spread == 0.0))
       and every index, link in limb.links {
         (link.min_angle < link.max_angle) == (index == arm.shoulder or index == arm.elbow)
       }
   }
 
-  [target] = limb.targets else return none
   [shoulder, elbow] = limb.turning_joints() else return none
-  Arm { shoulder, elbow, target }
+  first = try limb.targets.first()
+  if limb.targets.size == 1 { return Arm { shoulder, elbow, target: first } }
+  if limb.targets.any(each => each.link != first.link) { return none }
+
+  // Measuring from the first makes the middle exact if they're all the same.
+  var middle = first.at
+  for each in limb.targets { middle += (each.at - first.at) / F64(limb.targets.size) }
+  farthest = try limb.targets.max_by(each => distance(each.at, middle))
+  target = Target { link: first.link, at: middle }
+  Arm { shoulder, elbow, target, spread: distance(farthest.at, middle) }
 }
 
 // Returns the valid pose that has the nearest elbow, or `start` if that's no closer to the target.
-// It's for an arm that isn't within tolerance yet.
+// It's for an arm that isn't within tolerance yet, and `tolerance` is what's left after its spread.
 pub fn Arm.solve(self, limb: Limb, start: Attempt, tolerance: F64) -> Attempt {
   proved require @fits(limb.links.size) and limb.allows(start.pose)
   claim limb.allows(result.pose)

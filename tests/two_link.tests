@@ -174,6 +174,14 @@ test "a target that's given twice doesn't flip the elbow" {
   expect solution.is_reached() and solution.positions[1].start.y.is_near(2.4, 1e-5)
 }
 
+test "a near elbow that a limit stops is only kept if all the hand's targets are reached" {
+  rig = Rig.chain([free(3.0), hinge(4.0, -1.568, 3.0)])
+  (spread, side) = each((0.002, 1.0), (0.005, -1.0))
+  targets = [target(1, 5.0 - spread, 0.0), target(1, 5.0 + spread, 0.0)]
+  solution = solve(rig, [0.8, -1.4], targets, Options { tolerance: 0.01 })
+  expect solution.is_reached() and solution.positions[1].start.y.sign() == side
+}
+
 test "the elbow doesn't flip, and no angle jumps, as the target goes round twice" {
   var pose = solve(arm(), [1.0, -1.0], [target(1, 5.0, 0.0)]).angles
   for step in 1..=200 {
