@@ -114,6 +114,20 @@ test "of two elbows that miss equally, the nearer is chosen" {
   expect solve(rig, [side, each(-0.5, 0.5)], [target(1, 5.0, 0.0)]).angles[1] == -side
 }
 
+test "an arm doesn't swing to its other limit for a far target that's straight behind it" {
+  heading = F64(each(100..130)).to_radians()
+  rig = Rig.chain([hinge(0.3, heading - 0.85, heading + 0.85), hinge(0.25, -1.0, 1.0)])
+  side = each(1.0, -1.0)
+  pose: List<F64> = [heading + side * 0.85, side]
+  goal = target(1, -100.0 * heading.cos(), -100.0 * heading.sin())
+  expect solve(rig, pose, [goal]).angles == pose
+}
+
+test "an arm that folds onto its shoulder leaves its elbow where it is" {
+  rig = Rig.chain([hinge(3.0, -1.25 * pi, -pi), hinge(3.0, 0.0, pi)])
+  expect solve(rig, [-pi, 0.0], [target(1, 0.0, 4.0)]).angles == [-pi, pi]
+}
+
 test "an elbow that makes no difference doesn't turn" {
   rig = Rig.chain([free(3.0), hinge(0.0, -1.0, 1.0)])
   expect solve(rig, [F64(each(-3..=3)), 0.3], [target(1, F64(each(-3..=3)), 1.0)]).angles[1] == 0.3
