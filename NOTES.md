@@ -29,6 +29,8 @@
   to their middle, plus the distance from there to the farthest, is within tolerance.
 - A two-link limb that can't reach takes the pose with the least gap, even if that flips its elbow.
   It doesn't move for a gain that's only rounding.
+- Two of its poses are equally good if their gaps differ by under 1e-14 of its coordinates, or 1e-15
+  of the gap. So a tolerance that's as fine as that may be missed, to keep the nearer elbow.
 - If rounding would make the total squared gap grow, then no limb moves at all. So a gap may be left
   if it's some hundred million times smaller than the largest in the same solve.
 - Gaps that are over 500 times smaller than the largest in their limb are also swept and nudged by

@@ -88,15 +88,14 @@ pub spec fn Arm.has_nearer_elbow(
 
   (candidates, best_gap) = @search(limb, start)
   any chosen in candidates {
-    chosen.is_valid(candidates, best_gap, tolerance)
+    chosen.is_valid(best_gap, tolerance)
       and identical(
         pose,
         if @is_gain(chosen, start, tolerance) { chosen.attempt.pose } else { start.pose },
       )
       and every other in candidates {
         @has_measured(limb, start, other)
-          and not (other.is_valid(candidates, best_gap, tolerance)
-            and other.elbow_travel < chosen.elbow_travel)
+          and not (other.is_valid(best_gap, tolerance) and other.elbow_travel < chosen.elbow_travel)
       }
   }
 }
@@ -117,28 +116,32 @@ fn Arm.search(self, limb: Limb, start: Attempt) -> (List<Candidate>, F64) {
   claim every each in result.0 { @has_measured(limb, start, each) }
 
   // The best pose either has the elbow where the circles meet, or has a joint on a limit.
-  candidates = @crossings(limb, start) + @on_limits(limb, start)
-  least = candidates.min_by(each => each.gap) else never
-  best_gap = least.gap + @gap_rounding(start)
-  (candidates, best_gap)
+  crossings = @crossings(limb, start)
+  on_limits = @on_limits(limb, start)
+  least = (crossings + on_limits).min_by(each => each.gap) else never
+  margin = @gap_rounding(start)
+  best_gap = least.gap + margin
+
+  // No joint is turned to rest on a limit if a crossing does as well, with an elbow that's as near.
+  best_crossings = crossings.filter(each => each.gap <= best_gap)
+  needed = on_limits.filter(each => {
+    each.kind == :stopped
+      or best_crossings.all(crossing => each.elbow_travel + margin < crossing.elbow_travel)
+  })
+
+  (crossings + needed, best_gap)
 }
 
 // If the arm is as close as it can get already, then no elbow is nearer than the one it has.
 fn Arm.is_gain(self, chosen: Candidate, start: Attempt, tolerance: F64) -> Bool {
   proved require @fits(start.pose.size)
 
-  chosen.gap <= tolerance or chosen.gap + rounding * @scale(start) < gap(@target, start.positions)
+  chosen.gap <= tolerance or chosen.gap + @point_rounding(start) < gap(@target, start.positions)
 }
 
 // A pose is valid if no other comes closer, or if it reaches and only a limit holds it back.
-fn Candidate.is_valid(self, candidates: [Candidate], best_gap: F64, tolerance: F64) -> Bool {
-  match @kind {
-    :crossing => @gap <= best_gap
-    :stopped => @gap <= best_gap or @gap <= tolerance
-    // This only ties with a crossing if one joint makes no difference, and then it needn't turn.
-    :resting => @gap <= best_gap
-      and not candidates.any(each => each.kind == :crossing and each.gap <= best_gap)
-  }
+fn Candidate.is_valid(self, best_gap: F64, tolerance: F64) -> Bool {
+  @gap <= best_gap or (@kind == :stopped and @gap <= tolerance)
 }
 
 // Of the valid candidates, returns the one whose elbow moves least.
@@ -147,17 +150,15 @@ fn nearest(candidates: [Candidate], best_gap: F64, tolerance: F64) -> Candidate?
     any each in candidates { identical(each, chosen) }
   }
 
-  claim (result is none)
-    == candidates.all(each => not each.is_valid(candidates, best_gap, tolerance))
+  claim (result is none) == candidates.all(each => not each.is_valid(best_gap, tolerance))
   claim if result is some(chosen) {
-    chosen.is_valid(candidates, best_gap, tolerance) and every other in candidates {
-      not (other.is_valid(candidates, best_gap, tolerance)
-        and other.elbow_travel < chosen.elbow_travel)
+    chosen.is_valid(best_gap, tolerance) and every other in candidates {
+      not (other.is_valid(best_gap, tolerance) and other.elbow_travel < chosen.elbow_travel)
     }
   }
 
   // The first of several equals wins, so the sort settles a tie by the least turning.
-  valid = candidates.filter(each => each.is_valid(candidates, best_gap, tolerance))
+  valid = candidates.filter(each => each.is_valid(best_gap, tolerance))
   valid.sorted_by(each => each.turning).min_by(each => each.elbow_travel)
 }
 
@@ -181,7 +182,14 @@ fn Arm.gap_rounding(self, start: Attempt) -> F64 {
   proved require @fits(start.pose.size)
 
   largest_angle = max(start.pose[@shoulder].abs(), start.pose[@elbow].abs())
-  (rounding + min(4.0 * F64.epsilon() * largest_angle, 1.0)) * @scale(start)
+  @point_rounding(start) + min(4.0 * F64.epsilon() * largest_angle, 1.0) * @scale(start)
+}
+
+// Returns the part of that which comes from placing the hand, and from measuring to a far target.
+fn Arm.point_rounding(self, start: Attempt) -> F64 {
+  proved require @fits(start.pose.size)
+
+  rounding * @scale(start) + 4.0 * F64.epsilon() * gap(@target, start.positions)
 }
 
 // Returns the poses that aim for the two crossings, as far as the limits allow.
@@ -260,7 +268,11 @@ fn Arm.posed(self, limb: Limb, start: Attempt, joint: Int, angle: F64) -> Attemp
   claim limb.allows(result.pose)
 
   other = if joint == @shoulder { @elbow } else { @shoulder }
-  limb.aimed(limb.with_angle(start, joint, angle), other, @target)
+  set = limb.with_angle(start, joint, angle)
+
+  // If the hand is right on the other joint, then that makes no difference, and needn't turn.
+  lever = distance(set.positions[other].start, set.positions[@target.link].tip)
+  if lever <= rounding * @scale(start) { set } else { limb.aimed(set, other, @target) }
 }
 
 fn Arm.candidate(self, start: Attempt, take attempt: Attempt, kind: Kind) -> Candidate {

@@ -20,7 +20,7 @@ fn round_arm(edit rng: Rng, heading: F64) -> (Rig, List<F64>) {
   (rig, pose)
 }
 
-test "no pose that's as good has a nearer elbow" (seed: u32) {
+fn expect_nearest_of_equals(seed: u32) {
   var rng = random.new(seed)
   for _ in 0..30 {
     heading = F64(rng.below(360)).to_radians()
@@ -41,4 +41,10 @@ test "no pose that's as good has a nearer elbow" (seed: u32) {
       }
     }
   }
+}
+
+test "no pose that's as good has a nearer elbow" (seed: u32) { expect_nearest_of_equals(seed) }
+
+test "a crossing that ties by chance doesn't rule out a nearer elbow that rests on a limit" {
+  expect_nearest_of_equals(1_304_623_942)
 }
