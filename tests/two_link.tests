@@ -144,6 +144,12 @@ test "an arm stretches toward a target that's too far" {
   expect solution.gaps[0].distance.is_near(3.0, 1e-14) and solution.at_limit == [1]
 }
 
+test "a straightened elbow is at its limit, even if the arm is far from the origin" {
+  var rig = Rig.chain([free(0.3), hinge(0.25, 0.0, 2.5)])
+  rig.move_base(vec2(100.0, 100.0))
+  expect solve(rig, [0.0, 1.0], [target(1, 102.0, 100.0 + F64(each(-9..=9)))]).at_limit == [1]
+}
+
 test "an arm folds toward a target that's too near" {
   rig = Rig.chain(each([free(1.0), free(4.0)], [free(4.0), free(1.0)]))
   expect solve(rig, [0.3, 0.3], [target(1, 0.0, 1.0)]).gaps[0].distance.is_near(2.0, 1e-14)
