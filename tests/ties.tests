@@ -1,7 +1,7 @@
 // Arms that are made of round numbers, where poses often tie and only rounding tells them apart.
-import math { pi }
+import math { pi, tau }
 import random { Rng }
-import reach { Rig, Target, solve }
+import reach { Link, Rig, Target, solve }
 import vectors { vec2 }
 import ./helpers { hinge }
 
@@ -47,4 +47,38 @@ test "no pose that's as good has a nearer elbow" (seed: u32) { expect_nearest_of
 
 test "a crossing that ties by chance doesn't rule out a nearer elbow that rests on a limit" {
   expect_nearest_of_equals(1_304_623_942)
+}
+
+// Returns the same rig, moved away from the origin, and with whole turns added to every limit.
+fn displaced(rig: Rig, distance: F64, turns: F64) -> Rig {
+  var moved = Rig.chain(rig.links.map(link => {
+    Link { ..link, min_angle: link.min_angle + turns, max_angle: link.max_angle + turns }
+  }))
+
+  moved.move_base(vec2(distance, -distance))
+  moved
+}
+
+// The limits are often straight or folded, where a joint comes to rest with no pull on it.
+fn expect_same_limits_anywhere(seed: u32) {
+  var rng = random.new(seed)
+  for _ in 0..30 {
+    heading = pi * rng.normal()
+    bend = [0.5 * pi, pi][rng.below(2)]
+    shoulder = hinge(0.1 + rng.float(), heading - 0.5 * pi, heading + 0.5 * pi)
+    rig = Rig.chain([shoulder, hinge(0.1 + rng.float(), 0.0, bend)])
+    pose = [heading + rng.float(), bend * rng.float()]
+    bearing = heading + F64(rng.between(-2, 2)) * pi / 4.0
+    goal = vec2(bearing.cos(), bearing.sin()) * (0.05 + 3.0 * rng.float())
+    here = solve(rig, pose, [Target { link: 1, at: goal }])
+
+    turns = tau * [0.0, 1e3][rng.below(2)]
+    moved = displaced(rig, [0.0, 1e2, 1e4][rng.below(3)], turns)
+    targets = [Target { link: 1, at: moved.base + goal }]
+    expect solve(moved, pose.map(angle => angle + turns), targets).at_limit == here.at_limit
+  }
+}
+
+test "the joints at their limits are the same wherever the arm is" (seed: u32) {
+  expect_same_limits_anywhere(seed)
 }
