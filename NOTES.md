@@ -39,7 +39,8 @@
 - Angles aren't wrapped into one turn. A joint keeps the whole turns that it had, and goes the long
   way round only if a limit blocks the short way.
 - A joint counts as at its limit if it ends there, even if it started there. One that's locked, or
-  whose two limits are equal, never counts.
+  whose two limits are equal, never counts. A two-link limb's joint that's within 1e-6 of a limit is
+  put on it, if that's equally good.
 - A link may have no length. Any link may have a target, or several.
 - Lengths and coordinates beyond 1e100 are refused, so that their squares can't overflow.
 - The same call always gives the same answer.

@@ -10,6 +10,9 @@ const rounding = 1e-14
 // How much of an angle may be rounding.
 const angle_rounding = 1e-9
 
+// The most that a joint is turned to put it on a limit, where that's as good as its exact angle.
+const settling = 1e-6
+
 // The two joints of a limb that can turn. Any other links are locked, so they're just rigid parts
 // of the upper arm or the forearm.
 pub data Arm {
@@ -129,7 +132,33 @@ fn Arm.search(self, limb: Limb, start: Attempt) -> (List<Candidate>, F64) {
       or best_crossings.all(crossing => each.elbow_travel + margin < crossing.elbow_travel)
   })
 
-  (crossings + needed, best_gap)
+  ((crossings + needed).map(each => @settled(limb, start, each, best_gap)), best_gap)
+}
+
+// Nothing pulls a straight or folded joint against its limit, so rounding can leave it just short,
+// by more the farther the arm is from the origin. This puts it on the limit if that's as good.
+fn Arm.settled(
+  self,
+  limb: Limb,
+  start: Attempt,
+  take found: Candidate,
+  best_gap: F64,
+) -> Candidate {
+  proved require @fits(limb.links.size) and limb.allows(start.pose)
+  proved require @has_measured(limb, start, found)
+  claim @has_measured(limb, start, result)
+
+  var best = found
+  for joint in [@shoulder, @elbow] {
+    for limit in [limb.links[joint].min_angle, limb.links[joint].max_angle] {
+      if not 0.0 < (best.attempt.pose[joint] - limit).abs() <= settling { continue }
+
+      on_limit = @candidate(start, limb.with_angle(best.attempt, joint, limit), best.kind)
+      if on_limit.gap <= best_gap { best = on_limit }
+    }
+  }
+
+  best
 }
 
 // If the arm is as close as it can get already, then no elbow is nearer than the one it has.
