@@ -60,6 +60,14 @@ test "another sweep never makes the total squared gap grow, even across nudges" 
   expect last < 5.0
 }
 
+test "a long limb stops sweeping as soon as it's within tolerance" {
+  (pose, targets) = (List.filled(4, 0.3), [target(3, 1.0, 2.0)])
+  tolerance = each(0.1, 1e-3, 1e-9)
+  solution = solve(rope(4), pose, targets, Options { tolerance })
+  sooner = solve(rope(4), pose, targets, Options { tolerance, max_sweeps: solution.sweeps - 1 })
+  expect solution.is_reached() and not sooner.is_reached()
+}
+
 test "a straight chain reaches a target just short of its tip" {
   size = each(3, 10, 100)
   goal = target(size - 1, F64(size) - each(0.1, 1e-3, 1e-5), 0.0)

@@ -141,3 +141,23 @@ test "the most extreme numbers that are accepted cause no panic and no NaN" (see
 test "a nudge that no sweep improves doesn't send a free joint the long way round" {
   expect_extremes_are_handled(2_818_988_014)
 }
+
+test "extreme numbers cause no panic and no NaN on a tree with several targets" (seed: u32) {
+  var rng = random.new(seed)
+  for _ in 0..20 {
+    var puzzle = extreme_puzzle(edit rng)
+    for _ in 0..rng.between(1, 3) {
+      size = puzzle.pose.size
+      if rng.chance(0.5) {
+        _ = puzzle.rig.add(free(extreme_number(edit rng, 1e100).abs()), parent: rng.below(size))
+        puzzle.pose.push(extreme_number(edit rng, F64.max_value()))
+      }
+
+      puzzle.targets.push(Target { link: puzzle.pose.size - 1, at: extreme_point(edit rng) })
+    }
+
+    solution = solve(puzzle.rig, puzzle.pose, puzzle.targets, puzzle.options)
+    expect_joints_obey(puzzle, solution)
+    expect solution.total_squared_gap.is_finite()
+  }
+}
