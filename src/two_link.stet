@@ -120,19 +120,24 @@ fn Arm.search(self, limb: Limb, start: Attempt) -> (List<Candidate>, F64) {
 
   // The best pose either has the elbow where the circles meet, or has a joint on a limit.
   crossings = @crossings(limb, start)
-  on_limits = @on_limits(limb, start)
-  least = (crossings + on_limits).min_by(each => each.gap) else never
+  var on_limits = @on_limits(limb, start)
+  var least = F64.infinity()
+  for each in crossings { least = min(least, each.gap) }
+  for each in on_limits { least = min(least, each.gap) }
   margin = @gap_rounding(start)
-  best_gap = least.gap + margin
+  best_gap = least + margin
 
   // No joint is turned to rest on a limit if a crossing does as well, with an elbow that's as near.
-  best_crossings = crossings.filter(each => each.gap <= best_gap)
-  needed = on_limits.filter(each => {
-    each.kind == :stopped
-      or best_crossings.all(crossing => each.elbow_travel + margin < crossing.elbow_travel)
+  on_limits.retain(each => {
+    each.kind == :stopped or crossings.all(crossing => {
+      crossing.gap > best_gap or crossing.elbow_travel > each.elbow_travel + margin
+    })
   })
 
-  ((crossings + needed).map(each => @settled(limb, start, each, best_gap)), best_gap)
+  var candidates = List<Candidate>()
+  for each in take crossings { candidates.push(@settled(limb, start, each, best_gap)) }
+  for each in take on_limits { candidates.push(@settled(limb, start, each, best_gap)) }
+  (candidates, best_gap)
 }
 
 // Nothing pulls a straight or folded joint against its limit, so rounding can leave it just short,
