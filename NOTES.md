@@ -1,6 +1,11 @@
 # Notes
 
 ## Open questions
+- **Does the elbow rule cover an arm on a spine that can turn?** It's taken not to, since that's a
+  longer limb. From random poses, such an arm takes the farther elbow about 1 time in 5, even if the
+  spine can barely move. In an animation, a nudge for one stuck arm can flip the other's elbow too.
+  Locking the spine brings the rule back. The alternative is to finish by solving each tip's last
+  two joints directly.
 - **What makes an elbow "nearer the current pose"?** It's taken to be the distance from where the
   elbow is now. The other reading, the least turning of the joints, only breaks a tie.
 - **Is an elbow "valid" if a limit stops it short, but within tolerance?** It's taken to be, since
@@ -8,12 +13,18 @@
   limit that holds it back: a loose tolerance alone never leaves a two-link limb short.
 - **What if the current pose is outside its limits?** Bringing it inside could widen a gap or move a
   locked joint, so no answer could keep every rule. Such a pose is refused.
+- **Has a joint "hit its limit" if it ends a hair short?** It's taken not to have. A longer limb that
+  straightens toward a far target can stop about 1e-6 short, and then `at_limit` leaves that joint
+  out, as it does for 1 in 7 fingers of three links. The alternative is a tolerance for angles.
+- **Which way should a straight arm bend for a target on its own line?** Both elbows are equally
+  near, so the spec allows either. Rounding often decides, and it's clockwise at a third of all
+  headings. The alternative is to count elbows that differ only by rounding as tied.
 
 ## Rules that must always hold
 1. No joint is ever bent past its limits.
 2. A joint that I locked comes back exactly as I gave it.
-3. When the elbow could be in either of two places, it goes to the one nearer where it is now.
-   It could be wherever the gap is least, and wherever a limit stops it within my tolerance.
+3. When a two-link limb's elbow could be in either of two places, it goes to the one nearer where it
+   is now. It could be wherever the gap is least, and wherever a limit stops it within my tolerance.
 4. A target is called reached only if its tip is within my tolerance of it.
 5. Solving never makes things worse: the total squared gap doesn't grow.
 6. The positions, the gaps and the joints at their limits are those of the angles that I get back.
@@ -21,8 +32,7 @@
 ## Other rules
 - A limb whose targets are all within tolerance already doesn't move, and nor does a joint that has
   no target beyond it.
-- The elbow rule is for two-link limbs. An arm on a spine that can turn is a longer limb, unless the
-  spine is locked.
+- A limb with two joints is searched like a longer one if it has targets on more than one link.
 - Of two elbows that are equally near and need equal turning, the counterclockwise bend wins. That's
   for exact ties, so rounding may settle one first.
 - If a two-link limb's tip has several targets, an elbow that a limit stops is valid only if the gap
@@ -42,5 +52,6 @@
   whose two limits are equal, never counts. A two-link limb's joint that's within 1e-6 of a limit is
   put on it, if that's equally good.
 - A link may have no length. Any link may have a target, or several.
-- Lengths and coordinates beyond 1e100 are refused, so that their squares can't overflow.
+- Lengths and coordinates beyond 1e100 are refused, so that their squares can't overflow. A rig
+  that's smaller than about 1e-150 is accepted, but its squares underflow, so it may not reach.
 - The same call always gives the same answer.

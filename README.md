@@ -60,21 +60,26 @@ limit stops that one short of the target, it's still taken so long as the gap is
 tolerance. A tip with several targets goes to their middle.
 
 Any other limb is solved by turning one joint at a time. That's a search, so "not reached" doesn't
-show that no pose could reach. Tips that share a joint settle for the least total squared gap, so an
-impossible target can pull another tip off its own. It only does so by moving the joints that they
-share, and the other tip's own joints still make up for that if they can.
+show that no pose could reach, and the elbow rule doesn't apply. That includes an arm on a spine,
+unless the spine is locked.
+
+Tips that share a joint settle for the least total squared gap, so an impossible target can pull
+another tip off its own. It only does so by moving the joints that they share, and the search still
+uses the other tip's own joints to make up for that.
 
 bench/main.stet starts from random poses, with random targets that can all be reached:
 
 | Rig | Reached | Time for one solve |
 |-|-|-|
-| 2 links | 100% | 2 µs |
+| 2 links | 100% | 3 µs |
 | A chain of 10 | 100% | 50 µs |
 | A chain of 100 | 100% | 0.3 to 0.7 ms |
 | A spine with 2 arms | over 99% | about 0.1 ms |
 | A spine with 5 arms | 91% to 100%, by how tight its limits are | up to 0.7 ms |
 
-A chain of a million links takes about 5 seconds.
+Other shapes can do worse. A chain of 8 that bends 2.5 radians each way loops against its limits in
+about 1 solve of 250, and misses. A chain of a million links takes about 5 seconds to reach a
+target, but 100 if its limits keep it from one. A lower `max_nudges` or `max_sweeps` cuts that.
 
 ## What's proved
 The proofs are about floating-point numbers as the program works them out, and not exact geometry.
@@ -102,7 +107,8 @@ Two more rules are proved of `solve`, but a limb at a time, and by the limb's ow
   reaches nor comes closer by more than rounding, or if the check on the total undoes the solve.
 
 Those two proofs stop short of showing that a limb is given the right targets and the right place to
-hang from, that the poses found include both elbows, and that the right ones are judged valid.
+hang from, that the poses found include both elbows, that the right ones are judged valid, and that
+a tip with several targets aims for their middle.
 
 **Checked on every call,** with a proof that the check can't be skipped:
 - The total squared gap doesn't grow, and isn't a NaN. `solve` compares its answer with the pose
@@ -115,5 +121,6 @@ hang from, that the poses found include both elbows, and that the right ones are
   limbs are compared with searches that try many poses.
 - That no accepted input reaches the panic, even with the most extreme numbers.
 - That rounding keeps positions close to those of a plain model.
+- That rounding doesn't flip a two-link limb's elbow, or keep its joints just off their limits.
 - That longer limbs reach their targets and escape straight lines, even beside a hopeless target.
 - That a free joint turns the short way round, and that `sweeps` stays within `max_sweeps`.
