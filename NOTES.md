@@ -13,9 +13,9 @@
   limit that holds it back: a loose tolerance alone never leaves a two-link limb short.
 - **What if the current pose is outside its limits?** Bringing it inside could widen a gap or move a
   locked joint, so no answer could keep every rule. Such a pose is refused.
-- **Has a joint "hit its limit" if it ends a hair short?** It's taken not to have. A longer limb that
-  straightens toward a far target can stop about 1e-6 short, and then `at_limit` leaves that joint
-  out, as it does for 1 in 7 fingers of three links. The alternative is a tolerance for angles.
+- **Has a joint "hit its limit" if it ends a hair short?** It's taken not to have. A longer limb
+  that straightens toward a far target can stop about 1e-6 short, and then `at_limit` leaves that
+  joint out, as it does for 1 in 7 fingers of three links. The alternative is to allow a margin.
 - **Which way should a straight arm bend for a target on its own line?** Both elbows are equally
   near, so the spec allows either. Rounding often decides, and it's clockwise at a third of all
   headings. The alternative is to count elbows that differ only by rounding as tied.

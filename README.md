@@ -79,7 +79,7 @@ bench/main.stet starts from random poses, with random targets that can all be re
 
 Other shapes can do worse. A chain of 8 that bends 2.5 radians each way loops against its limits in
 about 1 solve of 250, and misses. A chain of a million links takes about 5 seconds to reach a
-target, but 100 if its limits keep it from one. A lower `max_nudges` or `max_sweeps` cuts that.
+target, but about 100 seconds if its limits stop it. A lower `max_nudges` or `max_sweeps` cuts that.
 
 ## What's proved
 The proofs are about floating-point numbers as the program works them out, and not exact geometry.
