@@ -1,5 +1,7 @@
-import reach { Link, Rig, Target }
+import reach { Link, Options, Rig, Target }
 import vectors { vec2 }
+
+pub data Puzzle { rig: Rig, pose: List<F64>, targets: List<Target>, options: Options }
 
 pub fn free(length: F64) -> Link { Link { length } }
 

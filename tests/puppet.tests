@@ -1,6 +1,8 @@
 // The elbow rule for the arms of a longer limb.
+import random
 import reach { Link, Rig, Solution, solve }
 import vectors { vec2 }
+import ./figures { has_nearer_elbows, random_figure }
 import ./helpers { free, hinge, target }
 
 // With a target at (6, 0), its elbow can be at about (2.8, 2.4) or (2.8, -2.4).
@@ -44,4 +46,13 @@ test "a wrist with no length doesn't hide the elbow" {
   rig = Rig.chain([free(3.0), free(4.0), free(0.0)])
   solution = solve(rig, [1.0, 1.0, 0.0], [target(2, 5.0, 0.0)])
   expect solution.is_reached() and has_tip_at(solution, 0, 1.8, 2.4)
+}
+
+test "every arm of a random figure takes the nearer elbow, whatever the options" (seed: u32) {
+  var rng = random.new(seed)
+  for _ in 0..10 {
+    puzzle = random_figure(edit rng)
+    solution = solve(puzzle.rig, puzzle.pose, puzzle.targets, puzzle.options)
+    expect has_nearer_elbows(puzzle, solution.angles)
+  }
 }

@@ -3,9 +3,7 @@ import math { pi }
 import random { Rng }
 import reach { Link, Options, Point, Rig, Solution, Target, solve }
 import vectors { vec2 }
-import ./helpers { free, hinge }
-
-data Puzzle { rig: Rig, pose: List<F64>, targets: List<Target>, options: Options }
+import ./helpers { Puzzle, free, hinge }
 
 // Returns a link's heading and tip, by adding up the angles from the base.
 fn model_tip(rig: Rig, pose: [F64], link: Int?) -> (F64, Point) {

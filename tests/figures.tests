@@ -1,0 +1,106 @@
+// Random figures whose one limb is searched, and a plain model of the elbow rule for their arms.
+import math { tau }
+import random { Rng }
+import reach { Link, Options, Point, Rig, Target }
+import vectors { vec2 }
+import ./helpers { Puzzle, free, hinge }
+
+fn random_link(edit rng: Rng, scale: F64) -> Link {
+  length = if rng.chance(0.1) { 0.0 } else { scale * (0.2 + rng.float()) }
+  bend = 0.1 + 3.0 * rng.float()
+  match rng.below(8) {
+    0 | 1 => hinge(length, -bend, bend)
+    2 => hinge(length, 0.0, bend)
+    3 => hinge(length, -bend, 0.0)
+    4 => hinge(length, tau - bend, tau + 4.0 * rng.float())
+    else => free(length)
+  }
+}
+
+fn random_pose(edit rng: Rng, rig: Rig) -> List<F64> {
+  rig.clamp(rig.links.map(_ => if rng.chance(0.2) { 0.0 } else { 2.0 * rng.normal() }))
+}
+
+// Every link hangs from the first. The first three form a chain that isn't locked, and has a target.
+pub fn random_figure(edit rng: Rng) -> Puzzle {
+  scale = [1e-3, 1.0, 1e3][rng.below(3)]
+  var rig = Rig.chain(List.filled_by(3, _ => random_link(edit rng, scale))), tips: List<Int> = [2]
+  rig.move_base(vec2(rng.normal(), rng.normal()) * scale)
+  var locked = List<Int>()
+  for _ in 0..rng.below(3) {
+    var tip = if rng.chance(0.6) { 0 } else { rng.below(rig.links.size) }
+    for _ in 0..rng.between(1, 4) {
+      tip = rig.add(random_link(edit rng, scale), parent: tip)
+      if rng.chance(0.15) { locked.push(tip) }
+    }
+
+    for _ in 0..[0, 1, 1, 1, 2][rng.below(5)] { tips.push(tip) }
+  }
+
+  known = rig.positions(random_pose(edit rng, rig))
+  targets = tips.map(link => {
+    miss = scale * [0.0, 0.0, 0.1, 3.0][rng.below(4)]
+    Target { link, at: known[link].tip + vec2(rng.normal(), rng.normal()) * miss }
+  })
+
+  options = Options {
+    tolerance: scale * [0.0, 1e-6, 1e-6, 0.1][rng.below(4)],
+    locked,
+    max_sweeps: [1, 10, 300, 300][rng.below(4)],
+    max_nudges: [0, 24][rng.below(2)],
+  }
+
+  Puzzle { pose: random_pose(edit rng, rig), rig, targets, options }
+}
+
+// Returns a link and then each one above it.
+fn lineage(rig: Rig, link: Int) -> List<Int> {
+  var links: List<Int> = [link]
+  while rig.parents[links[links.size - 1]] is some(parent) { links.push(parent) }
+
+  links
+}
+
+// Returns the shoulder and the elbow of the arm that ends at a tip, if it has one.
+fn arm_of(puzzle: Puzzle, tip: Int) -> (Int, Int)? {
+  var joints = List<Int>(), length = 0.0
+  for index in lineage(puzzle.rig, tip) {
+    link = puzzle.rig.links[index]
+    length += link.length
+    can_turn = link.min_angle < link.max_angle and not puzzle.options.locked.has(index)
+    if can_turn and length > 0.0 { joints.push(index) }
+  }
+
+  [elbow, shoulder, ..] = joints else return none
+  others = puzzle.targets.filter(each => each.link != tip)
+  if others.any(each => lineage(puzzle.rig, each.link).has(shoulder)) { return none }
+  (shoulder, elbow)
+}
+
+fn turn(from: Point, to: Point) -> F64 { from.cross(to).atan2(from.dot(to)) }
+
+// Whether the joint can point this way, with some number of whole turns.
+fn can_point(link: Link, angle: F64) -> Bool {
+  [-3.0, -2.0, -1.0, 0.0, 1.0, 2.0, 3.0].any(turns => {
+    link.min_angle - 1e-14 <= angle + turns * tau <= link.max_angle + 1e-14
+  })
+}
+
+// Whether no arm's elbow has a mirror image that's allowed, and is nearer to where it began.
+pub fn has_nearer_elbows(puzzle: Puzzle, angles: [F64]) -> Bool {
+  (before, after) = (puzzle.rig.positions(puzzle.pose), puzzle.rig.positions(angles))
+  puzzle.targets.all(target => {
+    (first, second) = arm_of(puzzle, target.link) else return true
+    shoulder = after[first].start
+    (elbow, hand) = (after[second].start - shoulder, after[target.link].tip - shoulder)
+    rounding = 1e-9 * (elbow.length() + hand.length())
+    if hand.length() <= rounding { return true }  // There's no line to mirror it in.
+
+    mirrored = hand * (2.0 * elbow.dot(hand) / hand.dot(hand)) - elbow
+    bending = turn(mirrored, hand - mirrored) - turn(elbow, hand - elbow)
+    began = before[second].start - shoulder
+    (elbow - began).length() <= (mirrored - began).length() + rounding
+      or not can_point(puzzle.rig.links[first], angles[first] + turn(elbow, mirrored))
+      or not can_point(puzzle.rig.links[second], angles[second] + bending)
+  })
+}
