@@ -1,11 +1,6 @@
 # Notes
 
 ## Open questions
-- **Does the elbow rule cover an arm on a spine that can turn?** It's taken not to, since that's a
-  longer limb. From random poses, such an arm takes the farther elbow about 1 time in 5, even if the
-  spine can barely move. In an animation, a nudge for one stuck arm can flip the other's elbow too.
-  Locking the spine brings the rule back. The alternative is to finish by solving each tip's last
-  two joints directly.
 - **What makes an elbow "nearer the current pose"?** It's taken to be the distance from where the
   elbow is now. The other reading, the least turning of the joints, only breaks a tie.
 - **Is an elbow "valid" if a limit stops it short, but within tolerance?** It's taken to be, since
@@ -25,6 +20,8 @@
 2. A joint that I locked comes back exactly as I gave it.
 3. When a two-link limb's elbow could be in either of two places, it goes to the one nearer where it
    is now. It could be wherever the gap is least, and wherever a limit stops it within my tolerance.
+   So does the elbow of each arm in a longer limb, reached or not, whatever the options. Its two
+   places are those that leave the hand and every other joint as returned, if the limits allow both.
 4. A target is called reached only if its tip is within my tolerance of it.
 5. Solving never makes things worse: the total squared gap doesn't grow.
 6. The positions, the gaps and the joints at their limits are those of the angles that I get back.
@@ -46,6 +43,11 @@
 - Gaps that are over 500 times smaller than the largest in their limb are also swept and nudged by
   themselves. Those sweeps count toward the limb's `max_sweeps`.
 - If the sweeps run out during a nudge, it isn't kept at the cost of a target that was reached.
+- If only rounding separates the two elbows of an arm in a longer limb, either may be returned.
+- Choosing an arm's elbow moves its hand by rounding. If that loses a target, the limb is swept
+  again, out of the same `max_sweeps`. If it leaves the limb worse than it began, the limb stays put.
+- An arm with an angle beyond about 1e10 may keep the farther elbow, since such an angle is too
+  coarse to leave the hand where it is.
 - Angles aren't wrapped into one turn. A joint keeps the whole turns that it had, and goes the long
   way round only if a limit blocks the short way.
 - A joint counts as at its limit if it ends there, even if it started there. One that's locked, or

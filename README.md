@@ -60,8 +60,14 @@ limit stops that one short of the target, it's still taken so long as the gap is
 tolerance. A tip with several targets goes to their middle.
 
 Any other limb is solved by turning one joint at a time. That's a search, so "not reached" doesn't
-show that no pose could reach, and the elbow rule doesn't apply. That includes an arm on a spine,
-unless the spine is locked.
+show that no pose could reach.
+
+Its arms take the nearer elbow too. An arm is the last two joints that can turn before a tip that
+has targets, so long as no other link with a target lies beyond the first of them. A joint with only
+links of no length between it and the tip doesn't count. The elbow has two places that leave the
+hand where it is, one on each side of the line from shoulder to hand. If the limits allow both, it
+takes the one nearer to where it was in your pose. Bends farther up the limb aren't covered, so a
+spine may end up bent the other way.
 
 Tips that share a joint settle for the least total squared gap, so an impossible target can pull
 another tip off its own. It only does so by moving the joints that they share, and the search still
@@ -119,6 +125,7 @@ a tip with several targets aims for their middle.
 **Only tested:**
 - Everything that those two proofs stop short of, and how a tie between elbows is broken. Two-link
   limbs are compared with searches that try many poses.
+- That each arm of a longer limb takes the nearer elbow. Random figures are checked by a model.
 - That no accepted input reaches the panic, even with the most extreme numbers.
 - That rounding keeps positions close to those of a plain model.
 - That rounding doesn't flip a two-link limb's elbow, or keep its joints just off their limits.

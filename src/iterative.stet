@@ -4,6 +4,7 @@
 import math { pi }
 import random
 import ./descent { descend }
+import ./elbows { with_nearer_elbows }
 import ./geometry { distance }
 import ./limb { Attempt, Limb }
 import ./options { Options }
@@ -20,7 +21,7 @@ const first_bend = 0.6
 const small_gap = 0.002
 
 // Returns the best pose that it found, and the number of sweeps that it made.
-pub fn solve(limb: Limb, take start: Attempt, options: Options) -> (Attempt, Int) {
+pub fn solve(limb: Limb, start: Attempt, options: Options) -> (Attempt, Int) {
   proved require limb.allows(start.pose)
   claim limb.allows(result.0.pose)
 
@@ -52,7 +53,30 @@ pub fn solve(limb: Limb, take start: Attempt, options: Options) -> (Attempt, Int
     size = min(2.0 * size, pi)
   }
 
+  best = choose_elbows(limb, start, best, options.tolerance, edit sweeps_left)
   (best, options.max_sweeps - sweeps_left)
+}
+
+// Gives each arm its nearer elbow, and deals with the rounding that this adds to the gaps.
+fn choose_elbows(
+  limb: Limb,
+  start: Attempt,
+  take found: Attempt,
+  tolerance: F64,
+  edit sweeps_left: Size,
+) -> Attempt {
+  proved require limb.allows(start.pose) and limb.allows(found.pose)
+  claim limb.allows(result.pose)
+  claim not result.squared_gap > start.squared_gap
+
+  var chosen = with_nearer_elbows(limb, start, found)
+  if loses_target(limb, found, chosen, tolerance) {
+    swept = descend(limb, chosen, tolerance, edit sweeps_left)
+    closed = close_small_gaps(limb, swept, tolerance, edit sweeps_left)
+    chosen = with_nearer_elbows(limb, start, closed)
+  }
+
+  if chosen.squared_gap <= start.squared_gap { chosen } else { start }
 }
 
 // Nudges the joints and sweeps again. Returns `best` unless that turns out better.

@@ -21,7 +21,7 @@ fn random_pose(edit rng: Rng, rig: Rig) -> List<F64> {
   rig.clamp(rig.links.map(_ => if rng.chance(0.2) { 0.0 } else { 2.0 * rng.normal() }))
 }
 
-// Every link hangs from the first. The first three form a chain that isn't locked, and has a target.
+// Every link hangs from the first. The first three are an unlocked chain, which has a target.
 pub fn random_figure(edit rng: Rng) -> Puzzle {
   scale = [1e-3, 1.0, 1e3][rng.below(3)]
   var rig = Rig.chain(List.filled_by(3, _ => random_link(edit rng, scale))), tips: List<Int> = [2]

@@ -1,6 +1,7 @@
 // The elbow rule for the arms of a longer limb.
+import math { tau }
 import random
-import reach { Link, Rig, Solution, solve }
+import reach { Link, Options, Rig, Solution, solve }
 import vectors { vec2 }
 import ./figures { has_nearer_elbows, random_figure }
 import ./helpers { free, hinge, target }
@@ -46,6 +47,20 @@ test "a wrist with no length doesn't hide the elbow" {
   rig = Rig.chain([free(3.0), free(4.0), free(0.0)])
   solution = solve(rig, [1.0, 1.0, 0.0], [target(2, 5.0, 0.0)])
   expect solution.is_reached() and has_tip_at(solution, 0, 1.8, 2.4)
+}
+
+test "an elbow that's on one limit can take a nearer place on the other" {
+  turns = tau * each(0.0, 1e3)
+  var rig = arm_on_spine(hinge(4.0, turns - 1.0, turns + 1.0))
+  rig.move_base(vec2(each(0.0, 1e6), 0.0))
+  solution = solve(rig, [0.0, 1.0, turns + 1.0], [target(2, rig.base.x + F64(each(3..=6)), 0.0)])
+  expect solution.angles[2].is_near(turns - 1.0, 1e-9)
+}
+
+test "the rounding from choosing an elbow doesn't lose a target with a fine tolerance" {
+  goal = target(2, 4.0 + F64(each(0..100)) / 40.0, 0.0)
+  solution = solve(arm_on_spine(), [0.0, 1.0, 1.0], [goal], Options { tolerance: 1e-14 })
+  expect solution.is_reached() and solution.positions[1].tip.y > 0.0
 }
 
 test "every arm of a random figure takes the nearer elbow, whatever the options" (seed: u32) {
