@@ -1,6 +1,8 @@
 // Joints of a searched limb that end on a limit, or very near one.
-import reach { Rig, solve }
-import ./helpers { hinge, target }
+import random { Rng }
+import reach { Options, Rig, Solution, solve }
+import ./figures { has_nearer_elbows, random_figure }
+import ./helpers { Puzzle, hinge, target }
 
 fn finger(size: Size) -> Rig { Rig.chain(List.filled(size, hinge(1.0, 0.0, 1.5))) }
 
@@ -13,4 +15,82 @@ test "a straightened finger is at its limits" {
 test "a joint stays off its limit if going there would lose the target" {
   solution = solve(finger(1), [1.0], [target(0, 5e-5.cos(), 5e-5.sin())])
   expect solution.is_reached() and solution.at_limit.is_empty()
+}
+
+fn gaps(puzzle: Puzzle, angles: [F64]) -> List<F64> {
+  positions = puzzle.rig.positions(angles)
+  puzzle.targets.map(each => (positions[each.link].tip - each.at).length())
+}
+
+// Whether these angles would cost too much beside the solution's, or break a rule.
+fn is_ruled_out(puzzle: Puzzle, solution: Solution, angles: [F64]) -> Bool {
+  after = gaps(puzzle, angles)
+  rounding = 1e-15 * puzzle.rig.links.sum(link => link.length)
+  total = after.sum(gap => (gap + rounding).powi(2))
+  for index, gap in solution.gaps {
+    if gap.is_reached and after[index] > puzzle.options.tolerance { return true }
+  }
+
+  total > solution.total_squared_gap * (1.0 + 1e-6)
+    or total > gaps(puzzle, puzzle.pose).sum(gap => gap * gap)
+    or not has_nearer_elbows(puzzle, angles)
+}
+
+// The puzzle has to be one limb, which is searched.
+fn expect_no_joint_just_short(puzzle: Puzzle) {
+  solution = solve(puzzle.rig, puzzle.pose, puzzle.targets, puzzle.options)
+  expect has_nearer_elbows(puzzle, solution.angles)
+  for joint, link in puzzle.rig.links {
+    if solution.angles[joint] == puzzle.pose[joint] or solution.at_limit.has(joint) { continue }
+
+    for limit in [link.min_angle, link.max_angle] {
+      if (solution.angles[joint] - limit).abs() > 1e-4 { continue }
+
+      var angles = copy solution.angles
+      angles[joint] = limit
+      expect is_ruled_out(puzzle, solution, angles)
+    }
+  }
+}
+
+// Moves about half of the joints' limits in, to just past where a solve leaves those joints.
+fn with_close_limits(take puzzle: Puzzle, edit rng: Rng) -> Puzzle {
+  angles = solve(puzzle.rig, puzzle.pose, puzzle.targets, puzzle.options).angles
+  var rig = Rig.new()
+  rig.move_base(puzzle.rig.base)
+  for joint, angle in angles {
+    var link = copy puzzle.rig.links[joint]
+    room = if rng.chance(0.5) { F64.infinity() } else { 2e-4 * 1e-4.pow(rng.float()) }
+    link.min_angle = max(link.min_angle, min(angle - room, puzzle.pose[joint]))
+    link.max_angle = min(link.max_angle, max(angle + room, puzzle.pose[joint]))
+    _ = rig.add(link, puzzle.rig.parents[joint])
+  }
+
+  Puzzle { ..puzzle, rig }
+}
+
+test "no joint of a random figure ends just short of a limit without a reason" (seed: u32) {
+  var rng = random.new(seed)
+  for _ in 0..5 {
+    puzzle = random_figure(edit rng)
+    expect_no_joint_just_short(puzzle)
+    expect_no_joint_just_short(with_close_limits(puzzle, edit rng))
+  }
+}
+
+// Both elbows are about equally near here, so the least turn of a joint can change which is nearer.
+test "a straight chain with a target on its line keeps the limit and elbow rules" (seed: u32) {
+  var rng = random.new(seed)
+  room = List.filled_by(5, _ => 1e-4 * rng.float())
+  (swing, bend) = (2.4.atan2(1.8), 90.0.to_radians())
+  rig = Rig.chain([
+    hinge(1.0, -room[0], room[1]),
+    hinge(3.0, -swing - room[2], swing + room[3]),
+    hinge(4.0, -bend - room[4], 3.0),
+  ])
+
+  options = Options { tolerance: [1e-6, 1e-4, 1e-3][rng.below(3)], max_sweeps: 300 }
+  spread = [0.0, 1.0][rng.below(2)]
+  targets = [target(2, 6.0 - spread, 0.0), target(2, 6.0 + spread, 0.0)]
+  expect_no_joint_just_short(Puzzle { rig, pose: [0.0, 0.0, 0.0], targets, options })
 }
