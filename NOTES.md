@@ -8,9 +8,6 @@
   limit that holds it back: a loose tolerance alone never leaves a two-link limb short.
 - **What if the current pose is outside its limits?** Bringing it inside could widen a gap or move a
   locked joint, so no answer could keep every rule. Such a pose is refused.
-- **Has a joint "hit its limit" if it ends a hair short?** It's taken not to have. A longer limb
-  that straightens toward a far target can stop about 1e-6 short, and then `at_limit` leaves that
-  joint out, as it does for 1 in 7 fingers of three links. The alternative is to allow a margin.
 - **Which way should a straight arm bend for a target on its own line?** Both elbows are equally
   near, so the spec allows either. Rounding often decides, and it's clockwise at a third of all
   headings. The alternative is to count elbows that differ only by rounding as tied.
@@ -53,6 +50,10 @@
 - A joint counts as at its limit if it ends there, even if it started there. One that's locked, or
   whose two limits are equal, never counts. A two-link limb's joint that's within 1e-6 of a limit is
   put on it, if that's equally good.
+- When a searched limb's joints are put on their limits, each is judged by itself, so each may add
+  its own part in a million to the total. One stays off if it would leave its limb's total larger
+  than at the start, even if another limb gains more.
+- A searched joint that's within 1e-4 of both its limits tries the nearer first.
 - A link may have no length. Any link may have a target, or several.
 - Lengths and coordinates beyond 1e100 are refused, so that their squares can't overflow. A rig
   that's smaller than about 1e-150 is accepted, but its squares underflow, so it may not reach.

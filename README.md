@@ -69,6 +69,11 @@ hand where it is, one on each side of the line from shoulder to hand. If the lim
 takes the one nearer to where it was in your pose. Bends farther up the limb aren't covered, so a
 spine may end up bent the other way.
 
+If the search turns a joint to within 1e-4 of a limit, it goes exactly onto that limit, so that a
+straightened finger is listed in `at_limit`. It stays off only if that would lose a reached target,
+add more than one part in a million to its limb's total squared gap, leave that total larger than in
+your pose, or give an arm its farther elbow. `at_limit` itself has no margin.
+
 Tips that share a joint settle for the least total squared gap, so an impossible target can pull
 another tip off its own. It only does so by moving the joints that they share, and the search still
 uses the other tip's own joints to make up for that.
@@ -119,6 +124,7 @@ a tip with several targets aims for their middle.
 **Checked on every call,** with a proof that the check can't be skipped:
 - The total squared gap doesn't grow, and isn't a NaN. `solve` compares its answer with the pose
   that it was given, and returns that pose unless the answer's total is no larger.
+- Putting a searched limb's joints on their limits loses no target that the limb had reached.
 - No angle or total that's returned is infinite or a NaN. The prover can't follow sines and cosines,
   so the package has one `panic`, for an angle or a starting total that isn't finite.
 
@@ -126,6 +132,7 @@ a tip with several targets aims for their middle.
 - Everything that those two proofs stop short of, and how a tie between elbows is broken. Two-link
   limbs are compared with searches that try many poses.
 - That each arm of a longer limb takes the nearer elbow. Random figures are checked by a model.
+- That a searched joint goes onto a limit that it's near, and what that may add to the total.
 - That no accepted input reaches the panic, even with the most extreme numbers.
 - That rounding keeps positions close to those of a plain model.
 - That rounding doesn't flip a two-link limb's elbow, or keep its joints just off their limits.

@@ -1,6 +1,7 @@
 // Solves a limb of any shape. It sweeps over the joints until that stops helping. If a gap is left,
 // the limb may only be stuck, as a straight chain is when its target lies along it. So it nudges
-// the joints and tries again, but keeps the new pose only if it turns out better.
+// the joints and tries again, but keeps the new pose only if it turns out better. Last, it chooses
+// the elbows, and puts joints on the limits that they've almost come to.
 import math { pi }
 import random
 import ./descent { descend }
@@ -8,7 +9,7 @@ import ./elbows { with_nearer_elbows }
 import ./geometry { distance }
 import ./limb { Attempt, Limb }
 import ./options { Options }
-import ./target { gap }
+import ./settle { settle }
 
 // A nudged pose has to win by this share, so that a limb doesn't jump between equally good poses.
 const least_nudge_gain = 1e-6
@@ -26,6 +27,15 @@ pub fn solve(limb: Limb, start: Attempt, options: Options) -> (Attempt, Int) {
   claim limb.allows(result.0.pose)
 
   var sweeps_left = options.max_sweeps
+  found = search(limb, start, options, edit sweeps_left)
+  chosen = choose_elbows(limb, start, found, options.tolerance, edit sweeps_left)
+  (settle(limb, start, chosen, options.tolerance), options.max_sweeps - sweeps_left)
+}
+
+fn search(limb: Limb, start: Attempt, options: Options, edit sweeps_left: Size) -> Attempt {
+  proved require limb.allows(start.pose)
+  claim limb.allows(result.pose)
+
   first = descend(limb, start, options.tolerance, edit sweeps_left)
   var best = close_small_gaps(limb, first, options.tolerance, edit sweeps_left)
 
@@ -53,8 +63,7 @@ pub fn solve(limb: Limb, start: Attempt, options: Options) -> (Attempt, Int) {
     size = min(2.0 * size, pi)
   }
 
-  best = choose_elbows(limb, start, best, options.tolerance, edit sweeps_left)
-  (best, options.max_sweeps - sweeps_left)
+  best
 }
 
 // Gives each arm its nearer elbow, and deals with the rounding that this adds to the gaps.
@@ -70,7 +79,7 @@ fn choose_elbows(
   claim not result.squared_gap > start.squared_gap
 
   var chosen = with_nearer_elbows(limb, start, found)
-  if loses_target(limb, found, chosen, tolerance) {
+  if limb.loses_target(found, chosen, tolerance) {
     swept = descend(limb, chosen, tolerance, edit sweeps_left)
     closed = close_small_gaps(limb, swept, tolerance, edit sweeps_left)
     chosen = with_nearer_elbows(limb, start, closed)
@@ -102,7 +111,7 @@ fn shake(
 
   // If the sweeps ran out, then a target that it misses may only be unfinished.
   closed = close_small_gaps(limb, found, tolerance, edit sweeps_left)
-  if sweeps_left == 0 and loses_target(limb, best, closed, tolerance) { best } else { closed }
+  if sweeps_left == 0 and limb.loses_target(best, closed, tolerance) { best } else { closed }
 }
 
 // Sweeps are judged by their share of the total, so a large gap hides what they do for a small one.
@@ -127,13 +136,6 @@ fn close_small_gaps(
   }
 
   limb.attempt(best.pose)
-}
-
-// Whether any target is reached before, and not after.
-fn loses_target(limb: Limb, before: Attempt, after: Attempt, tolerance: F64) -> Bool {
-  proved require before.pose.size == after.pose.size == limb.links.size
-
-  limb.targets.any(each => gap(each, before.positions) <= tolerance < gap(each, after.positions))
 }
 
 // Returns the squared gap that's left in every pose, because the links are too short.

@@ -99,6 +99,15 @@ pub fn Limb.is_solved_by(self, attempt: Attempt, tolerance: F64) -> Bool {
   @targets.all(target => gap(target, attempt.positions) <= tolerance)
 }
 
+// Whether any target is reached before, and not after.
+pub fn Limb.loses_target(self, before: Attempt, after: Attempt, tolerance: F64) -> Bool {
+  proved require before.pose.size == after.pose.size == @links.size
+
+  @targets.any(each => {
+    gap(each, before.positions) <= tolerance and not gap(each, after.positions) <= tolerance
+  })
+}
+
 // Returns how far each link's tip would be from the mount if every joint were straight.
 pub fn Limb.spans(self) -> List<F64> {
   claim result.size == @links.size

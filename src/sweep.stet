@@ -6,7 +6,7 @@ import ./limb { Attempt, Limb }
 
 // Sums over the targets beyond a joint, with every point measured from that joint. Handing them
 // down the tree lets a sweep visit each link and each target just once.
-data Pull {
+pub type Pull {
   count: F64 = 0.0,
   tips: Point = vec2(0.0, 0.0),
   goals: Point = vec2(0.0, 0.0),
@@ -14,19 +14,38 @@ data Pull {
   turns: Point = vec2(0.0, 0.0),
 }
 
-Pull is vector
+pub Pull is vector
+
+// Returns the sums for each link's own targets, measured from its tip.
+pub fn pulls_at_tips(limb: Limb, attempt: Attempt) -> List<Pull> {
+  proved require limb.allows(attempt.pose)
+  claim result.size == limb.links.size
+
+  var pulls = List.filled(limb.links.size, Pull {})
+  for target in limb.targets {
+    pulls[target.link] += Pull { count: 1.0, goals: target.at - attempt.positions[target.link].tip }
+  }
+
+  pulls
+}
 
 // Returns the same sums with `offset` added to every tip and goal.
-fn Pull.shifted(self, offset: Point) -> Pull {
+pub fn Pull.shifted(self, offset: Point) -> Pull {
   goals = @goals + offset * @count
   turns = @turns + turn_between(@tips, offset) + turn_between(offset, goals)
   Pull { count: @count, tips: @tips + offset * @count, goals, turns }
 }
 
 // Returns the sums after the tips have swung around the joint.
-fn Pull.turned(self, angle: F64) -> Pull {
+pub fn Pull.turned(self, angle: F64) -> Pull {
   turn = direction_of(angle)
   Pull { ..self, tips: @tips.rotate(turn), turns: turn_between(turn, @turns) }
+}
+
+// Returns what that swing adds to the total squared gap.
+pub fn Pull.loss(self, angle: F64) -> F64 {
+  half = direction_of(angle / 2.0)
+  4.0 * half.y * @turns.cross(half)
 }
 
 // Returns the pose after each joint has been turned once. Damping, which is a squared length, acts
@@ -35,10 +54,7 @@ pub fn sweep(limb: Limb, from: Attempt, damping: F64) -> List<F64> {
   proved require limb.allows(from.pose)
   claim limb.allows(result)
 
-  var pose = copy from.pose, pulls = List.filled(limb.links.size, Pull {})
-  for target in limb.targets {
-    pulls[target.link] += Pull { count: 1.0, goals: target.at - from.positions[target.link].tip }
-  }
+  var pose = copy from.pose, pulls = pulls_at_tips(limb, from)
 
   // Children come after their parents, so a link hasn't moved yet when its turn comes.
   for index, link in reverse limb.links {

@@ -86,16 +86,18 @@ fn can_point(link: Link, angle: F64) -> Bool {
   })
 }
 
-// Whether no arm's elbow has a mirror image that's allowed, and is nearer to where it began.
-pub fn has_nearer_elbows(puzzle: Puzzle, angles: [F64]) -> Bool {
+// Whether no arm's elbow has a mirror image that's allowed, and is nearer to where it began. A
+// difference that's under this share of the arm's size is taken to be rounding.
+pub fn has_nearer_elbows(puzzle: Puzzle, angles: [F64], share: F64 = 1e-12) -> Bool {
   (before, after) = (puzzle.rig.positions(puzzle.pose), puzzle.rig.positions(angles))
   puzzle.targets.all(target => {
     (first, second) = arm_of(puzzle, target.link) else return true
     shoulder = after[first].start
     (elbow, hand) = (after[second].start - shoulder, after[target.link].tip - shoulder)
-    rounding = 1e-9 * (elbow.length() + hand.length())
-    if hand.length() <= rounding { return true }  // There's no line to mirror it in.
+    size = elbow.length() + hand.length()
+    if hand.length() <= share * size { return true }  // There's no line to mirror it in.
 
+    rounding = share * size + 1e-14 * size * elbow.length() / hand.length()
     mirrored = hand * (2.0 * elbow.dot(hand) / hand.dot(hand)) - elbow
     bending = turn(mirrored, hand - mirrored) - turn(elbow, hand - elbow)
     began = before[second].start - shoulder

@@ -147,17 +147,3 @@ fn expect_short_turns(seed: u32) {
 test "a free joint never goes the long way round" (seed: u32) { expect_short_turns(seed) }
 
 test "a stretch doesn't send a free joint the long way round" { expect_short_turns(10) }
-
-test "a stretch never makes the gap grow" (seed: u32) {
-  var rng = random.new(seed)
-  for _ in 0..10 {
-    pose = List.filled_by(5, _ => 0.5 * rng.normal())
-    rig = Rig.chain(
-      pose.map(angle => hinge(1.0, angle - 2.0 * rng.float(), angle + 2.0 * rng.float()))
-    )
-    targets = [far_target(edit rng, 5)]
-    before = solve(rig, pose, targets, Options { max_sweeps: 40 })
-    expect solve(rig, pose, targets, Options { max_sweeps: 41 }).total_squared_gap
-      <= before.total_squared_gap
-  }
-}

@@ -17,6 +17,45 @@ test "a joint stays off its limit if going there would lose the target" {
   expect solution.is_reached() and solution.at_limit.is_empty()
 }
 
+// Returns the angle that one link ends at, for a target at this angle and distance.
+fn pointed(from: F64, toward: F64, distance: F64) -> F64 {
+  solve(finger(1), [from], [target(0, distance * toward.cos(), distance * toward.sin())]).angles[0]
+}
+
+test "a joint goes onto either limit from within 1e-4, and from no farther" {
+  expect pointed(1.0, 9.9e-5, 2.0) == 0.0 and pointed(1.0, 1.5 - 9.9e-5, 2.0) == 1.5
+  expect pointed(1.0, 1.01e-4, 2.0) > 0.0 and pointed(1.0, 1.5 - 1.01e-4, 2.0) < 1.5
+}
+
+// These would add 0.9 and 1.1 parts in a million.
+test "a joint stays off its limit if that adds over one part in a million to the total" {
+  expect pointed(1.0, 5e-5, 1.054) == 0.0 and pointed(1.0, 5e-5, 1.049) > 0.0
+}
+
+test "a joint stays off its limit if that's worse than the pose that was given" {
+  expect pointed(6e-5, 5e-5, 2.0).is_near(5e-5, 1e-6)
+}
+
+test "a reached target isn't lost to a limit, even if the total would hardly notice" {
+  targets = [target(0, 1e3, 0.0), target(1, 1.0 + 5e-5.cos(), 5e-5.sin())]
+  rig = Rig.chain([hinge(1.0, -1.0, 0.0), hinge(1.0, 0.0, 1.5)])
+  solution = solve(rig, [0.0, 1.0], targets)
+  expect solution.gaps[1].is_reached and 0.0 < solution.angles[1] < 1e-4
+}
+
+test "a joint that the solve didn't turn stays just off its limit" {
+  rig = Rig.chain(finger(3).links + [hinge(0.0, 0.0, 1.5)])
+  solution = solve(rig, [1.0, 1.0, 1.0, 5e-5], [target(3, 6.0, 8.0)])
+  expect solution.angles[1..] == [0.0, 0.0, 5e-5]
+}
+
+test "a long chain that's straightened leaves no joint just short of its limit" {
+  size = each(10, 100, 3000)
+  goal = target(size - 1, 6.0 * F64(size), 8.0 * F64(size))
+  solution = solve(finger(size), List.filled(size, 1.0 / F64(size)), [goal])
+  expect solution.angles[1..].all(angle => angle == 0.0 or angle > 1e-4)
+}
+
 fn gaps(puzzle: Puzzle, angles: [F64]) -> List<F64> {
   positions = puzzle.rig.positions(angles)
   puzzle.targets.map(each => (positions[each.link].tip - each.at).length())
@@ -33,7 +72,7 @@ fn is_ruled_out(puzzle: Puzzle, solution: Solution, angles: [F64]) -> Bool {
 
   total > solution.total_squared_gap * (1.0 + 1e-6)
     or total > gaps(puzzle, puzzle.pose).sum(gap => gap * gap)
-    or not has_nearer_elbows(puzzle, angles)
+    or not has_nearer_elbows(puzzle, angles, share: 1e-14)
 }
 
 // The puzzle has to be one limb, which is searched.
@@ -69,13 +108,21 @@ fn with_close_limits(take puzzle: Puzzle, edit rng: Rng) -> Puzzle {
   Puzzle { ..puzzle, rig }
 }
 
-test "no joint of a random figure ends just short of a limit without a reason" (seed: u32) {
+fn expect_figures_settle(seed: u32) {
   var rng = random.new(seed)
   for _ in 0..5 {
     puzzle = random_figure(edit rng)
     expect_no_joint_just_short(puzzle)
     expect_no_joint_just_short(with_close_limits(puzzle, edit rng))
   }
+}
+
+test "no joint of a random figure ends just short of a limit without a reason" (seed: u32) {
+  expect_figures_settle(seed)
+}
+
+test "an elbow that's almost straight stays off a limit that's on its farther side" {
+  expect_figures_settle(685)
 }
 
 // Both elbows are about equally near here, so the least turn of a joint can change which is nearer.
