@@ -22,6 +22,18 @@ test "a tie goes to the least turning, and then to a counterclockwise elbow" {
   expect solve(arm(), [0.0, each(0.0, 0.1)], targets).angles[1].is_near(pi / 2.0, 1e-14)
 }
 
+test "a straight arm bends counterclockwise for a target on its line, whichever way it faces" {
+  heading = F64(each(0..360)).to_radians()
+  goal = target(1, 5.0 * heading.cos(), 5.0 * heading.sin())
+  expect solve(arm(), [heading, 0.0], [goal]).angles[1].is_near(1.5708, 1e-4)
+}
+
+test "rounding doesn't decide a straight arm's bend, but 1e-9 of a radian does" {
+  (heading, shoulder, elbow) = each((0.7, -0.2273, 1.5708), (0.700000001, 1.6273, -1.5708))
+  angles = solve(arm(), [heading, 0.0], [target(1, 5.0 * 0.7.cos(), 5.0 * 0.7.sin())]).angles
+  expect angles[0].is_near(shoulder, 1e-4) and angles[1].is_near(elbow, 1e-4)
+}
+
 test "the turning that breaks a tie includes the shoulder's" {
   rig = Rig.chain([free(0.0), hinge(1.0, -1.5, 1.5)])
   angles = solve(rig, [0.0, 0.0], [target(1, 0.3, 0.3)]).angles
