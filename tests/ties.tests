@@ -1,7 +1,7 @@
 // Arms that are made of round numbers, where poses often tie and only rounding tells them apart.
 import math { pi, tau }
 import random { Rng }
-import reach { Link, Rig, Target, solve }
+import reach { Link, Point, Rig, Target, solve }
 import vectors { vec2 }
 import ./helpers { hinge }
 
@@ -81,4 +81,55 @@ fn expect_same_limits_anywhere(seed: u32) {
 
 test "the joints at their limits are the same wherever the arm is" (seed: u32) {
   expect_same_limits_anywhere(seed)
+}
+
+// Solves a random straight arm that's the same on both sides, for a target that's on its line until
+// the arm is tilted. Returns how far the elbow turns.
+fn straight_arm_bend(edit rng: Rng, tilt: F64, along: F64) -> F64 {
+  turns = tau * [0.0, 0.0, 10.0][rng.below(3)]
+  pose = [turns + pi * rng.normal(), turns]
+  size = [1e-3, 1.0, 1e3][rng.below(3)]
+  var rig = Rig.chain(pose.map(angle => {
+    bend = [F64.infinity(), F64.infinity(), 4.0, pi, 0.1 + 3.0 * rng.float()][rng.below(5)]
+    hinge(size * if rng.chance(0.5) { 1.0 } else { 1.0 + rng.float() }, angle - bend, angle + bend)
+  }))
+
+  rig.move_base(vec2(rng.normal(), rng.normal()) * size * [0.0, 1.0, 100.0][rng.below(3)])
+  at = rig.base + vec2(pose[0].cos(), pose[0].sin()) * size * along
+  solve(rig, [pose[0] + tilt, turns], [Target { link: 1, at }]).angles[1] - turns
+}
+
+test "any straight arm bends counterclockwise for a target on its line" (seed: u32) {
+  var rng = random.new(seed)
+  for _ in 0..30 {
+    along = [1.9, -0.5][rng.below(2)] * 1e-3.pow(rng.float())
+    expect straight_arm_bend(edit rng, 0.0, along) > 0.0
+  }
+}
+
+test "any straight arm that's tilted by 1e-9 takes the elbow on that side" (seed: u32) {
+  var rng = random.new(seed)
+  for _ in 0..30 {
+    (tilt, along) = ([1e-9, -1e-9][rng.below(2)], 1.1 + 0.8 * rng.float())
+    expect straight_arm_bend(edit rng, tilt, along) * tilt < 0.0
+  }
+}
+
+// Solves the arm that a seed gives, and returns its links' directions, measured from the heading.
+fn round_arm_shape(seed: u32, heading: F64) -> List<Point> {
+  var rng = random.new(seed)
+  (rig, pose) = round_arm(edit rng, heading)
+  bearing = heading + F64(rng.below(8)) * pi / 4.0
+  at = vec2(bearing.cos(), bearing.sin()) * F64(rng.below(5))
+  solution = solve(rig, pose, [Target { link: 1, at }])
+  solution.positions.map(each => each.direction.rotate(vec2(heading.cos(), -heading.sin())))
+}
+
+test "two copies of an arm take the same shape, whichever way they face" (seed: u32) {
+  var rng = random.new(seed)
+  for _ in 0..30 {
+    arm = u32(rng.below(1 << 32))
+    (first, second) = (round_arm_shape(arm, 0.0), round_arm_shape(arm, tau * rng.float()))
+    expect (every link in 0..2 { (first[link] - second[link]).length() < 1e-4 })
+  }
 }
