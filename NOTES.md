@@ -8,9 +8,6 @@
   limit that holds it back: a loose tolerance alone never leaves a two-link limb short.
 - **What if the current pose is outside its limits?** Bringing it inside could widen a gap or move a
   locked joint, so no answer could keep every rule. Such a pose is refused.
-- **Which way should a straight arm bend for a target on its own line?** Both elbows are equally
-  near, so the spec allows either. Rounding often decides, and it's clockwise at a third of all
-  headings. The alternative is to count elbows that differ only by rounding as tied.
 
 ## Rules that must always hold
 1. No joint is ever bent past its limits.
@@ -27,8 +24,13 @@
 - A limb whose targets are all within tolerance already doesn't move, and nor does a joint that has
   no target beyond it.
 - A limb with two joints is searched like a longer one if it has targets on more than one link.
-- Of two elbows that are equally near and need equal turning, the counterclockwise bend wins. That's
-  for exact ties, so rounding may settle one first.
+- In a two-link limb, elbows whose distances differ only by rounding are equally near, and turnings
+  that differ only by rounding are equal. A tie goes to the least turning, and then to the
+  counterclockwise bend. If that leaves one, the larger elbow angle wins, so a straight arm folds
+  flat counterclockwise too. After that, the larger shoulder angle wins.
+- That rounding is about 2e-15 of the arm's own coordinates. It's more if the arm has made many
+  turns, or its target is close to the shoulder, but for distances it's never over 1e-10 of them.
+  Rounding from a much larger locked body isn't allowed for, and on rare occasions decides.
 - If a two-link limb's tip has several targets, an elbow that a limit stops is valid only if the gap
   to their middle, plus the distance from there to the farthest, is within tolerance.
 - A two-link limb that can't reach takes the pose with the least gap, even if that flips its elbow.

@@ -57,7 +57,9 @@ may jump to a different pose that comes closer. A low `max_nudges` makes that ra
 A limb with just two joints that can turn, and with its targets on one tip, is solved directly, by
 intersecting circles. Of its two elbow positions, it takes the one nearer the current elbow. If a
 limit stops that one short of the target, it's still taken so long as the gap is within the
-tolerance. A tip with several targets goes to their middle.
+tolerance. If only rounding separates the two, it takes the one that needs less turning, and then
+the counterclockwise bend, so a straight arm bends the same way whichever way it faces. A tip with
+several targets goes to their middle.
 
 Any other limb is solved by turning one joint at a time. That's a search, so "not reached" doesn't
 show that no pose could reach.
@@ -113,9 +115,11 @@ memory. Unless it does:
 
 Two more rules are proved of `solve`, but a limb at a time, and by the limb's own measurements:
 - A limb whose targets are all within tolerance doesn't move.
-- Of the poses that a two-link limb finds and judges valid, it takes the one whose elbow is nearest
-  the current elbow, whatever locked links lie between its joints. It stays put if that pose neither
-  reaches nor comes closer by more than rounding, or if the check on the total undoes the solve.
+- Of the poses that a two-link limb finds and judges valid, it takes one whose elbow is nearest the
+  current elbow, whatever locked links lie between its joints. That allows for its own estimate of
+  rounding, which is never over 1e-10 of the arm's length plus its distance from the origin. It
+  stays put if that pose neither reaches nor comes closer by more than rounding, or if the check on
+  the total undoes the solve.
 
 Those two proofs stop short of showing that a limb is given the right targets and the right place to
 hang from, that the poses found include both elbows, that the right ones are judged valid, and that
@@ -134,6 +138,7 @@ a tip with several targets aims for their middle.
 - That each arm of a longer limb takes the nearer elbow. Random figures are checked by a model.
 - That a searched joint goes onto a limit that it's near, and what that may add to the total.
 - That no accepted input reaches the panic, even with the most extreme numbers.
+- That the estimate of rounding covers a straight arm's tie, and doesn't cover 1e-9 of a radian.
 - That rounding keeps positions close to those of a plain model.
 - That rounding doesn't flip a two-link limb's elbow, or keep its joints just off their limits.
 - That longer limbs reach their targets and escape straight lines, even beside a hopeless target.

@@ -144,8 +144,17 @@ pub fn Limb.with_angle(self, from: Attempt, joint: Int, angle: F64) -> Attempt {
   proved require @allows(from.pose)
   claim @allows(result.pose)
 
+  @with_exact_angle(from, joint, @links[joint].closest_angle(angle, near: @start[joint]))
+}
+
+// Does the same, but without adding or taking away whole turns.
+pub fn Limb.with_exact_angle(self, from: Attempt, joint: Int, angle: F64) -> Attempt {
+  proved require @has_link(joint)
+  proved require @allows(from.pose)
+  claim @allows(result.pose)
+
   var pose = copy from.pose
-  pose[joint] = @links[joint].closest_angle(angle, near: @start[joint])
+  pose[joint] = @links[joint].clamp(angle)
   @attempt(pose)
 }
 

@@ -1,5 +1,6 @@
 // Solves a limb with two joints and one hand directly. The elbow has to be on a circle around the
 // shoulder and on another around the hand's target, so it goes where the two cross.
+import math { pi }
 import ./geometry { Point, angle_between, distance, not_finite }
 import ./limb { Attempt, Limb }
 import ./target { Target, gap }
@@ -9,6 +10,10 @@ const rounding = 1e-14
 
 // How much of an angle may be rounding.
 const angle_rounding = 1e-9
+
+// The aim at a target that's almost on the shoulder is mostly rounding. But two elbows are never
+// called equally near if they differ by more than this share of the size of the arm's coordinates.
+const most_travel_rounding = 1e-10
 
 // The most that a joint is turned to put it on a limit, where that's as good as its exact angle.
 const settling = 1e-6
@@ -24,12 +29,26 @@ pub data Arm {
   spread: F64 = 0.0,
 }
 
-// A pose either aims for a crossing, or has a joint on a limit. That joint is stopped if the target
-// pulls it against the limit, and otherwise it's only resting there.
-type Kind = crossing | stopped | resting
-
 // A pose that may be the answer, and how far it is from the target and from the current pose.
-data Candidate { attempt: Attempt, kind: Kind, gap: F64, elbow_travel: F64, turning: F64 }
+data Candidate {
+  attempt: Attempt,
+  // Whether it was posed with a joint on a limit that the target pulls that joint against.
+  is_stopped: Bool,
+  gap: F64,
+  elbow_travel: Amount,
+  turning: Amount,
+  // This is larger for a pose that's more counterclockwise. It has the side that the elbow bends
+  // to, or 0 if the links are in line, and then the elbow's and the shoulder's angles.
+  bend: (F64, F64, F64),
+}
+
+// A distance or an angle, and how much of it may be rounding.
+data Amount { value: F64, rounding: F64 }
+
+// Whether it's larger than the other by more than rounding.
+fn Amount.exceeds(self, other: Amount) -> Bool {
+  other.value < @value and other.value < @value - @rounding
+}
 
 // Whether its joints and its target are among this many links.
 pub spec fn Arm.fits(self, link_count: Int) -> Bool {
@@ -78,7 +97,8 @@ pub fn Arm.solve(self, limb: Limb, start: Attempt, tolerance: F64) -> Attempt {
 }
 
 // The elbow rule. The pose is that of a valid candidate, and no valid one has its elbow nearer to
-// where it is now. But the arm stays as it is if that candidate neither reaches nor comes closer.
+// where it is now, by more than rounding. But the arm stays as it is if that candidate neither
+// reaches nor comes closer.
 pub spec fn Arm.has_nearer_elbow(
   self,
   limb: Limb,
@@ -98,18 +118,23 @@ pub spec fn Arm.has_nearer_elbow(
       )
       and every other in candidates {
         @has_measured(limb, start, other)
-          and not (other.is_valid(best_gap, tolerance) and other.elbow_travel < chosen.elbow_travel)
+          and not (other.is_valid(best_gap, tolerance)
+            and chosen.elbow_travel.exceeds(other.elbow_travel))
       }
   }
 }
 
 // Whether a candidate is within the limits, its gap is the hand's, and its travel is the elbow's.
+// The travel allows for the rounding in the shoulder's aim, and never for over 1e-10 of the scale.
 spec fn Arm.has_measured(self, limb: Limb, start: Attempt, candidate: Candidate) -> Bool {
   limb.allows(candidate.attempt.pose)
+    and @fits(limb.links.size)
     and start.positions.get(@elbow) is some(before)
     and candidate.attempt.positions.get(@elbow) is some(after)
     and candidate.attempt.positions.get(@target.link) is some(hand)
-    and identical(candidate.elbow_travel, distance(after.start, before.start))
+    and identical(candidate.elbow_travel.value, distance(after.start, before.start))
+    and identical(candidate.elbow_travel.rounding, @travel_rounding(candidate.attempt))
+    and not candidate.elbow_travel.rounding > 1e-10 * @scale(candidate.attempt)
     and identical(candidate.gap, distance(hand.tip, @target.at))
 }
 
@@ -119,25 +144,36 @@ fn Arm.search(self, limb: Limb, start: Attempt) -> (List<Candidate>, F64) {
   claim every each in result.0 { @has_measured(limb, start, each) }
 
   // The best pose either has the elbow where the circles meet, or has a joint on a limit.
-  crossings = @crossings(limb, start)
-  var on_limits = @on_limits(limb, start)
-  var least = F64.infinity()
-  for each in crossings { least = min(least, each.gap) }
-  for each in on_limits { least = min(least, each.gap) }
-  margin = @gap_rounding(start)
-  best_gap = least + margin
+  var found = @crossings(limb, start)
+  found.append(@on_limits(limb, start))
 
-  // No joint is turned to rest on a limit if a crossing does as well, with an elbow that's as near.
-  on_limits.retain(each => {
-    each.kind == :stopped or crossings.all(crossing => {
-      crossing.gap > best_gap or crossing.elbow_travel > each.elbow_travel + margin
-    })
-  })
+  var least = F64.infinity()
+  for each in found { least = min(least, each.gap) }
+  best_gap = least + @gap_rounding(start)
 
   var candidates = List<Candidate>()
-  for each in take crossings { candidates.push(@settled(limb, start, each, best_gap)) }
-  for each in take on_limits { candidates.push(@settled(limb, start, each, best_gap)) }
+  for each in take found {
+    if each.gap <= best_gap and @other_way(limb, start, each.attempt) is some(angle) {
+      twin = @candidate(start, limb.with_exact_angle(each.attempt, @elbow, angle))
+      candidates.push(@settled(limb, start, twin, best_gap))
+    }
+
+    candidates.push(@settled(limb, start, each, best_gap))
+  }
+
   (candidates, best_gap)
+}
+
+// An elbow may do as well by turning either way, and then rounding picked the way that it took. So
+// if it made half a turn clockwise, or came to a limit, this returns the angle on the other side.
+fn Arm.other_way(self, limb: Limb, start: Attempt, attempt: Attempt) -> F64? {
+  proved require @fits(limb.links.size) and limb.allows(start.pose) and limb.allows(attempt.pose)
+
+  (link, from, angle) = (limb.links[@elbow], start.pose[@elbow], attempt.pose[@elbow])
+  if angle.is_near(from - pi, settling) { return from + pi }
+
+  limit = if angle == link.min_angle { link.max_angle } else { link.min_angle }
+  if link.is_at_limit(angle) and limit.is_finite() { limit } else { none }
 }
 
 // Nothing pulls a straight or folded joint against its limit, so rounding can leave it just short,
@@ -158,7 +194,8 @@ fn Arm.settled(
     for limit in [limb.links[joint].min_angle, limb.links[joint].max_angle] {
       if not 0.0 < (best.attempt.pose[joint] - limit).abs() <= settling { continue }
 
-      on_limit = @candidate(start, limb.with_angle(best.attempt, joint, limit), best.kind)
+      on_limit =
+        @candidate(start, limb.with_exact_angle(best.attempt, joint, limit), best.is_stopped)
       if on_limit.gap <= best_gap { best = on_limit }
     }
   }
@@ -175,10 +212,11 @@ fn Arm.is_gain(self, chosen: Candidate, start: Attempt, tolerance: F64) -> Bool 
 
 // A pose is valid if no other comes closer, or if it reaches and only a limit holds it back.
 fn Candidate.is_valid(self, best_gap: F64, tolerance: F64) -> Bool {
-  @gap <= best_gap or (@kind == :stopped and @gap <= tolerance)
+  @gap <= best_gap or (@is_stopped and @gap <= tolerance)
 }
 
-// Of the valid candidates, returns the one whose elbow moves least.
+// Of the valid candidates, returns the one whose elbow moves least. A tie goes to the least
+// turning, and then to a counterclockwise bend.
 fn nearest(candidates: [Candidate], best_gap: F64, tolerance: F64) -> Candidate? {
   claim if result is some(chosen) {
     any each in candidates { identical(each, chosen) }
@@ -187,13 +225,22 @@ fn nearest(candidates: [Candidate], best_gap: F64, tolerance: F64) -> Candidate?
   claim (result is none) == candidates.all(each => not each.is_valid(best_gap, tolerance))
   claim if result is some(chosen) {
     chosen.is_valid(best_gap, tolerance) and every other in candidates {
-      not (other.is_valid(best_gap, tolerance) and other.elbow_travel < chosen.elbow_travel)
+      not (other.is_valid(best_gap, tolerance) and chosen.elbow_travel.exceeds(other.elbow_travel))
     }
   }
 
-  // The first of several equals wins, so the sort settles a tie by the least turning.
-  valid = candidates.filter(each => each.is_valid(best_gap, tolerance))
-  valid.sorted_by(each => each.turning).min_by(each => each.elbow_travel)
+  var best = candidates.filter(each => each.is_valid(best_gap, tolerance))
+  least_travel = try best.min_by(each => each.elbow_travel.value)?.elbow_travel
+  prove every other in candidates {
+    if other.is_valid(best_gap, tolerance) and not other.elbow_travel.value.is_nan() {
+      least_travel.value <= other.elbow_travel.value
+    }
+  }
+
+  best.retain(each => not each.elbow_travel.exceeds(least_travel))
+  least_turning = try best.min_by(each => each.turning.value)?.turning
+  best.retain(each => not each.turning.exceeds(least_turning))
+  best.max_by(each => each.bend)
 }
 
 // Returns where the shoulder, the elbow and the hand are.
@@ -208,7 +255,7 @@ fn Arm.scale(self, attempt: Attempt) -> F64 {
   proved require @fits(attempt.pose.size)
 
   (shoulder, elbow, hand) = @points(attempt)
-  shoulder.length() + distance(shoulder, elbow) + distance(elbow, hand)
+  shoulder.length() + (elbow - shoulder).length() + (hand - elbow).length()
 }
 
 // Returns how much two gaps may differ by rounding. An angle with many whole turns is less exact.
@@ -232,13 +279,11 @@ fn Arm.crossings(self, limb: Limb, start: Attempt) -> List<Candidate> {
   claim result.size == 2
   claim every each in result { @has_measured(limb, start, each) }
 
-  @crossing_angles(start).map(angle => {
-    @candidate(start, @posed(limb, start, @shoulder, angle), :crossing)
-  })
+  @crossing_angles(start).map(angle => @candidate(start, @posed(limb, start, @shoulder, angle)))
 }
 
 // Returns the two shoulder angles that put the elbow where the circles cross. If they don't cross,
-// both put it where they're closest. The first bends the elbow counterclockwise.
+// both put it where they're closest.
 fn Arm.crossing_angles(self, start: Attempt) -> [F64; 2] {
   proved require @fits(start.pose.size)
 
@@ -277,8 +322,8 @@ fn Arm.on_limits(self, limb: Limb, start: Attempt) -> List<Candidate> {
       if not limit.is_finite() { continue }
 
       attempt = @posed(limb, start, joint, limit)
-      kind: Kind = if @is_stopped(limb, attempt, joint) { :stopped } else { :resting }
-      candidates.push(@candidate(start, attempt, kind))
+      is_stopped = @is_stopped(limb, attempt, joint)
+      candidates.push(@candidate(start, attempt, is_stopped))
     }
   }
 
@@ -304,19 +349,63 @@ fn Arm.posed(self, limb: Limb, start: Attempt, joint: Int, angle: F64) -> Attemp
   other = if joint == @shoulder { @elbow } else { @shoulder }
   set = limb.with_angle(start, joint, angle)
 
-  // If the hand is right on the other joint, then that makes no difference, and needn't turn.
-  lever = distance(set.positions[other].start, set.positions[@target.link].tip)
+  // If the hand or the target is right on the other joint, then turning it makes no difference.
+  pivot = set.positions[other].start
+  lever = min(distance(pivot, set.positions[@target.link].tip), distance(pivot, @target.at))
   if lever <= rounding * @scale(start) { set } else { limb.aimed(set, other, @target) }
 }
 
-fn Arm.candidate(self, start: Attempt, take attempt: Attempt, kind: Kind) -> Candidate {
+fn Arm.candidate(
+  self,
+  start: Attempt,
+  take attempt: Attempt,
+  is_stopped: Bool = false,
+) -> Candidate {
   proved require @fits(start.pose.size) and @fits(attempt.pose.size)
 
+  (shoulder, elbow, hand) = @points(attempt)
+  elbow_rounding = @aim_rounding(attempt, elbow)
+  travel = distance(elbow, start.positions[@elbow].start)
+  turning = [@shoulder, @elbow].sum(each => (attempt.pose[each] - start.pose[each]).abs())
+  (upper_arm, forearm) = (elbow - shoulder, hand - elbow)
+  area = upper_arm.cross(forearm)
+  is_in_line = area.abs() <= elbow_rounding * upper_arm.length() * forearm.length()
+  side = if is_in_line { 0.0 } else { area.sign() }
   Candidate {
-    kind,
+    is_stopped,
     gap: gap(@target, attempt.positions),
-    elbow_travel: distance(attempt.positions[@elbow].start, start.positions[@elbow].start),
-    turning: [@shoulder, @elbow].sum(each => (attempt.pose[each] - start.pose[each]).abs()),
+    elbow_travel: Amount { value: travel, rounding: @travel_rounding(attempt) },
+    turning: Amount { value: turning, rounding: @aim_rounding(attempt, shoulder) + elbow_rounding },
+    bend: (side, attempt.pose[@elbow], attempt.pose[@shoulder]),
     attempt,
   }
+}
+
+// Returns how far the rounding in the shoulder's aim may move the elbow.
+fn Arm.travel_rounding(self, attempt: Attempt) -> F64 {
+  proved require @fits(attempt.pose.size)
+  claim not result > 1e-10 * @scale(attempt)
+
+  (shoulder, elbow, _) = @points(attempt)
+  sway = @aim_rounding(attempt, shoulder) * (elbow - shoulder).length()
+  min(sway, most_travel_rounding * @scale(attempt))
+}
+
+// Returns how much of a joint's angle may be rounding. It's aimed by the points around it, and the
+// nearer one of them is, the less exact is the direction to it.
+fn Arm.aim_rounding(self, attempt: Attempt, pivot: Point) -> F64 {
+  proved require @fits(attempt.pose.size)
+
+  (shoulder, elbow, hand) = @points(attempt)
+  size = @scale(attempt)
+
+  // The points are as exact as their coordinates, and as the elbow's angle, which places the hand.
+  blur = size + (hand - elbow).length() * attempt.pose[@elbow].abs()
+  var leverage = 1.0
+  for point in [shoulder, elbow, hand, @target.at] {
+    lever = (point - pivot).length()
+    if lever > rounding * size { leverage = max(leverage, blur / lever) }
+  }
+
+  8.0 * F64.epsilon() * (leverage + max(attempt.pose[@shoulder].abs(), attempt.pose[@elbow].abs()))
 }

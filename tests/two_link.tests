@@ -34,6 +34,20 @@ test "rounding doesn't decide a straight arm's bend, but 1e-9 of a radian does" 
   expect angles[0].is_near(shoulder, 1e-4) and angles[1].is_near(elbow, 1e-4)
 }
 
+test "a straight arm that's stopped by a limit, or folds flat, does so counterclockwise" {
+  (limit, heading) = (each(1.0, pi, F64.infinity()), F64(each(0..7)))
+  rig = Rig.chain([free(4.0), hinge(3.0, -limit, limit)])
+  goal = target(1, 0.5 * heading.cos(), 0.5 * heading.sin())
+  expect solve(rig, [heading, 0.0], [goal]).angles[1].is_near(min(limit, pi), 1e-9)
+}
+
+test "an elbow doesn't cross to its other limit if that's only as good" {
+  heading = F64(each(0..360)).to_radians()
+  rig = Rig.chain([hinge(1.0, heading + 0.25 * pi, heading + pi), hinge(1.0, 0.0, 0.75 * pi)])
+  goal = target(1, heading.cos(), heading.sin())
+  expect solve(rig, [heading + 0.5 * pi, 0.75 * pi], [goal]).angles[1] == 0.75 * pi
+}
+
 test "the turning that breaks a tie includes the shoulder's" {
   rig = Rig.chain([free(0.0), hinge(1.0, -1.5, 1.5)])
   angles = solve(rig, [0.0, 0.0], [target(1, 0.3, 0.3)]).angles
