@@ -12,7 +12,7 @@ const hand = 4
 const steps = 600
 
 // How a pose does. Its bend is the sine of the turn from the upper arm to the forearm.
-data Outcome { gap: F64, bend: F64, elbow_at: Point }
+data Outcome { gap: F64, bend: F64, elbow_at: Point, elbow_share: F64 = 0.0 }
 
 fn random_arm(edit rng: Rng) -> Rig {
   Rig.chain(List.filled_by(5, link => {
@@ -43,22 +43,28 @@ fn outcome(rig: Rig, pose: [F64], goal: Point) -> Outcome {
   Outcome { gap: (positions[hand].tip - goal).length(), bend, elbow_at }
 }
 
-// Steps the elbow through its range, with the shoulder at its best for each step.
-fn scan(rig: Rig, pose: [F64], goal: Point) -> List<Outcome> {
+// Steps the elbow through its range, or some share of it, with the shoulder at its best for each
+// step.
+fn scan(rig: Rig, pose: [F64], goal: Point, low: F64 = 0.0, high: F64 = 1.0) -> List<Outcome> {
   link = rig.links[shoulder]
   List.filled_by(steps + 1, step => {
-    var angles = posed(rig, pose, 0.0, F64(step) / F64(steps))
+    elbow_share = (low + (high - low) * F64(step) / F64(steps)).clamp(0.0, 1.0)
+    var angles = posed(rig, pose, 0.0, elbow_share)
     angles[shoulder] = 0.0
     positions = rig.positions(angles)
     pivot = positions[shoulder].start
     aimed = turn(positions[hand].tip - pivot, goal - pivot).clamp(link.min_angle, link.max_angle)
     tries = [aimed, link.min_angle, link.max_angle].map(angle => {
       angles[shoulder] = angle
-      outcome(rig, angles, goal)
+      Outcome { ..outcome(rig, angles, goal), elbow_share }
     })
 
     tries.min_by(each => each.gap) else panic("there are three tries")
   })
+}
+
+fn best_bent(tried: [Outcome], way: F64) -> Outcome? {
+  tried.filter(each => each.bend * way > 0.0).min_by(each => each.gap)
 }
 
 // Returns the least gap that a small turn of each joint can leave.
@@ -97,7 +103,10 @@ fn expect_nearer_elbows(seed: u32) {
 
     // Neither bend has a nearer elbow that reaches. The margins allow for the size of a step.
     for way in [1.0, -1.0] {
-      best = tried.filter(each => each.bend * way > 0.0).min_by(each => each.gap) else continue
+      // One step swings the elbow a long way if the hand is near the shoulder, so it's subdivided.
+      share = best_bent(tried, way)?.elbow_share else continue
+      finer = scan(rig, pose, goal, share - 1.0 / F64(steps), share + 1.0 / F64(steps))
+      best = best_bent(finer, way) else continue
       if best.gap <= options.tolerance and best.bend.abs() > 0.02 {
         travel = (chosen.elbow_at - start.elbow_at).length()
         expect travel <= (best.elbow_at - start.elbow_at).length() + 0.1
@@ -112,4 +121,8 @@ test "the elbow takes the best pose of the nearer bend that reaches" (seed: u32)
 
 test "a folded pose at the shoulder's far limit doesn't rule out a near elbow" {
   expect_nearer_elbows(4_160_713_611)
+}
+
+test "the model finds the elbow for a target that's close to the shoulder" {
+  expect_nearer_elbows(6_774)
 }
