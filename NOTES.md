@@ -1,13 +1,7 @@
 # Notes
 
 ## Open questions
-- **What makes an elbow "nearer the current pose"?** It's taken to be the distance from where the
-  elbow is now. The other reading, the least turning of the joints, only breaks a tie.
-- **Is an elbow "valid" if a limit stops it short, but within tolerance?** It's taken to be, since
-  its target counts as reached, and a flip is far easier to see than such a gap. It has to be the
-  limit that holds it back: a loose tolerance alone never leaves a two-link limb short.
-- **What if the current pose is outside its limits?** Bringing it inside could widen a gap or move a
-  locked joint, so no answer could keep every rule. Such a pose is refused.
+None.
 
 ## Rules that must always hold
 1. No joint is ever bent past its limits.
@@ -17,10 +11,16 @@
    So does the elbow of each arm in a longer limb, reached or not, whatever the options. Its two
    places are those that leave the hand and every other joint as returned, if the limits allow both.
 4. A target is called reached only if its tip is within my tolerance of it.
-5. Solving never makes things worse: the total squared gap doesn't grow.
+5. Solving never makes things worse: the total squared gap doesn't grow. That includes choosing an
+   elbow and putting a joint on its limit, as do rules 1 and 2.
 6. The positions, the gaps and the joints at their limits are those of the angles that I get back.
 
 ## Other rules
+- "Nearer" is the elbow's distance from where it is in the pose that I gave. How far the joints turn
+  only breaks a tie.
+- A two-link limb's elbow that a limit stops within tolerance is valid. It has to be the limit that
+  holds it back: a loose tolerance alone never leaves a two-link limb short.
+- A starting pose that's outside its limits is refused.
 - A limb whose targets are all within tolerance already doesn't move, and nor does a joint that has
   no target beyond it.
 - A limb with two joints is searched like a longer one if it has targets on more than one link.
