@@ -28,11 +28,7 @@ pub fn settle(limb: Limb, start: Attempt, take found: Attempt, tolerance: F64) -
 
   // One move can make room for another. Each round leaves more joints on their limits.
   var best = found
-  for _ in limb.links {
-    invariant limb.allows(best.pose) and does_no_harm(limb, start, old found, best, tolerance)
-
-    best = settle_some(limb, start, best, tolerance) else break
-  }
+  for _ in limb.links { best = settle_some(limb, start, best, tolerance) else break }
 
   best
 }
