@@ -11,8 +11,8 @@ None.
    So does the elbow of each arm in a longer limb, reached or not, whatever the options. Its two
    places are those that leave the hand and every other joint as returned, if the limits allow both.
 4. A target is called reached only if its tip is within my tolerance of it.
-5. Solving never makes things worse: the total squared gap doesn't grow. That includes choosing an
-   elbow and putting a joint on its limit, as do rules 1 and 2.
+5. Solving never makes things worse: the total squared gap doesn't grow. Choosing an elbow, or
+   putting a joint on its limit, never breaks this rule or the first two.
 6. The positions, the gaps and the joints at their limits are those of the angles that I get back.
 
 ## Other rules
@@ -26,7 +26,7 @@ None.
 - A limb with two joints is searched like a longer one if it has targets on more than one link.
 - In a two-link limb, elbows whose distances differ only by rounding are equally near, and turnings
   that differ only by rounding are equal. A tie goes to the least turning, and then to the
-  counterclockwise bend. If that leaves one, the larger elbow angle wins, so a straight arm folds
+  counterclockwise bend. If that's a tie too, the larger elbow angle wins, so a straight arm folds
   flat counterclockwise too. After that, the larger shoulder angle wins.
 - That rounding is about 2e-15 of the arm's own coordinates. It's more if the arm has made many
   turns, or its target is close to the shoulder, but for distances it's never over 1e-10 of them.
@@ -44,7 +44,7 @@ None.
 - If the sweeps run out during a nudge, it isn't kept at the cost of a target that was reached.
 - If only rounding separates the two elbows of an arm in a longer limb, either may be returned.
 - Choosing an arm's elbow moves its hand by rounding. If that loses a target, the limb is swept
-  again, out of the same `max_sweeps`. If it leaves the limb worse than it began, the limb stays put.
+  again, out of the same `max_sweeps`. If that's worse than it began, the limb stays put.
 - An arm with an angle beyond about 1e10 may keep the farther elbow, since such an angle is too
   coarse to leave the hand where it is.
 - Angles aren't wrapped into one turn. A joint keeps the whole turns that it had, and goes the long

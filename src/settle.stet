@@ -12,6 +12,9 @@ const most_turn = 1e-4
 // The most that this may add to the limb's total squared gap, as a share of it.
 const most_loss = 1e-6
 
+// How much of a gap may be rounding, as a share of the size of the coordinates.
+const rounding = 1e-14
+
 data Move { joint: Int, limit: F64 }
 
 // Where a tip is, and a target that it has reached.
@@ -107,6 +110,9 @@ fn affordable(
   proved require limb.allows(from.pose) and every move in moves { move.fits(limb) }
   claim every move in result { move.fits(limb) }
 
+  // Going back to the starting pose costs exactly what was gained, so rounding mustn't forbid it.
+  most_total = start.squared_gap + total_rounding(limb, from)
+
   // Both of these are handed down the tree, so a joint has those of all the links beyond it.
   var pulls = pulls_at_tips(limb, from), reached = reached_tips(limb, from, tolerance)
   var plan = List<Move>(), rest = moves, total = from.squared_gap
@@ -118,7 +124,7 @@ fn affordable(
     for move in rest[..count] {
       turn = move.limit - from.pose[joint]
       loss = pull.loss(turn)
-      if loss > most_loss * total or total + loss > start.squared_gap { continue }
+      if loss > most_loss * total or total + loss > most_total { continue }
       if not try_swing(edit tips, position.start, direction_of(turn), tolerance) { continue }
 
       pull = pull.turned(turn)
@@ -135,6 +141,16 @@ fn affordable(
   }
 
   plan
+}
+
+// Returns how much of the total squared gap may be rounding.
+fn total_rounding(limb: Limb, attempt: Attempt) -> F64 {
+  proved require limb.allows(attempt.pose)
+
+  limb.targets.sum(target => {
+    length = gap(target, attempt.positions)
+    rounding * length * (length + target.at.length() + limb.mount.tip.length())
+  })
 }
 
 fn reached_tips(limb: Limb, attempt: Attempt, tolerance: F64) -> List<List<Tip>> {

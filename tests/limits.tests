@@ -1,6 +1,7 @@
 // Joints of a searched limb that end on a limit, or very near one.
 import random { Rng }
 import reach { Options, Rig, Solution, solve }
+import vectors { vec2 }
 import ./figures { has_nearer_elbows, random_figure }
 import ./helpers { Puzzle, hinge, target }
 
@@ -34,6 +35,14 @@ test "a joint stays off its limit if that adds over one part in a million to the
 
 test "a joint stays off its limit if that's worse than the pose that was given" {
   expect pointed(6e-5, 5e-5, 2.0).is_near(5e-5, 1e-6)
+}
+
+test "joints that began on their limits go back, since that's no worse than the pose was" {
+  size = each(1, 3)
+  var rig = finger(size)
+  rig.move_base(vec2(each(0.0, -7.0, 1e3), 0.0))
+  goal = target(size - 1, rig.base.x + 7.0, F64(each(1..50)) * 1e-5)
+  expect solve(rig, List.filled(size, 0.0), [goal]).at_limit.size == size
 }
 
 test "a reached target isn't lost to a limit, even if the total would hardly notice" {
@@ -123,6 +132,16 @@ test "no joint of a random figure ends just short of a limit without a reason" (
 
 test "an elbow that's almost straight stays off a limit that's on its farther side" {
   expect_figures_settle(685)
+}
+
+test "no joint ends just short of a limit when the targets have hardly moved" (seed: u32) {
+  var rng = random.new(seed)
+  for _ in 0..5 {
+    var puzzle = random_figure(edit rng)
+    puzzle.pose = solve(puzzle.rig, puzzle.pose, puzzle.targets, puzzle.options).angles
+    for edit each in puzzle.targets { each.at = each.at.rotate(vec2(1.0, 1e-4 * rng.normal())) }
+    expect_no_joint_just_short(puzzle)
+  }
 }
 
 // Both elbows are about equally near here, so the least turn of a joint can change which is nearer.
