@@ -1,7 +1,9 @@
 # Notes
 
 ## Open questions
-None.
+- `Problem` has new cases for bad headings and levers. So a program that matches every case, with no
+  `else`, needs new arms even if it uses no headings. Is that all right? The other way is to report
+  them as `bad_target`, whose message would then have to change for every program.
 
 ## Rules that must always hold
 1. No joint is ever bent past its limits.
@@ -10,10 +12,13 @@ None.
    is now. It could be wherever the gap is least, and wherever a limit stops it within my tolerance.
    So does the elbow of each arm in a longer limb, reached or not, whatever the options. Its two
    places are those that leave the hand and every other joint as returned, if the limits allow both.
-4. A target is called reached only if its tip is within my tolerance of it.
-5. Solving never makes things worse: the total squared gap doesn't grow. Choosing an elbow, or
-   putting a joint on its limit, never breaks this rule or the first two.
+   If the hand has a heading too, the elbow is a knee. Its two places leave the hand where it is and
+   pointing as it does, by turning the wrist as well, and all three joints' limits have to allow both.
+4. A target is called reached only if its distance and its miss are both within my tolerance.
+5. Solving never makes things worse: the total squared gap doesn't grow. A heading, choosing an
+   elbow, or putting a joint on its limit never breaks this rule or the first two.
 6. The positions, the gaps and the joints at their limits are those of the angles that I get back.
+7. A program that uses no headings gets exactly the answers that it did before there were any.
 
 ## Other rules
 - "Nearer" is the elbow's distance from where it is in the pose that I gave. How far the joints turn
@@ -23,7 +28,14 @@ None.
 - A starting pose that's outside its limits is refused.
 - A limb whose targets are all within tolerance already doesn't move, and nor does a joint that has
   no target beyond it.
-- A limb with two joints is searched like a longer one if it has targets on more than one link.
+- A limb with two joints is searched like a longer one if it has targets on more than one link, or
+  has a heading.
+- A leg takes a pose that meets its target to within rounding, if there's one, however loose the
+  tolerance is. So a knee that a limit stops just short isn't valid if the other knee is exact.
+- A neck can meet a heading if it comes within tolerance or within rounding. If it can't, the whole
+  limb is searched from the pose that I gave, so the neck needn't end on its limit.
+- A target with neither a point nor a heading is refused. A lever with no heading does nothing, but
+  is still refused if it's out of range.
 - In a two-link limb, elbows whose distances differ only by rounding are equally near, and turnings
   that differ only by rounding are equal. A tie goes to the least turning, and then to the
   counterclockwise bend. If that's a tie too, the larger elbow angle wins, so a straight arm folds
