@@ -15,7 +15,7 @@ import ./src/problem
 import ./src/rig
 import ./src/solution { lists_limits, report }
 import ./src/solver { keeps_limb_rules, solve_limbs }
-import ./src/target { sum_of_squared_gaps, total_squared_gap }
+import ./src/target { sum_of_squared_gaps, total_squared_gap, true_gap, true_parts }
 
 pub type Gap = solution.Gap
 pub type Link = link.Link
@@ -57,16 +57,29 @@ pub fn solve(rig: Rig, pose: [F64], targets: [Target], options: Options = Option
   claim if succeeds {
     identical(result.positions, rig.positions(result.angles))
       and rig.lays_out(result.angles, result.positions)
-      and result.has_true_gaps(targets, options.tolerance)
-      and identical(result.total_squared_gap, sum_of_squared_gaps(targets, result.positions))
+      and result.has_true_gaps(targets, rig.links, options.tolerance)
+      and identical(
+        result.total_squared_gap,
+        sum_of_squared_gaps(targets, rig.links, result.positions),
+      )
       and lists_limits(result.at_limit, rig, result.angles, options.locked)
   }
 
-  // The whole solution is called reached just if every tip is within tolerance of its target.
+  // The whole solution is called reached just if every gap is within tolerance.
   claim if succeeds {
     result.is_reached() == every target in targets {
-      tip = result.positions[target.link].tip
-      (tip.x - target.at.x).hypot(tip.y - target.at.y) <= options.tolerance
+      true_gap(target, rig.links, result.positions) <= options.tolerance
+    }
+  }
+
+  // A good distance never makes up for a bad heading, or the other way round.
+  claim if succeeds {
+    every index, target in targets {
+      (distance, _, miss) =
+        true_parts(target, rig.links[target.link], result.positions[target.link])
+      if result.gaps[index].is_reached {
+        distance <= options.tolerance and miss <= options.tolerance
+      }
     }
   }
 
@@ -75,21 +88,23 @@ pub fn solve(rig: Rig, pose: [F64], targets: [Target], options: Options = Option
   claim if succeeds {
     start = rig.positions(pose)
     found = solve_limbs(rig, pose, start, targets, options).0
-    is_no_worse =
-      sum_of_squared_gaps(targets, rig.positions(found)) <= sum_of_squared_gaps(targets, start)
+    is_no_worse = sum_of_squared_gaps(targets, rig.links, rig.positions(found))
+      <= sum_of_squared_gaps(targets, rig.links, start)
     keeps_limb_rules(rig, pose, start, targets, options, found)
       and identical(result.angles, if is_no_worse { found } else { pose })
   }
 
   // The total squared gap never grows, and is never a NaN.
   claim if succeeds {
-    result.total_squared_gap <= sum_of_squared_gaps(targets, rig.positions(pose)) < F64.infinity()
+    result.total_squared_gap
+      <= sum_of_squared_gaps(targets, rig.links, rig.positions(pose))
+      < F64.infinity()
   }
 
   check_input(rig, pose, targets, options)
 
   before = rig.positions(pose)
-  total_before = total_squared_gap(targets, before)
+  total_before = total_squared_gap(targets, rig.links, before)
   if not total_before.is_finite() { geometry.not_finite() }
 
   (angles, sweeps) = solve_limbs(rig, pose, before, targets, options)
@@ -109,7 +124,17 @@ fn check_input(rig: Rig, pose: [F64], targets: [Target], options: Options) fails
 
   for index, target in targets {
     if not rig.has_link(target.link) { fail :no_such_link(target.link) }
-    if not geometry.is_in_range(target.at) { fail :bad_target(index) }
+    if target.has_point and not geometry.is_in_range(target.at) { fail :bad_target(index) }
+    if target.lever is some(lever) and not 0.0 < lever <= geometry.max_distance {
+      fail :bad_lever(index)
+    }
+
+    if target.heading is some(heading) {
+      if not heading.is_finite() { fail :bad_heading(index) }
+      if target.lever is none and rig.links[target.link].length == 0.0 { fail :no_lever(index) }
+    } else if not target.has_point {
+      fail :bad_heading(index)
+    }
   }
 
   for link in options.locked {
@@ -121,8 +146,17 @@ fn check_input(rig: Rig, pose: [F64], targets: [Target], options: Options) fails
 
 pub spec fn is_valid_input(rig: Rig, pose: [F64], targets: [Target], options: Options) -> Bool {
   within_limits(rig.links, pose)
-    and (every target in targets { 0 <= target.link < rig.links.size })
-    and (every target in targets { target.at.x.abs() <= 1e100 and target.at.y.abs() <= 1e100 })
+    and (every target in targets { is_valid_target(rig, target) })
     and (every link in options.locked { 0 <= link < rig.links.size })
     and options.tolerance >= 0.0
+}
+
+pub spec fn is_valid_target(rig: Rig, target: Target) -> Bool {
+  link = rig.links.get(target.link) else return false
+  (target.has_point or target.heading is not none)
+    and (if target.has_point { target.at.x.abs() <= 1e100 and target.at.y.abs() <= 1e100 })
+    and (if target.lever is some(lever) { 0.0 < lever <= 1e100 })
+    and if target.heading is some(heading) {
+      heading.is_finite() and (target.lever is not none or link.length > 0.0)
+    }
 }

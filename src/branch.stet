@@ -114,7 +114,7 @@ pub fn split(links: [Link], parents: [Int?], targets: [Target]) -> List<Branch> 
     invariant places.size == links.size and are_places_in(places, branches)
 
     place = places[target.link] else continue
-    branches[place.branch].targets.push(Target { link: place.member, at: target.at })
+    branches[place.branch].targets.push(Target { ..target, link: place.member })
   }
 
   branches

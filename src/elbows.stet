@@ -42,6 +42,11 @@ fn arms(limb: Limb, attempt: Attempt) -> List<Arm> {
     loads[target.link] = 1
   }
 
+  // Mirroring an arm would turn its hand.
+  for target in limb.targets {
+    if target.heading is not none { loads[target.link] = 2 }
+  }
+
   for parent in limb.parents {
     if parent is some(index) { loads[index] += 1 }
   }

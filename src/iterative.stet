@@ -6,7 +6,6 @@ import math { pi }
 import random
 import ./descent { descend }
 import ./elbows { with_nearer_elbows }
-import ./geometry { distance }
 import ./limb { Attempt, Limb }
 import ./options { Options }
 import ./settle { settle }
@@ -142,7 +141,7 @@ fn close_small_gaps(
 fn least_squared_gap(limb: Limb) -> F64 {
   spans = limb.spans()
   limb.targets.sum(target => {
-    max(distance(limb.mount.tip, target.at) - spans[target.link], 0.0).powi(2)
+    max(target.distance_from(limb.mount) - spans[target.link], 0.0).powi(2)
   })
 }
 

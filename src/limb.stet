@@ -53,11 +53,11 @@ pub fn Limb.with_small_gaps(take self, attempt: Attempt, share: F64) -> Limb? {
   proved require @allows(attempt.pose)
   claim if result is some(part) { part.is_part_of(old self) and part.allows(attempt.pose) }
 
-  size = share * try @targets.map(target => gap(target, attempt.positions)).max_by(each => each)
-  small = @targets.filter(target => gap(target, attempt.positions) < size)
+  size = share * try @targets.map(target => @gap(target, attempt)).max_by(each => each)
+  small = @targets.filter(target => @gap(target, attempt) < size)
   if small.is_empty() { return none }
 
-  large = @targets.filter(target => gap(target, attempt.positions) >= size)
+  large = @targets.filter(target => @gap(target, attempt) >= size)
   is_held = leads_to_target(@parents, large)
   links = List.filled_by(@links.size, index => {
     if is_held[index] { @links[index].locked_at(attempt.pose[index]) } else { @links[index] }
@@ -88,15 +88,21 @@ pub fn Limb.attempt(self, take pose: List<F64>) -> Attempt {
   claim is_layout(result.positions, @links, @parents, @mount, result.pose)
 
   positions = place(@links, @parents, @mount, pose)
-  squared_gap = total_squared_gap(@targets, positions)
+  squared_gap = total_squared_gap(@targets, @links, positions)
   Attempt { pose, positions, squared_gap }
+}
+
+pub fn Limb.gap(self, target: Target, attempt: Attempt) -> F64 {
+  proved require @has_link(target.link) and attempt.pose.size == @links.size
+
+  gap(target, @links, attempt.positions)
 }
 
 pub fn Limb.is_solved_by(self, attempt: Attempt, tolerance: F64) -> Bool {
   proved require attempt.pose.size == @links.size
-  claim result == every target in @targets { gap(target, attempt.positions) <= tolerance }
+  claim result == every target in @targets { @gap(target, attempt) <= tolerance }
 
-  @targets.all(target => gap(target, attempt.positions) <= tolerance)
+  @targets.all(target => @gap(target, attempt) <= tolerance)
 }
 
 // Whether any target is reached before, and not after.
@@ -104,7 +110,7 @@ pub fn Limb.loses_target(self, before: Attempt, after: Attempt, tolerance: F64) 
   proved require before.pose.size == after.pose.size == @links.size
 
   @targets.any(each => {
-    gap(each, before.positions) <= tolerance and not gap(each, after.positions) <= tolerance
+    @gap(each, before) <= tolerance and not @gap(each, after) <= tolerance
   })
 }
 

@@ -1,7 +1,8 @@
 // The reasons that input is refused.
 import ./geometry { max_distance }
 
-// Each number is the index of a link, except that bad_target has the index of a target.
+// Each number is the index of a link, except that bad_target, bad_heading, bad_lever and no_lever
+// have the index of a target.
 pub type Problem =
   | bad_length(Int)
   | bad_limits(Int)
@@ -12,6 +13,9 @@ pub type Problem =
   | outside_limits(Int)
   | bad_target(Int)
   | bad_tolerance
+  | bad_heading(Int)
+  | bad_lever(Int)
+  | no_lever(Int)
 
 pub Problem is Shown {
   fn text(self) -> Text {
@@ -25,6 +29,9 @@ pub Problem is Shown {
       :outside_limits(link) => "the angle of link {link} is outside its limits"
       :bad_target(target) => "the coordinates of target {target} must be within {max_distance} of 0"
       :bad_tolerance => "the tolerance must be 0 or more"
+      :bad_heading(target) => "target {target} doesn't have a finite heading"
+      :bad_lever(target) => "the lever of target {target} must be over 0 and at most {max_distance}"
+      :no_lever(target) => "target {target} needs a lever, since its link has no length"
     }
   }
 }

@@ -4,7 +4,6 @@ import ./elbows { with_nearer_elbows }
 import ./geometry { Point, direction_of, distance }
 import ./limb { Attempt, Limb }
 import ./sweep { pulls_at_tips }
-import ./target { gap }
 
 // The most that a joint is turned to put it on a limit.
 const most_turn = 1e-4
@@ -48,7 +47,7 @@ spec fn does_no_harm(
 
   (if after.squared_gap > start.squared_gap { before.squared_gap > start.squared_gap })
     and every target in limb.targets {
-      if gap(target, before.positions) <= tolerance { gap(target, after.positions) <= tolerance }
+      if limb.gap(target, before) <= tolerance { limb.gap(target, after) <= tolerance }
     }
 }
 
@@ -148,7 +147,7 @@ fn total_rounding(limb: Limb, attempt: Attempt) -> F64 {
   proved require limb.allows(attempt.pose)
 
   limb.targets.sum(target => {
-    length = gap(target, attempt.positions)
+    length = limb.gap(target, attempt)
     rounding * length * (length + target.at.length() + limb.mount.tip.length())
   })
 }

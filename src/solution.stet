@@ -1,7 +1,10 @@
 // What a solve reports.
+import ./link { Link }
 import ./options { Options }
 import ./rig { Position, Rig, place }
-import ./target { Target, are_on_links, gap, sum_of_squared_gaps, total_squared_gap }
+import ./target {
+  Target, are_on_links, gap_length, sum_of_squared_gaps, total_squared_gap, true_gap, true_parts,
+}
 
 pub data Solution {
   // An angle for each link, which can be the current pose of the next solve.
@@ -16,8 +19,19 @@ pub data Solution {
   sweeps: Int,
 }
 
-// How far a tip still is from its target.
-pub data Gap { distance: F64, is_reached: Bool }
+// How far a link still is from its target. A part that the target doesn't ask for is 0.
+pub data Gap {
+  // From the tip to the point.
+  distance: F64,
+  is_reached: Bool,
+  // The turn that the link still needs, from -pi to pi, with counterclockwise positive.
+  error: F64 = 0.0,
+  // The error as a length: 2 × lever × |sin(error / 2)|.
+  miss: F64 = 0.0,
+}
+
+// Returns the whole gap, √(distance² + miss²), which is what the tolerance and the total go by.
+pub fn Gap.length(self) -> F64 { gap_length(@distance, @miss) }
 
 // Whether every target was reached.
 pub fn Solution.is_reached(self) -> Bool {
@@ -37,17 +51,23 @@ pub fn report(
   proved require angles.size == rig.links.size and are_on_links(targets, rig.links.size)
   claim identical(result.angles, old angles)
   claim identical(result.positions, place(rig.links, rig.parents, rig.mount(), result.angles))
-  claim result.has_true_gaps(targets, options.tolerance)
-  claim identical(result.total_squared_gap, sum_of_squared_gaps(targets, result.positions))
+  claim result.has_true_gaps(targets, rig.links, options.tolerance)
+  claim identical(
+    result.total_squared_gap,
+    sum_of_squared_gaps(targets, rig.links, result.positions),
+  )
   claim lists_limits(result.at_limit, rig, result.angles, options.locked)
 
   positions = place(rig.links, rig.parents, rig.mount(), angles)
   gaps = targets.map(target => {
-    distance = gap(target, positions)
-    Gap { distance, is_reached: distance <= options.tolerance }
+    position = positions[target.link]
+    distance = target.distance_from(position)
+    miss = target.miss_of(rig.links[target.link], position)
+    is_reached = gap_length(distance, miss) <= options.tolerance
+    Gap { distance, is_reached, error: target.error_of(position), miss }
   })
 
-  total = total_squared_gap(targets, positions)
+  total = total_squared_gap(targets, rig.links, positions)
   at_limit = joints_at_limit(rig, angles, options.locked)
   Solution { angles, positions, gaps, total_squared_gap: total, at_limit, sweeps }
 }
@@ -67,15 +87,15 @@ fn joints_at_limit(rig: Rig, angles: [F64], locked: [Int]) -> List<Int> {
   found
 }
 
-// Each gap is the distance from a tip to its target, and is reached just if it's within tolerance.
-pub spec fn Solution.has_true_gaps(self, targets: [Target], tolerance: F64) -> Bool {
+// Each gap is that of its target, and is reached just if it's within tolerance.
+pub spec fn Solution.has_true_gaps(self, targets: [Target], links: [Link], tolerance: F64) -> Bool {
   @gaps.size == targets.size and every index, target in targets {
-    @positions.get(target.link) is some(link)
-      and identical(
-        @gaps[index].distance,
-        (link.tip.x - target.at.x).hypot(link.tip.y - target.at.y),
-      )
-      and @gaps[index].is_reached == (@gaps[index].distance <= tolerance)
+    gap = @gaps[index]
+    links.get(target.link) is some(link)
+      and @positions.get(target.link) is some(position)
+      and identical((gap.distance, gap.error, gap.miss), true_parts(target, link, position))
+      and identical(gap.length(), true_gap(target, links, @positions))
+      and gap.is_reached == (gap.length() <= tolerance)
   }
 }
 

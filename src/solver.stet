@@ -70,8 +70,8 @@ pub spec fn keeps_limb_rules(
   }
 }
 
-// A limb whose targets are all within tolerance doesn't move. Any other that has two joints and one
-// hand takes the nearer elbow.
+// A limb whose targets are all within tolerance doesn't move. Any other that has two joints, one
+// hand and no heading takes the nearer elbow.
 spec fn keeps_rules(limb: Limb, tolerance: F64, pose: [F64]) -> Bool {
   start = limb.attempt(limb.start)
   if limb.is_solved_by(start, tolerance) { return identical(pose, limb.start) }

@@ -16,6 +16,8 @@ pub fn stretch(limb: Limb, from: Attempt) -> Attempt? {
   claim if result is some(stretched) { limb.allows(stretched.pose) }
 
   [target] = limb.targets else return none
+  if target.heading is not none { return none }
+
   straight = straightened(limb, from.pose)
   span = distance(limb.mount.tip, target.at)
   full_span = distance(limb.mount.tip, limb.attempt(straight).positions[target.link].tip)

@@ -23,7 +23,17 @@ pub fn pulls_at_tips(limb: Limb, attempt: Attempt) -> List<Pull> {
 
   var pulls = List.filled(limb.links.size, Pull {})
   for target in limb.targets {
-    pulls[target.link] += Pull { count: 1.0, goals: target.at - attempt.positions[target.link].tip }
+    position = attempt.positions[target.link]
+    if target.has_point {
+      pulls[target.link] += Pull { count: 1.0, goals: target.at - position.tip }
+    }
+
+    // A heading pulls like a tip that's a lever's length from the joint, whichever joint that is.
+    if target.heading is some(heading) {
+      lever = target.lever_on(limb.links[target.link])
+      turn = turn_between(position.direction, direction_of(heading))
+      pulls[target.link].turns += turn * (lever * lever)
+    }
   }
 
   pulls

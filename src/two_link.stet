@@ -3,7 +3,7 @@
 import math { pi }
 import ./geometry { Point, angle_between, distance, not_finite }
 import ./limb { Attempt, Limb }
-import ./target { Target, gap }
+import ./target { Target }
 
 // How much of a gap may be rounding, as a share of the size of the arm's coordinates.
 const rounding = 1e-14
@@ -55,12 +55,13 @@ pub spec fn Arm.fits(self, link_count: Int) -> Bool {
   0 <= @shoulder < link_count and 0 <= @elbow < link_count and 0 <= @target.link < link_count
 }
 
-// Returns none if the limb has any other shape.
+// Returns none if the limb has any other shape, or has a heading.
 pub fn Arm.of(limb: Limb) -> Arm? {
   claim (result is not none)
-    == (limb.turning_joints().size == 2
-      and limb.targets.size > 0
-      and every target in limb.targets { target.link == limb.targets[0].link })
+    == (limb.turning_joints().size == 2 and limb.targets.size > 0 and every target in limb.targets {
+      target.link == limb.targets[0].link and target.heading is none
+    })
+
   claim if result is some(arm) {
     arm.fits(limb.links.size)
       and arm.shoulder < arm.elbow
@@ -73,8 +74,8 @@ pub fn Arm.of(limb: Limb) -> Arm? {
 
   [shoulder, elbow] = limb.turning_joints() else return none
   first = try limb.targets.first()
+  if limb.targets.any(each => each.link != first.link or each.heading is not none) { return none }
   if limb.targets.size == 1 { return Arm { shoulder, elbow, target: first } }
-  if limb.targets.any(each => each.link != first.link) { return none }
 
   // Measuring from the first makes the middle exact if they're all the same.
   var middle = first.at
@@ -207,7 +208,7 @@ fn Arm.settled(
 fn Arm.is_gain(self, chosen: Candidate, start: Attempt, tolerance: F64) -> Bool {
   proved require @fits(start.pose.size)
 
-  chosen.gap <= tolerance or chosen.gap + @point_rounding(start) < gap(@target, start.positions)
+  chosen.gap <= tolerance or chosen.gap + @point_rounding(start) < @gap(start)
 }
 
 // A pose is valid if no other comes closer, or if it reaches and only a limit holds it back.
@@ -251,6 +252,12 @@ fn Arm.points(self, attempt: Attempt) -> (Point, Point, Point) {
   (positions[@shoulder].start, positions[@elbow].start, positions[@target.link].tip)
 }
 
+fn Arm.gap(self, attempt: Attempt) -> F64 {
+  proved require @fits(attempt.pose.size)
+
+  distance(attempt.positions[@target.link].tip, @target.at)
+}
+
 fn Arm.scale(self, attempt: Attempt) -> F64 {
   proved require @fits(attempt.pose.size)
 
@@ -270,7 +277,7 @@ fn Arm.gap_rounding(self, start: Attempt) -> F64 {
 fn Arm.point_rounding(self, start: Attempt) -> F64 {
   proved require @fits(start.pose.size)
 
-  rounding * @scale(start) + 4.0 * F64.epsilon() * gap(@target, start.positions)
+  rounding * @scale(start) + 4.0 * F64.epsilon() * @gap(start)
 }
 
 // Returns the poses that aim for the two crossings, as far as the limits allow.
@@ -373,7 +380,7 @@ fn Arm.candidate(
   side = if is_in_line { 0.0 } else { area.sign() }
   Candidate {
     is_stopped,
-    gap: gap(@target, attempt.positions),
+    gap: @gap(attempt),
     elbow_travel: Amount { value: travel, rounding: @travel_rounding(attempt) },
     turning: Amount { value: turning, rounding: @aim_rounding(attempt, shoulder) + elbow_rounding },
     bend: (side, attempt.pose[@elbow], attempt.pose[@shoulder]),

@@ -1,5 +1,5 @@
 // The rules in NOTES.md, on random rigs, against a plain model that shares no code with the solver.
-import math { pi }
+import math { pi, tau }
 import random { Rng }
 import reach { Link, Options, Point, Rig, Solution, Target, solve }
 import vectors { vec2 }
@@ -13,8 +13,19 @@ fn model_tip(rig: Rig, pose: [F64], link: Int?) -> (F64, Point) {
   (heading, start + vec2(heading.cos(), heading.sin()) * rig.links[index].length)
 }
 
+// Returns a target's distance, error and miss.
+fn model_parts(rig: Rig, pose: [F64], target: Target) -> (F64, F64, F64) {
+  (facing, tip) = model_tip(rig, pose, target.link)
+  distance = if target.has_point { (tip - target.at).length() } else { 0.0 }
+  heading = target.heading else return (distance, 0.0, 0.0)
+  error = (heading - facing + pi).floor_mod(tau) - pi
+  lever = target.lever else rig.links[target.link].length
+  (distance, error, 2.0 * lever * (error / 2.0).sin().abs())
+}
+
 fn model_gap(rig: Rig, pose: [F64], target: Target) -> F64 {
-  (model_tip(rig, pose, target.link).1 - target.at).length()
+  (distance, _, miss) = model_parts(rig, pose, target)
+  (distance * distance + miss * miss).sqrt()
 }
 
 fn model_total(puzzle: Puzzle, pose: [F64]) -> F64 {
@@ -50,6 +61,19 @@ fn random_puzzle(edit rng: Rng, scale: F64) -> Puzzle {
   Puzzle { rig, pose, targets, options: Options { tolerance, locked, max_sweeps: rng.below(200) } }
 }
 
+// Gives most of the targets a heading, and takes the point away from some of those.
+fn add_headings(edit rng: Rng, edit puzzle: Puzzle, headings: [F64], levers: [F64]) {
+  for edit target in puzzle.targets {
+    if rng.chance(0.25) { continue }
+
+    target.heading = headings[rng.below(headings.size)]
+    target.has_point = rng.chance(0.7)
+    if puzzle.rig.links[target.link].length == 0.0 or rng.chance(0.5) {
+      target.lever = levers[rng.below(levers.size)]
+    }
+  }
+}
+
 fn expect_joints_obey(puzzle: Puzzle, solution: Solution) {
   expect solution.angles.size == puzzle.pose.size
   var at_limit = List<Int>()
@@ -79,8 +103,12 @@ fn expect_model_agrees(puzzle: Puzzle, solution: Solution, scale: F64) {
 
   for index, target in puzzle.targets {
     gap = solution.gaps[index]
-    expect gap.distance.is_near(model_gap(rig, solution.angles, target), rounding)
-    expect gap.is_reached == (gap.distance <= puzzle.options.tolerance)
+    (distance, error, miss) = model_parts(rig, solution.angles, target)
+    expect gap.distance.is_near(distance, rounding) and gap.miss.is_near(miss, rounding)
+    expect gap.error.abs() <= pi and ((gap.error - error) / 2.0).sin().abs() <= 1e-12
+    expect gap.length().is_near(model_gap(rig, solution.angles, target), rounding)
+    expect gap.is_reached == (gap.length() <= puzzle.options.tolerance)
+    if target.heading is none { expect gap.length() == gap.distance }
   }
 
   total = model_total(puzzle, solution.angles)
@@ -92,6 +120,18 @@ test "the rules hold on random rigs, from tiny to huge" (seed: u32) {
   var rng = random.new(seed)
   for scale in [1e-90, 1e-3, 1.0, 1.0, 1.0, 1e3, 1e98] {
     puzzle = random_puzzle(edit rng, scale)
+    solution = solve(puzzle.rig, puzzle.pose, puzzle.targets, puzzle.options)
+    expect_joints_obey(puzzle, solution)
+    expect_model_agrees(puzzle, solution, scale)
+  }
+}
+
+test "the rules hold on random rigs that have headings" (seed: u32) {
+  var rng = random.new(seed)
+  for scale in [1e-90, 1e-3, 1.0, 1.0, 1.0, 1e3, 1e98] {
+    var puzzle = random_puzzle(edit rng, scale)
+    headings = [0.0, pi, 5.0 * rng.normal(), 5.0 * rng.normal()]
+    add_headings(edit rng, edit puzzle, headings, [1e-3 * scale, scale, 3.0 * scale])
     solution = solve(puzzle.rig, puzzle.pose, puzzle.targets, puzzle.options)
     expect_joints_obey(puzzle, solution)
     expect_model_agrees(puzzle, solution, scale)
@@ -138,6 +178,22 @@ test "the most extreme numbers that are accepted cause no panic and no NaN" (see
 
 test "a nudge that no sweep improves doesn't send a free joint the long way round" {
   expect_extremes_are_handled(2_818_988_014)
+}
+
+test "the most extreme headings and levers cause no panic and no NaN" (seed: u32) {
+  var rng = random.new(seed)
+  for _ in 0..30 {
+    var puzzle = extreme_puzzle(edit rng)
+    if rng.chance(0.3) {
+      puzzle.targets.push(Target { link: rng.below(puzzle.pose.size), at: extreme_point(edit rng) })
+    }
+
+    headings = List.filled_by(2, _ => extreme_number(edit rng, F64.max_value()))
+    add_headings(edit rng, edit puzzle, headings, [5e-324, 1e-200, 1.0, 1e17, 1e100])
+    solution = solve(puzzle.rig, puzzle.pose, puzzle.targets, puzzle.options)
+    expect_joints_obey(puzzle, solution)
+    expect solution.total_squared_gap.is_finite()
+  }
 }
 
 test "extreme numbers cause no panic and no NaN on a tree with several targets" (seed: u32) {
