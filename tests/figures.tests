@@ -53,6 +53,25 @@ pub fn random_figure(edit rng: Rng) -> Puzzle {
   Puzzle { pose: random_pose(edit rng, rig), rig, targets, options }
 }
 
+// Gives most of a figure's targets a heading, in the same target or another, or in place of the
+// point.
+pub fn with_headings(take puzzle: Puzzle, edit rng: Rng) -> Puzzle {
+  var targets = List<Target>()
+  for target in puzzle.targets {
+    length = puzzle.rig.links[target.link].length
+    lever: F64? = if length > 0.0 { none } else { puzzle.rig.base.length() }
+    heading = tau * rng.float()
+    match rng.below(6) {
+      0 => targets.push(target)
+      1 => targets.push(Target.facing(target.link, heading, lever))
+      2 => targets.append([Target.facing(target.link, heading, lever), target])
+      else => targets.push(Target { ..target, heading, lever })
+    }
+  }
+
+  Puzzle { ..puzzle, targets }
+}
+
 // Returns a link and then each one above it.
 fn lineage(rig: Rig, link: Int) -> List<Int> {
   var links: List<Int> = [link]
@@ -61,20 +80,28 @@ fn lineage(rig: Rig, link: Int) -> List<Int> {
   links
 }
 
-// Returns the shoulder and the elbow of the arm that ends at a tip, if it has one.
-fn arm_of(puzzle: Puzzle, tip: Int) -> (Int, Int)? {
-  var joints = List<Int>(), length = 0.0
+// Returns the shoulder and the elbow of the arm that ends at a tip, if it has one, and its wrist.
+fn arm_of(puzzle: Puzzle, tip: Int) -> (Int, Int, Int?)? {
+  own = puzzle.targets.filter(each => each.link == tip)
+  if not own.any(each => each.has_point) { return none }
+
+  var joints = List<Int>(), length = 0.0, wrist: Int? = none
   for index in lineage(puzzle.rig, tip) {
     link = puzzle.rig.links[index]
-    length += link.length
     can_turn = link.min_angle < link.max_angle and not puzzle.options.locked.has(index)
+    if wrist is none and own.any(each => each.heading is not none) {
+      if can_turn { wrist = index }
+      continue
+    }
+
+    length += link.length
     if can_turn and length > 0.0 { joints.push(index) }
   }
 
   [elbow, shoulder, ..] = joints else return none
   others = puzzle.targets.filter(each => each.link != tip)
   if others.any(each => lineage(puzzle.rig, each.link).has(shoulder)) { return none }
-  (shoulder, elbow)
+  (shoulder, elbow, wrist)
 }
 
 fn turn(from: Point, to: Point) -> F64 { from.cross(to).atan2(from.dot(to)) }
@@ -91,9 +118,10 @@ fn can_point(link: Link, angle: F64) -> Bool {
 pub fn has_nearer_elbows(puzzle: Puzzle, angles: [F64], share: F64 = 1e-12) -> Bool {
   (before, after) = (puzzle.rig.positions(puzzle.pose), puzzle.rig.positions(angles))
   puzzle.targets.all(target => {
-    (first, second) = arm_of(puzzle, target.link) else return true
+    (first, second, wrist) = arm_of(puzzle, target.link) else return true
     shoulder = after[first].start
-    (elbow, hand) = (after[second].start - shoulder, after[target.link].tip - shoulder)
+    end = if wrist is some(third) { after[third].start } else { after[target.link].tip }
+    (elbow, hand) = (after[second].start - shoulder, end - shoulder)
     size = elbow.length() + hand.length()
     if hand.length() <= share * size { return true }  // There's no line to mirror it in.
 
@@ -104,5 +132,10 @@ pub fn has_nearer_elbows(puzzle: Puzzle, angles: [F64], share: F64 = 1e-12) -> B
     (elbow - began).length() <= (mirrored - began).length() + rounding
       or not can_point(puzzle.rig.links[first], angles[first] + turn(elbow, mirrored))
       or not can_point(puzzle.rig.links[second], angles[second] + bending)
+      or (wrist is some(third)
+        and not can_point(
+          puzzle.rig.links[third],
+          angles[third] + turn(hand - mirrored, hand - elbow),
+        ))
   })
 }
