@@ -1,9 +1,11 @@
 // Puts the joints of a searched limb on the limits that they've almost come to. Nothing pulls a
 // straightened joint against its limit, so the search can stop just short of it.
+import vectors { vec2 }
 import ./elbows { with_nearer_elbows }
 import ./geometry { Point, direction_of, distance }
 import ./limb { Attempt, Limb }
 import ./sweep { pulls_at_tips }
+import ./target { gap_length }
 
 // The most that a joint is turned to put it on a limit.
 const most_turn = 1e-4
@@ -16,8 +18,9 @@ const rounding = 1e-14
 
 data Move { joint: Int, limit: F64 }
 
-// Where a tip is, and a target that it has reached.
-data Tip { at: Point, goal: Point }
+// A target that's been reached: where the tip is and its point, and the way that the link points
+// and its heading. Those two are as long as the lever.
+data Tip { at: Point, goal: Point?, facing: Point = vec2(0.0, 0.0), heading: Point? = none }
 
 spec fn Move.fits(self, limb: Limb) -> Bool {
   limb.has_link(@joint) and limb.links[@joint].allows(@limit)
@@ -148,7 +151,9 @@ fn total_rounding(limb: Limb, attempt: Attempt) -> F64 {
 
   limb.targets.sum(target => {
     length = limb.gap(target, attempt)
-    rounding * length * (length + target.at.length() + limb.mount.tip.length())
+    far = if target.has_point { target.at.length() } else { 0.0 }
+    lever = if target.heading is none { 0.0 } else { target.lever_on(limb.links[target.link]) }
+    rounding * length * (length + far + lever + limb.mount.tip.length())
   })
 }
 
@@ -158,8 +163,18 @@ fn reached_tips(limb: Limb, attempt: Attempt, tolerance: F64) -> List<List<Tip>>
 
   var tips = List.filled(limb.links.size, List<Tip>())
   for target in limb.targets {
-    at = attempt.positions[target.link].tip
-    if distance(at, target.at) <= tolerance { tips[target.link].push(Tip { at, goal: target.at }) }
+    position = attempt.positions[target.link]
+    var tip = Tip { at: position.tip, goal: if target.has_point { target.at } else { none } }
+    if target.heading is some(heading) {
+      lever = target.lever_on(limb.links[target.link])
+      tip = Tip {
+        ..tip,
+        facing: position.direction * lever,
+        heading: direction_of(heading) * lever,
+      }
+    }
+
+    if tip.gap() <= tolerance { tips[target.link].push(tip) }
   }
 
   tips
@@ -167,13 +182,20 @@ fn reached_tips(limb: Limb, attempt: Attempt, tolerance: F64) -> List<List<Tip>>
 
 // Swings the tips around a pivot, unless that would lose one of their targets.
 fn try_swing(edit tips: List<Tip>, pivot: Point, turn: Point, tolerance: F64) -> Bool {
-  if tips.any(tip => distance(tip.swung(pivot, turn), tip.goal) > tolerance) { return false }
+  if tips.any(tip => tip.swung(pivot, turn).gap() > tolerance) { return false }
 
-  for edit tip in tips { tip.at = tip.swung(pivot, turn) }
+  for edit tip in tips { tip = tip.swung(pivot, turn) }
   true
 }
 
-fn Tip.swung(self, pivot: Point, turn: Point) -> Point { pivot + (@at - pivot).rotate(turn) }
+fn Tip.swung(self, pivot: Point, turn: Point) -> Tip {
+  Tip { ..self, at: pivot + (@at - pivot).rotate(turn), facing: @facing.rotate(turn) }
+}
+
+fn Tip.gap(self) -> F64 {
+  apart = if @goal is some(goal) { distance(@at, goal) } else { 0.0 }
+  gap_length(apart, if @heading is some(heading) { distance(@facing, heading) } else { 0.0 })
+}
 
 // Makes the moves and chooses the elbows again, unless that breaks a rule or gets no further.
 fn try_moves(limb: Limb, start: Attempt, from: Attempt, moves: [Move], tolerance: F64) -> Attempt? {

@@ -1,8 +1,8 @@
 // Joints of a searched limb that end on a limit, or very near one.
 import random { Rng }
-import reach { Options, Rig, Solution, solve }
+import reach { Options, Rig, Solution, Target, solve }
 import vectors { vec2 }
-import ./figures { has_nearer_elbows, random_figure }
+import ./figures { has_nearer_elbows, random_figure, with_headings }
 import ./helpers { Puzzle, hinge, target }
 
 fn finger(size: Size) -> Rig { Rig.chain(List.filled(size, hinge(1.0, 0.0, 1.5))) }
@@ -52,6 +52,14 @@ test "a reached target isn't lost to a limit, even if the total would hardly not
   expect solution.gaps[1].is_reached and 0.0 < solution.angles[1] < 1e-4
 }
 
+test "a joint goes onto its limit only if a heading that was met still is" {
+  (lever, is_at_limit) = each((1.0, false), (0.01, true))
+  targets = [target(0, 1e3, 0.0), Target.facing(1, 5e-5, lever)]
+  rig = Rig.chain([hinge(1.0, -1.0, 0.0), hinge(1.0, 0.0, 1.5)])
+  solution = solve(rig, [0.0, 1.0], targets, Options { tolerance: 6e-7 })
+  expect solution.gaps[1].is_reached and solution.at_limit.has(1) == is_at_limit
+}
+
 test "a joint that the solve didn't turn stays just off its limit" {
   rig = Rig.chain(finger(3).links + [hinge(0.0, 0.0, 1.5)])
   solution = solve(rig, [1.0, 1.0, 1.0, 5e-5], [target(3, 6.0, 8.0)])
@@ -67,7 +75,13 @@ test "a long chain that's straightened leaves no joint just short of its limit" 
 
 fn gaps(puzzle: Puzzle, angles: [F64]) -> List<F64> {
   positions = puzzle.rig.positions(angles)
-  puzzle.targets.map(each => (positions[each.link].tip - each.at).length())
+  puzzle.targets.map(each => {
+    position = positions[each.link]
+    distance = if each.has_point { (position.tip - each.at).length() } else { 0.0 }
+    heading = each.heading else return distance
+    lever = each.lever else puzzle.rig.links[each.link].length
+    distance.hypot(lever * (position.direction - vec2(heading.cos(), heading.sin())).length())
+  })
 }
 
 // Whether these angles would cost too much beside the solution's, or break a rule.
@@ -128,6 +142,15 @@ fn expect_figures_settle(seed: u32) {
 
 test "no joint of a random figure ends just short of a limit without a reason" (seed: u32) {
   expect_figures_settle(seed)
+}
+
+test "nor does a joint of a figure that has headings" (seed: u32) {
+  var rng = random.new(seed)
+  for _ in 0..5 {
+    puzzle = with_headings(random_figure(edit rng), edit rng)
+    expect_no_joint_just_short(puzzle)
+    expect_no_joint_just_short(with_close_limits(puzzle, edit rng))
+  }
 }
 
 test "an elbow that's almost straight stays off a limit that's on its farther side" {
