@@ -3,14 +3,13 @@
 // the two apart, and may have ended on either. If the hand has a heading, the arm ends at its
 // wrist, which turns to keep the hand pointing the same way.
 import vectors { vec2 }
-import ./geometry { Point, angle_between, angle_of, direction_of, distance, turn_between }
+import ./geometry {
+  Point, angle_between, angle_of, direction_of, distance, turn_between, turn_rounding,
+}
 import ./limb { Attempt, Limb }
 
 // How far rounding may move a mirrored arm, as a share of its length.
 const rounding = 1e-13
-
-// An angle with many whole turns is less exact. If it's coarser than this, it can't be mirrored.
-const coarsest_angle = 1e-6
 
 // The last two joints that can move a hand. The upper arm and the forearm are vectors, which take
 // in any links that can't turn.
@@ -136,21 +135,18 @@ fn Arm.mirror_if_nearer(self, limb: Limb, start: Attempt, found: Attempt, edit p
   (elbow_angle, bend) = turned(limb, found, @elbow, 2.0 * angle_between(@forearm, @upper_arm))
   slip = distance((@upper_arm + @forearm.rotate(bend)).rotate(swing), hand)
   largest_angle = max(shoulder_angle.abs(), elbow_angle.abs())
-  if not slip <= margin(largest_angle) * length { return }
+  if not slip <= turn_rounding(largest_angle) * length { return }
 
   if @wrist is some(wrist) {
     tilt = swing.rotate(bend)
     (wrist_angle, twist) = turned(limb, found, wrist, -angle_of(tilt))
-    if not angle_of(tilt.rotate(twist)).abs() <= margin(wrist_angle.abs()) { return }
+    if not angle_of(tilt.rotate(twist)).abs() <= turn_rounding(wrist_angle) { return }
     pose[wrist] = wrist_angle
   }
 
   pose[@shoulder] = shoulder_angle
   pose[@elbow] = elbow_angle
 }
-
-// Returns how much of a turn may be rounding, for a joint whose angle is this large.
-fn margin(angle: F64) -> F64 { rounding + min(4.0 * F64.epsilon() * angle, coarsest_angle) }
 
 // Turns a joint as far as its limits allow. Returns its angle, and the turn it made as a direction.
 fn turned(limb: Limb, from: Attempt, joint: Int, turn: F64) -> (F64, Point) {

@@ -6,6 +6,9 @@ pub type Point = Vec2<F64>
 // Distances are squared and then added up, which could overflow an F64 if they were much larger.
 pub const max_distance = 1e100
 
+// An angle with many whole turns is less exact. If it's coarser than this, that isn't allowed for.
+const coarsest_angle = 1e-6
+
 // The package's only panic. Numbers that are in range should never lead to an infinity or a NaN,
 // but the prover can't follow sines and cosines, so that's checked wherever a rule depends on it.
 pub fn not_finite() -> never { panic("reach worked out a number that isn't finite") }
@@ -30,3 +33,8 @@ pub fn angle_of(vector: Point) -> F64 {
 pub fn turn_between(a: Point, b: Point) -> Point { vec2(a.dot(b), a.cross(b)) }
 
 pub fn angle_between(a: Point, b: Point) -> F64 { angle_of(turn_between(a, b)) }
+
+// Returns how much of a turn may be rounding, for a joint that has this angle.
+pub fn turn_rounding(angle: F64) -> F64 {
+  1e-13 + min(4.0 * F64.epsilon() * angle.abs(), coarsest_angle)
+}

@@ -175,6 +175,15 @@ pub fn Limb.aimed(self, from: Attempt, joint: Int, target: Target) -> Attempt {
   @with_angle(from, joint, from.pose[joint] + turn)
 }
 
+// Turns one joint to point a link as near to its heading as that joint can.
+pub fn Limb.faced(self, from: Attempt, joint: Int, target: Target) -> Attempt {
+  proved require @has_link(joint) and @has_link(target.link)
+  proved require @allows(from.pose)
+  claim @allows(result.pose)
+
+  @with_angle(from, joint, from.pose[joint] + target.error_of(from.positions[target.link]))
+}
+
 // Moves each joint this share of the way from one pose to another, as far as its limits allow.
 // A share over 1 goes past the other pose, and one under 0 goes away from it.
 pub fn Limb.blend(self, from: [F64], to: [F64], share: F64) -> Attempt {

@@ -1,5 +1,6 @@
 // Solves each limb of a rig, and puts their angles together.
 import ./branch { Branch, are_separate, has_target_beyond, split }
+import ./head { turn_neck }
 import ./iterative
 import ./limb { Attempt, Limb }
 import ./link { Link, within_limits }
@@ -89,6 +90,8 @@ fn solve_limb(limb: Limb, options: Options) -> (Attempt, Int) {
   if Arm.of(limb) is some(arm) {
     return (arm.solve(limb, start, options.tolerance - arm.spread), 0)
   }
+
+  if turn_neck(limb, start, options.tolerance) is some(turned) { return (turned, 0) }
 
   iterative.solve(limb, start, options)
 }
