@@ -20,13 +20,21 @@ const first_bend = 0.6
 // enough for a nudge to win.
 const small_gap = 0.002
 
-// Returns the best pose that it found, and the number of sweeps that it made.
-pub fn solve(limb: Limb, start: Attempt, options: Options) -> (Attempt, Int) {
-  proved require limb.allows(start.pose)
+// Returns the best pose that it found, and the number of sweeps that it made. `fallback` is a pose
+// that reaches, to be taken if the search doesn't.
+pub fn solve(
+  limb: Limb,
+  start: Attempt,
+  options: Options,
+  fallback: Attempt? = none,
+) -> (Attempt, Int) {
+  proved require limb.allows(start.pose) and if fallback is some(other) { limb.allows(other.pose) }
   claim limb.allows(result.0.pose)
 
   var sweeps_left = options.max_sweeps
-  found = search(limb, start, options, edit sweeps_left)
+  var found = search(limb, start, options, edit sweeps_left)
+  if fallback is some(other) and not limb.is_solved_by(found, options.tolerance) { found = other }
+
   chosen = choose_elbows(limb, start, found, options.tolerance, edit sweeps_left)
   (settle(limb, start, chosen, options.tolerance), options.max_sweeps - sweeps_left)
 }

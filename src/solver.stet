@@ -2,6 +2,7 @@
 import ./branch { Branch, are_separate, has_target_beyond, split }
 import ./head { turn_neck }
 import ./iterative
+import ./leg { Leg }
 import ./limb { Attempt, Limb }
 import ./link { Link, within_limits }
 import ./options { Options }
@@ -91,6 +92,7 @@ fn solve_limb(limb: Limb, options: Options) -> (Attempt, Int) {
     return (arm.solve(limb, start, options.tolerance - arm.spread), 0)
   }
 
+  if Leg.of(limb, start) is some(leg) { return leg.solve(limb, start, options) }
   if turn_neck(limb, start, options.tolerance) is some(turned) { return (turned, 0) }
 
   iterative.solve(limb, start, options)

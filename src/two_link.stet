@@ -27,10 +27,12 @@ pub data Arm {
   target: Target,
   // How far the farthest of them is from the middle, which uses up that much of the tolerance.
   spread: F64 = 0.0,
+  // For a leg's arm, the length of the links past its wrist, which adds to its target's rounding.
+  overhang: F64 = 0.0,
 }
 
 // A pose that may be the answer, and how far it is from the target and from the current pose.
-data Candidate {
+pub data Candidate {
   attempt: Attempt,
   // Whether it was posed with a joint on a limit that the target pulls that joint against.
   is_stopped: Bool,
@@ -43,7 +45,7 @@ data Candidate {
 }
 
 // A distance or an angle, and how much of it may be rounding.
-data Amount { value: F64, rounding: F64 }
+pub data Amount { value: F64, rounding: F64 }
 
 // Whether it's larger than the other by more than rounding.
 fn Amount.exceeds(self, other: Amount) -> Bool {
@@ -65,6 +67,7 @@ pub fn Arm.of(limb: Limb) -> Arm? {
   claim if result is some(arm) {
     arm.fits(limb.links.size)
       and arm.shoulder < arm.elbow
+      and arm.overhang == 0.0
       and arm.target.link == limb.targets[0].link
       and (limb.targets.size > 1 or (identical(arm.target, limb.targets[0]) and arm.spread == 0.0))
       and every index, link in limb.links {
@@ -127,7 +130,7 @@ pub spec fn Arm.has_nearer_elbow(
 
 // Whether a candidate is within the limits, its gap is the hand's, and its travel is the elbow's.
 // The travel allows for the rounding in the shoulder's aim, and never for over 1e-10 of the scale.
-spec fn Arm.has_measured(self, limb: Limb, start: Attempt, candidate: Candidate) -> Bool {
+pub spec fn Arm.has_measured(self, limb: Limb, start: Attempt, candidate: Candidate) -> Bool {
   limb.allows(candidate.attempt.pose)
     and @fits(limb.links.size)
     and start.positions.get(@elbow) is some(before)
@@ -140,7 +143,7 @@ spec fn Arm.has_measured(self, limb: Limb, start: Attempt, candidate: Candidate)
 }
 
 // Returns the poses that may be the answer, and the largest gap that counts as their least.
-fn Arm.search(self, limb: Limb, start: Attempt) -> (List<Candidate>, F64) {
+pub fn Arm.search(self, limb: Limb, start: Attempt) -> (List<Candidate>, F64) {
   proved require @fits(limb.links.size) and limb.allows(start.pose)
   claim every each in result.0 { @has_measured(limb, start, each) }
 
@@ -167,7 +170,7 @@ fn Arm.search(self, limb: Limb, start: Attempt) -> (List<Candidate>, F64) {
 
 // An elbow may do as well by turning either way, and then rounding picked the way that it took. So
 // if it made half a turn clockwise, or came to a limit, this returns the angle on the other side.
-fn Arm.other_way(self, limb: Limb, start: Attempt, attempt: Attempt) -> F64? {
+pub fn Arm.other_way(self, limb: Limb, start: Attempt, attempt: Attempt) -> F64? {
   proved require @fits(limb.links.size) and limb.allows(start.pose) and limb.allows(attempt.pose)
 
   (link, from, angle) = (limb.links[@elbow], start.pose[@elbow], attempt.pose[@elbow])
@@ -218,7 +221,7 @@ fn Candidate.is_valid(self, best_gap: F64, tolerance: F64) -> Bool {
 
 // Of the valid candidates, returns the one whose elbow moves least. A tie goes to the least
 // turning, and then to a counterclockwise bend.
-fn nearest(candidates: [Candidate], best_gap: F64, tolerance: F64) -> Candidate? {
+pub fn nearest(candidates: [Candidate], best_gap: F64, tolerance: F64) -> Candidate? {
   claim if result is some(chosen) {
     any each in candidates { identical(each, chosen) }
   }
@@ -262,7 +265,7 @@ fn Arm.scale(self, attempt: Attempt) -> F64 {
   proved require @fits(attempt.pose.size)
 
   (shoulder, elbow, hand) = @points(attempt)
-  shoulder.length() + (elbow - shoulder).length() + (hand - elbow).length()
+  shoulder.length() + (elbow - shoulder).length() + (hand - elbow).length() + @overhang
 }
 
 // Returns how much two gaps may differ by rounding. An angle with many whole turns is less exact.
@@ -362,7 +365,7 @@ fn Arm.posed(self, limb: Limb, start: Attempt, joint: Int, angle: F64) -> Attemp
   if lever <= rounding * @scale(start) { set } else { limb.aimed(set, other, @target) }
 }
 
-fn Arm.candidate(
+pub fn Arm.candidate(
   self,
   start: Attempt,
   take attempt: Attempt,

@@ -1,0 +1,136 @@
+// Solves a limb with three joints directly, if its only target has a point and a heading. The
+// heading says where the wrist has to be, and getting it there is a two-link limb's job.
+import ./geometry { Point, direction_of, turn_rounding }
+import ./iterative
+import ./limb { Attempt, Limb }
+import ./options { Options }
+import ./target { Target }
+import ./two_link { Arm, Candidate, nearest }
+
+// How much of a distance may be rounding, as a share of the leg's distance from the origin.
+const rounding = 4e-14
+
+pub data Leg {
+  // The shoulder and the elbow, whose target is where the wrist has to be.
+  arm: Arm,
+  // The link whose tip is the elbow.
+  upper_arm: Int,
+  wrist: Int,
+  target: Target,
+}
+
+pub spec fn Leg.fits(self, limb: Limb) -> Bool {
+  @arm.fits(limb.links.size)
+    and limb.has_link(@upper_arm)
+    and limb.has_link(@wrist)
+    and limb.has_link(@target.link)
+}
+
+// Returns none if the limb has any other shape, or any other targets.
+pub fn Leg.of(limb: Limb, start: Attempt) -> Leg? {
+  proved require limb.allows(start.pose)
+  claim if result is some(leg) { leg.fits(limb) }
+
+  [target] = limb.targets else return none
+  if target.heading is none or not target.has_point { return none }
+
+  [shoulder, elbow, wrist] = limb.turning_joints() else return none
+  (upper_arm, forearm) = (try limb.parents[elbow], try limb.parents[wrist])
+  spans = limb.spans()
+  goal = Target { link: forearm, at: place_for(start, wrist, target) }
+  arm = Arm { shoulder, elbow, target: goal, overhang: spans[target.link] - spans[forearm] }
+  Leg { arm, upper_arm, wrist, target }
+}
+
+// Returns where a joint has to be, for the links beyond it to meet the target as one rigid piece.
+fn place_for(attempt: Attempt, joint: Int, target: Target) -> Point {
+  proved require 0 <= joint < attempt.pose.size and 0 <= target.link < attempt.pose.size
+
+  hand = attempt.positions[target.link]
+  piece = hand.tip - attempt.positions[joint].start
+  target.at - piece.rotate(direction_of(target.error_of(hand)))
+}
+
+// Of the poses that meet the target, returns the one with the nearest elbow. If there are none, it
+// searches. It also returns the number of sweeps that it made.
+pub fn Leg.solve(self, limb: Limb, start: Attempt, options: Options) -> (Attempt, Int) {
+  proved require @fits(limb) and limb.allows(start.pose)
+  claim limb.allows(result.0.pose)
+
+  candidates = @candidates(limb, start)
+  (most_error, most_gap) = @rounding(limb, start)
+  facing = candidates.filter(each => @error(each.attempt) <= most_error)
+  if nearest(facing, most_gap, most_gap) is some(chosen) {
+    // A huge lever can make even the rounding in the heading count for more than all that's gained.
+    return (if chosen.attempt.squared_gap <= start.squared_gap { chosen.attempt } else { start }, 0)
+  }
+
+  close = candidates.filter(each => limb.is_solved_by(each.attempt, options.tolerance))
+  iterative.solve(limb, start, options, fallback: nearest(close, F64.infinity(), 0.0)?.attempt)
+}
+
+fn Leg.error(self, attempt: Attempt) -> F64 {
+  proved require 0 <= @target.link < attempt.pose.size
+
+  @target.error_of(attempt.positions[@target.link]).abs()
+}
+
+// Returns how much of the error, and of the wrist's distance from its place, may be rounding.
+fn Leg.rounding(self, limb: Limb, start: Attempt) -> (F64, F64) {
+  proved require @fits(limb) and limb.allows(start.pose)
+
+  pose = start.pose
+  largest_angle = max(pose[@wrist].abs(), max(pose[@arm.shoulder].abs(), pose[@arm.elbow].abs()))
+  drift = F64.epsilon() * F64(limb.links.size)
+  turn = turn_rounding(largest_angle) + drift
+  (turn, turn * limb.spans()[@target.link] + (rounding + drift) * limb.mount.tip.length())
+}
+
+// Returns the poses that may be the answer.
+fn Leg.candidates(self, limb: Limb, start: Attempt) -> List<Candidate> {
+  proved require @fits(limb) and limb.allows(start.pose)
+  claim every each in result { @arm.has_measured(limb, start, each) }
+
+  var found = List<Candidate>()
+  for each in take @arm.search(limb, start).0 {
+    found.push(@arm.candidate(start, limb.faced(each.attempt, @wrist, @target)))
+  }
+
+  for limit in [limb.links[@wrist].min_angle, limb.links[@wrist].max_angle] {
+    if limit.is_finite() { found.append(@with_wrist_at(limb, start, limit)) }
+  }
+
+  found
+}
+
+// The wrist's place may leave the arm a choice, as when a link has no length, or fix it only
+// roughly, as when it's almost straight. Then the pose that's wanted may have the wrist on a limit.
+fn Leg.with_wrist_at(self, limb: Limb, start: Attempt, angle: F64) -> List<Candidate> {
+  proved require @fits(limb) and limb.allows(start.pose)
+  claim every each in result { @arm.has_measured(limb, start, each) }
+
+  (shoulder, elbow) = (@arm.shoulder, @arm.elbow)
+  set = limb.with_angle(start, @wrist, angle)
+  goal = Target { link: @upper_arm, at: place_for(set, elbow, @target) }
+
+  // The shoulder either takes the elbow to its place or stays, and the elbow meets the heading.
+  var found = List<Candidate>()
+  for placed in [limb.aimed(set, shoulder, goal), set] {
+    faced = limb.faced(placed, elbow, @target)
+    if @arm.other_way(limb, start, faced) is some(other) {
+      found.push(@arm.candidate(start, limb.with_exact_angle(faced, elbow, other)))
+    }
+
+    found.push(@arm.candidate(start, faced))
+  }
+
+  // Or the elbow is on a limit too, and the shoulder meets the heading.
+  for limit in [limb.links[elbow].min_angle, limb.links[elbow].max_angle] {
+    if not limit.is_finite() { continue }
+
+    bent = limb.with_angle(set, elbow, limit)
+    found.push(@arm.candidate(start, limb.faced(bent, shoulder, @target)))
+  }
+
+  found
+}
