@@ -3,7 +3,7 @@ import math { pi, tau }
 import random { Rng }
 import reach { Link, Point, Rig, Target, solve }
 import vectors { vec2 }
-import ./helpers { hinge }
+import ./helpers { free, hinge }
 
 // Returns an arm and its pose. Every angle is in eighths of a turn, from the heading.
 fn round_arm(edit rng: Rng, heading: F64) -> (Rig, List<F64>) {
@@ -131,5 +131,33 @@ test "two copies of an arm take the same shape, whichever way they face" (seed: 
     arm = u32(rng.below(1 << 32))
     (first, second) = (round_arm_shape(arm, 0.0), round_arm_shape(arm, tau * rng.float()))
     expect (every link in 0..2 { (first[link] - second[link]).length() < 1e-4 })
+  }
+}
+
+test "a leg breaks a tie as a two-link limb does, whatever its wrist has to do" (seed: u32) {
+  var rng = random.new(seed)
+  for _ in 0..30 {
+    facing = tau * rng.float()
+    (rig, pose) = round_arm(edit rng, facing)
+    bearing = facing + F64(rng.below(8)) * pi / 4.0
+    ankle = vec2(bearing.cos(), bearing.sin()) * F64(rng.below(5))
+    two_link = solve(rig, pose, [Target { link: 1, at: ankle }])
+    if not two_link.is_reached() { continue }
+
+    (foot, heading) = ([0.0, 1.0, 100.0][rng.below(3)], 10.0 * rng.normal())
+    at = ankle + vec2(heading.cos(), heading.sin()) * foot
+    goal = Target { link: 2, at, heading, lever: 1.0 }
+    leg = solve(Rig.chain(rig.links + [free(foot)]), pose + [rng.normal()], [goal])
+
+    // Where the circles only touch, rounding the target can part the elbows by far more than
+    // rounding. Then there's no tie, and an elbow that's folded flat may have gone either way.
+    inner = (rig.links[0].length - rig.links[1].length).abs()
+    is_folded = inner > 0.0 and ankle.length().is_near(inner, 1e-9)
+    apart = (leg.angles[1] - two_link.angles[1]).abs()
+    expect apart <= 1e-5 or (is_folded and apart.is_near(tau, 1e-5))
+
+    // In either limb, rounding decides which way the shoulder makes exactly half a turn.
+    turns = [leg.angles[0] - pose[0], two_link.angles[0] - pose[0]]
+    expect turns[0].is_near(turns[1], 1e-5) or turns.all(turn => turn.abs().is_near(pi, 1e-5))
   }
 }
