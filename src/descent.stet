@@ -1,7 +1,7 @@
 // Sweeps over a limb's joints for as long as that narrows its gaps.
 import ./limb { Attempt, Limb }
 import ./stretch { stretch }
-import ./sweep { sweep }
+import ./sweep { slide, sweep }
 
 // A sweep only counts if it takes this share off the squared gap.
 const least_gain = 1e-13
@@ -20,6 +20,8 @@ pub fn descend(limb: Limb, take from: Attempt, tolerance: F64, edit sweeps_left:
   proved require limb.allows(from.pose)
   claim limb.allows(result.pose)
 
+  // Damping can hide all of a heading's pull, so with one of those a first sweep shows nothing.
+  has_heading = limb.targets.any(target => target.heading is not none)
   var best = from, previous = copy best.pose, streak = 0.0
   for done in 0..sweeps_left {
     if done > 0 and done % sweeps_per_stretch == 0 and stretch(limb, best) is some(stretched) {
@@ -33,11 +35,13 @@ pub fn descend(limb: Limb, take from: Attempt, tolerance: F64, edit sweeps_left:
 
     sweeps_left -= 1
     ahead = limb.blend(best.pose, previous, -streak / (streak + 3.0))
-    next = limb.attempt(sweep(limb, ahead, damping(limb, done)))
+    hold = damping(limb, done)
+    var next = limb.attempt(sweep(limb, ahead, hold))
+    if has_heading { next = limb.attempt(slide(limb, next, hold)) }
     if next.squared_gap < best.squared_gap * (1.0 - least_gain) {
       previous = replace(edit best, next).pose
       streak += 1.0
-    } else if done == 0 or (streak == 0.0 and done >= damped_sweeps) {
+    } else if (done == 0 and not has_heading) or (streak == 0.0 and done >= damped_sweeps) {
       break  // It was stuck from the start, or neither momentum nor damping is to blame.
     } else {
       streak = 0.0

@@ -78,3 +78,42 @@ pub fn sweep(limb: Limb, from: Attempt, damping: F64) -> List<F64> {
 
   pose
 }
+
+// Returns the pose after another kind of pass, in which the next joints turn back by as much as
+// each joint turns. So the links beyond those slide along, and keep their headings. Without this, a
+// heading that has a long lever would hold every joint still. A joint that's on a limit stays
+// there.
+pub fn slide(limb: Limb, from: Attempt, damping: F64) -> List<F64> {
+  proved require limb.allows(from.pose)
+  claim limb.allows(result)
+
+  var pulls = pulls_at_tips(limb, from), turns = List.filled(limb.links.size, 0.0)
+
+  // The least and the most that each link can turn, if the next joints are to turn back.
+  var rooms = List.filled(limb.links.size, (-F64.infinity(), F64.infinity()))
+  for index, link in reverse limb.links {
+    angle = from.pose[index]
+    var pull = pulls[index].shifted(from.positions[index].direction * link.length)
+    var room = rooms[index]
+    if not link.is_at_limit(angle) {
+      wanted = max(room.0, min(angle_of(pull.turns + vec2(damping, 0.0)), room.1))
+      turned = link.clamp(angle + wanted)
+      turns[index] = turned - angle
+      pull = Pull { count: pull.count, goals: pull.goals - pull.turned(turns[index]).tips }
+      room = (turned - link.max_angle, turned - link.min_angle)
+    }
+
+    parent = limb.parents[index] else continue
+    pulls[parent] += pull
+    rooms[parent] = (max(rooms[parent].0, room.0), min(rooms[parent].1, room.1))
+  }
+
+  var pose = copy from.pose
+  for index, link in limb.links {
+    above = if limb.parents[index] is some(parent) { turns[parent] } else { 0.0 }
+    if link.is_at_limit(from.pose[index]) { turns[index] = above }
+    pose[index] = link.closest_angle(pose[index] + (turns[index] - above), near: limb.start[index])
+  }
+
+  pose
+}

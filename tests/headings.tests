@@ -1,8 +1,9 @@
 // Targets that say which way a link points: how they're measured, searched for and refused.
 import math { pi, tau }
+import random
 import reach { Gap, Options, Problem, Rig, Target, solve }
 import vectors { vec2 }
-import ./helpers { free, planted, rope, target }
+import ./helpers { free, hinge, planted, rope, target }
 
 fn arm() -> Rig { Rig.chain([free(3.0), free(4.0), free(1.0)]) }
 
@@ -42,6 +43,41 @@ test "a longer lever favors the heading" {
   gap = solve(arm(), [0.0, 0.0, 0.0], [goal]).gaps[0]
   expect gap.length().is_near(3.0348, 1e-3) and gap.distance.is_near(3.0199, 1e-3)
   expect gap.error.is_near(0.0301, 1e-3)
+}
+
+test "a huge lever gets its heading, and then the point comes as near as it can" {
+  goal = Target { ..planted(2, 10.0, 0.0, pi / 2.0), lever: each(1e3, 1e6) }
+  gap = solve(arm(), [0.0, 0.0, 0.0], [goal]).gaps[0]
+  expect gap.length().is_near(101.0.sqrt() - 7.0, 1e-5) and gap.error.abs() < 1e-5
+}
+
+// Returns how many of 50 targets a chain reaches. Each is from a pose that bends up to this far.
+fn reach_count(size: Size, bend: F64, lever: F64) -> Int {
+  rig = Rig.chain(List.filled(size, hinge(1.0, -2.0, 2.0)))
+  var rng = random.new(1), reached = 0
+  for _ in 0..50 {
+    known = List.filled_by(size, _ => bend * (2.0 * rng.float() - 1.0))
+    goal = Target {
+      link: size - 1,
+      at: rig.positions(known)[size - 1].tip,
+      heading: known.sum(),
+      lever,
+    }
+
+    pose = List.filled_by(size, _ => 2.0 * rng.float() - 1.0)
+    if solve(rig, pose, [goal]).is_reached() { reached += 1 }
+  }
+
+  reached
+}
+
+test "a chain reaches its targets however long the lever is" {
+  expect reach_count(each(4, 10), 1.0, each(1.0, 100.0, 1e6)) == 50
+}
+
+test "links turn right round for their headings with no nudges" {
+  targets = [Target.facing(1, pi), Target.facing(2, pi)]
+  expect solve(rope(3), [0.0, 0.0, 0.0], targets, Options { max_nudges: 0 }).is_reached()
 }
 
 test "a long chain meets a heading at its tip, and another on the way" {
