@@ -1,6 +1,6 @@
 // Solves a limb with three joints directly, if its only target has a point and a heading. The
 // heading says where the wrist has to be, and getting it there is a two-link limb's job.
-import ./geometry { Point, direction_of, turn_rounding }
+import ./geometry { turn_rounding }
 import ./iterative
 import ./limb { Attempt, Limb }
 import ./options { Options }
@@ -37,18 +37,9 @@ pub fn Leg.of(limb: Limb, start: Attempt) -> Leg? {
   [shoulder, elbow, wrist] = limb.turning_joints() else return none
   (upper_arm, forearm) = (try limb.parents[elbow], try limb.parents[wrist])
   spans = limb.spans()
-  goal = Target { link: forearm, at: place_for(start, wrist, target) }
+  goal = Target { link: forearm, at: start.place_for(wrist, target) }
   arm = Arm { shoulder, elbow, target: goal, overhang: spans[target.link] - spans[forearm] }
   Leg { arm, upper_arm, wrist, target }
-}
-
-// Returns where a joint has to be, for the links beyond it to meet the target as one rigid piece.
-fn place_for(attempt: Attempt, joint: Int, target: Target) -> Point {
-  proved require 0 <= joint < attempt.pose.size and 0 <= target.link < attempt.pose.size
-
-  hand = attempt.positions[target.link]
-  piece = hand.tip - attempt.positions[joint].start
-  target.at - piece.rotate(direction_of(target.error_of(hand)))
 }
 
 // Of the poses that meet the target, returns the one with the nearest elbow. If there are none, it
@@ -111,7 +102,7 @@ fn Leg.with_wrist_at(self, limb: Limb, start: Attempt, angle: F64) -> List<Candi
 
   (shoulder, elbow) = (@arm.shoulder, @arm.elbow)
   set = limb.with_angle(start, @wrist, angle)
-  goal = Target { link: @upper_arm, at: place_for(set, elbow, @target) }
+  goal = Target { link: @upper_arm, at: set.place_for(elbow, @target) }
 
   // The shoulder either takes the elbow to its place or stays, and the elbow meets the heading.
   var found = List<Candidate>()

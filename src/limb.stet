@@ -1,6 +1,6 @@
 // The part of a rig that a solver works on: one branch, hanging from a mount that doesn't move.
 import ./branch { Branch, leads_to_target }
-import ./geometry { angle_between }
+import ./geometry { Point, angle_between, direction_of }
 import ./link { Link, within_limits }
 import ./rig { Position, Rig, is_layout, is_tree, place }
 import ./target { Target, are_on_links, gap, total_squared_gap }
@@ -24,6 +24,15 @@ pub type Attempt {
   pub readonly squared_gap: F64,
 }
   claim @positions.size == @pose.size
+
+// Returns where a joint has to be, for the links beyond it to meet the target as one rigid piece.
+pub fn Attempt.place_for(self, joint: Int, target: Target) -> Point {
+  proved require 0 <= joint < @pose.size and 0 <= target.link < @pose.size
+
+  hand = @positions[target.link]
+  piece = hand.tip - @positions[joint].start
+  target.at - piece.rotate(direction_of(target.error_of(hand)))
+}
 
 // `links` are the rig's with their locks, and `positions` are where `pose` puts them.
 pub fn Limb.new(

@@ -2,6 +2,7 @@
 // sideways and hardly at all along the chain, so sweeps can take thousands of passes to finish.
 import ./geometry { distance }
 import ./limb { Attempt, Limb }
+import ./target { Target }
 
 // A chain that spans less of its length than this may be curled, and stretching would make it jump.
 const least_extension = 0.9
@@ -16,7 +17,18 @@ pub fn stretch(limb: Limb, from: Attempt) -> Attempt? {
   claim if result is some(stretched) { limb.allows(stretched.pose) }
 
   [target] = limb.targets else return none
-  if target.heading is not none { return none }
+  if target.heading is none { return stretch_to(limb, from, target) }
+  if not target.has_point { return none }
+
+  // With a heading, it's the wrist that's stretched to its place.
+  wrist = try limb.turning_joints().last()
+  goal = Target { link: try limb.parents[wrist], at: from.place_for(wrist, target) }
+  limb.faced(try stretch_to(limb, from, goal), wrist, target)
+}
+
+fn stretch_to(limb: Limb, from: Attempt, target: Target) -> Attempt? {
+  proved require limb.allows(from.pose) and limb.has_link(target.link)
+  claim if result is some(stretched) { limb.allows(stretched.pose) }
 
   straight = straightened(limb, from.pose)
   span = distance(limb.mount.tip, target.at)

@@ -75,6 +75,10 @@ test "a chain reaches its targets however long the lever is" {
   expect reach_count(each(4, 10), 1.0, each(1.0, 100.0, 1e6)) == 50
 }
 
+test "a chain reaches targets that need it almost straight" {
+  expect reach_count(each(4, 10), 0.01, 1.0) == 50
+}
+
 test "links turn right round for their headings with no nudges" {
   targets = [Target.facing(1, pi), Target.facing(2, pi)]
   expect solve(rope(3), [0.0, 0.0, 0.0], targets, Options { max_nudges: 0 }).is_reached()
