@@ -21,7 +21,7 @@ pub fn descend(limb: Limb, take from: Attempt, tolerance: F64, edit sweeps_left:
   claim limb.allows(result.pose)
 
   // Damping can hide all of a heading's pull, so with one of those a first sweep shows nothing.
-  has_heading = limb.targets.any(target => target.heading is not none)
+  has_heading = limb.has_heading()
   var best = from, previous = copy best.pose, streak = 0.0
   for done in 0..sweeps_left {
     if done > 0 and done % sweeps_per_stretch == 0 and stretch(limb, best) is some(stretched) {
@@ -56,6 +56,6 @@ pub fn descend(limb: Limb, take from: Attempt, tolerance: F64, edit sweeps_left:
 fn damping(limb: Limb, sweeps_done: Size) -> F64 {
   if sweeps_done >= damped_sweeps { return 0.0 }
 
-  span = limb.spans().max_by(each => each) else never
+  span = limb.longest_span()
   (span * span * F64(limb.links.size) / 4.0).ldexp(-sweeps_done)
 }

@@ -20,6 +20,12 @@ const first_bend = 0.6
 // enough for a nudge to win.
 const small_gap = 0.002
 
+// Sweeps do well with a lever that's this share of the limb's length.
+const easy_lever = 0.25
+
+// A lever is very short if it's under this share of that.
+const short_lever = 0.1
+
 // Returns the best pose that it found, and the number of sweeps that it made. `fallback` is a pose
 // that reaches, to be taken if the search doesn't.
 pub fn solve(
@@ -32,11 +38,41 @@ pub fn solve(
   claim limb.allows(result.0.pose)
 
   var sweeps_left = options.max_sweeps
-  var found = search(limb, start, options, edit sweeps_left)
+  var found = if limb.has_heading() {
+    search_eased(limb, start, options, edit sweeps_left)
+  } else {
+    search(limb, start, options, edit sweeps_left)
+  }
+
   if fallback is some(other) and not limb.is_solved_by(found, options.tolerance) { found = other }
 
   chosen = choose_elbows(limb, start, found, options.tolerance, edit sweeps_left)
   (settle(limb, start, chosen, options.tolerance), options.max_sweeps - sweeps_left)
+}
+
+// Sweeps crawl toward a heading that has a very short lever. But a pose that meets every target
+// does so whatever the levers. So half of the sweeps and nudges go to a search with longer levers
+// first.
+fn search_eased(limb: Limb, start: Attempt, options: Options, edit sweeps_left: Size) -> Attempt {
+  proved require limb.allows(start.pose)
+  claim limb.allows(result.pose)
+
+  eased = limb.with_levers_of(easy_lever * limb.longest_span(), short_lever)
+    else return search(limb, start, options, edit sweeps_left)
+
+  kept = sweeps_left / 2
+  sweeps_left -= kept
+  half = Options { ..options, max_nudges: options.max_nudges / 2 }
+  guess = limb.attempt(search(eased, eased.attempt(start.pose), half, edit sweeps_left).pose)
+  sweeps_left += kept
+
+  rest = Options { ..options, max_nudges: options.max_nudges - half.max_nudges }
+  search(
+    limb,
+    if guess.squared_gap < start.squared_gap { guess } else { start },
+    rest,
+    edit sweeps_left,
+  )
 }
 
 fn search(limb: Limb, start: Attempt, options: Options, edit sweeps_left: Size) -> Attempt {

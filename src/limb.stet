@@ -79,6 +79,23 @@ pub fn Limb.with_small_gaps(take self, attempt: Attempt, share: F64) -> Limb? {
   Limb { ..self, links, start, targets: small }
 }
 
+// Returns the limb with no lever shorter than this, if any is under a share of that.
+pub fn Limb.with_levers_of(self, length: F64, share: F64) -> Limb? {
+  claim if result is some(eased) { identical(eased.links, @links) }
+
+  if not @targets.any(
+    each => each.heading is not none and each.lever_on(@links[each.link]) < share * length
+  ) {
+    return none
+  }
+
+  targets =
+    @targets.map(each => Target { ..each, lever: max(each.lever_on(@links[each.link]), length) })
+  Limb { ..self, targets }
+}
+
+pub fn Limb.has_heading(self) -> Bool { @targets.any(target => target.heading is not none) }
+
 // Whether it has as many links as the whole, and allows no angle that the whole doesn't.
 pub spec fn Limb.is_part_of(self, whole: Limb) -> Bool {
   @links.size == whole.links.size and every index, link in @links {
@@ -134,6 +151,8 @@ pub fn Limb.spans(self) -> List<F64> {
 
   spans
 }
+
+pub fn Limb.longest_span(self) -> F64 { @spans().max_by(each => each) else never }
 
 pub fn Limb.turning_joints(self) -> List<Int> {
   claim every index in result { @has_link(index) }

@@ -71,8 +71,8 @@ fn reach_count(size: Size, bend: F64, lever: F64) -> Int {
   reached
 }
 
-test "a chain reaches its targets however long the lever is" {
-  expect reach_count(each(4, 10), 1.0, each(1.0, 100.0, 1e6)) == 50
+test "a chain reaches its targets however long or short the lever is" {
+  expect reach_count(each(4, 10), 1.0, each(1e-4, 0.01, 1.0, 100.0, 1e6)) == 50
 }
 
 test "a chain reaches targets that need it almost straight" {

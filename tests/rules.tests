@@ -133,6 +133,7 @@ test "the rules hold on random rigs that have headings" (seed: u32) {
     headings = [0.0, pi, 5.0 * rng.normal(), 5.0 * rng.normal()]
     add_headings(edit rng, edit puzzle, headings, [1e-3 * scale, scale, 3.0 * scale])
     solution = solve(puzzle.rig, puzzle.pose, puzzle.targets, puzzle.options)
+    expect solution.sweeps <= puzzle.options.max_sweeps
     expect_joints_obey(puzzle, solution)
     expect_model_agrees(puzzle, solution, scale)
   }
