@@ -22,6 +22,7 @@ pub fn descend(limb: Limb, take from: Attempt, tolerance: F64, edit sweeps_left:
 
   // Damping can hide all of a heading's pull, so with one of those a first sweep shows nothing.
   has_heading = limb.has_heading()
+  damping = first_damping(limb)
   var best = from, previous = copy best.pose, streak = 0.0
   for done in 0..sweeps_left {
     if done > 0 and done % sweeps_per_stretch == 0 and stretch(limb, best) is some(stretched) {
@@ -35,7 +36,7 @@ pub fn descend(limb: Limb, take from: Attempt, tolerance: F64, edit sweeps_left:
 
     sweeps_left -= 1
     ahead = limb.blend(best.pose, previous, -streak / (streak + 3.0))
-    hold = damping(limb, done)
+    hold = if done < damped_sweeps { damping.ldexp(-done) } else { 0.0 }
     var next = limb.attempt(sweep(limb, ahead, hold))
     if has_heading { next = limb.attempt(slide(limb, next, hold)) }
     if next.squared_gap < best.squared_gap * (1.0 - least_gain) {
@@ -53,9 +54,7 @@ pub fn descend(limb: Limb, take from: Attempt, tolerance: F64, edit sweeps_left:
 
 // Left to themselves, the joints that go first would do all the turning, and put a kink near the
 // tip. So the first sweeps are damped, by enough to share the turn among all the joints.
-fn damping(limb: Limb, sweeps_done: Size) -> F64 {
-  if sweeps_done >= damped_sweeps { return 0.0 }
-
+fn first_damping(limb: Limb) -> F64 {
   span = limb.longest_span()
-  (span * span * F64(limb.links.size) / 4.0).ldexp(-sweeps_done)
+  span * span * F64(limb.links.size) / 4.0
 }

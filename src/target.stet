@@ -50,10 +50,12 @@ pub fn gap_length(distance: F64, miss: F64) -> F64 {
   if miss == 0.0 { distance } else { max(distance.hypot(miss), max(distance, miss)) }
 }
 
-pub fn gap(target: Target, links: [Link], positions: [Position]) -> F64 {
+pub inline fn gap(target: Target, links: [Link], positions: [Position]) -> F64 {
   proved require 0 <= target.link < positions.size == links.size
 
   position = positions[target.link]
+  if target.heading is none { return target.distance_from(position) }
+
   gap_length(target.distance_from(position), target.miss_of(links[target.link], position))
 }
 

@@ -137,7 +137,13 @@ pub spec fn Arm.has_measured(self, limb: Limb, start: Attempt, candidate: Candid
     and candidate.attempt.positions.get(@elbow) is some(after)
     and candidate.attempt.positions.get(@target.link) is some(hand)
     and identical(candidate.elbow_travel.value, distance(after.start, before.start))
-    and identical(candidate.elbow_travel.rounding, @travel_rounding(candidate.attempt))
+    and identical(
+      candidate.elbow_travel.rounding,
+      @travel_rounding(
+        candidate.attempt,
+        @aim_rounding(candidate.attempt, @points(candidate.attempt).0),
+      ),
+    )
     and not candidate.elbow_travel.rounding > 1e-10 * @scale(candidate.attempt)
     and identical(candidate.gap, distance(hand.tip, @target.at))
 }
@@ -374,6 +380,7 @@ pub fn Arm.candidate(
   proved require @fits(start.pose.size) and @fits(attempt.pose.size)
 
   (shoulder, elbow, hand) = @points(attempt)
+  shoulder_rounding = @aim_rounding(attempt, shoulder)
   elbow_rounding = @aim_rounding(attempt, elbow)
   travel = distance(elbow, start.positions[@elbow].start)
   turning = [@shoulder, @elbow].sum(each => (attempt.pose[each] - start.pose[each]).abs())
@@ -384,20 +391,20 @@ pub fn Arm.candidate(
   Candidate {
     is_stopped,
     gap: @gap(attempt),
-    elbow_travel: Amount { value: travel, rounding: @travel_rounding(attempt) },
-    turning: Amount { value: turning, rounding: @aim_rounding(attempt, shoulder) + elbow_rounding },
+    elbow_travel: Amount { value: travel, rounding: @travel_rounding(attempt, shoulder_rounding) },
+    turning: Amount { value: turning, rounding: shoulder_rounding + elbow_rounding },
     bend: (side, attempt.pose[@elbow], attempt.pose[@shoulder]),
     attempt,
   }
 }
 
 // Returns how far the rounding in the shoulder's aim may move the elbow.
-fn Arm.travel_rounding(self, attempt: Attempt) -> F64 {
+fn Arm.travel_rounding(self, attempt: Attempt, aim_rounding: F64) -> F64 {
   proved require @fits(attempt.pose.size)
   claim not result > 1e-10 * @scale(attempt)
 
   (shoulder, elbow, _) = @points(attempt)
-  sway = @aim_rounding(attempt, shoulder) * (elbow - shoulder).length()
+  sway = aim_rounding * (elbow - shoulder).length()
   min(sway, most_travel_rounding * @scale(attempt))
 }
 
