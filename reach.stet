@@ -83,8 +83,9 @@ pub fn solve(rig: Rig, pose: [F64], targets: [Target], options: Options = Option
     }
   }
 
-  // Each two-link limb takes the nearer elbow, and a limb that's within tolerance doesn't move.
-  // Those angles are returned unless their total squared gap is larger, and then nothing moves.
+  // Each two-link limb takes the nearer elbow, each leg the nearer knee, and a limb that's within
+  // tolerance doesn't move. Those angles are returned unless their total squared gap is larger, and
+  // then nothing moves.
   claim if succeeds {
     start = rig.positions(pose)
     found = solve_limbs(rig, pose, start, targets, options).0

@@ -18,7 +18,7 @@ const sweeps_per_stretch = 40
 // starts from where the joints were heading, which is Nesterov's momentum with restarts.
 pub fn descend(limb: Limb, take from: Attempt, tolerance: F64, edit sweeps_left: Size) -> Attempt {
   proved require limb.allows(from.pose)
-  claim limb.allows(result.pose)
+  claim limb.allows(result.pose) and sweeps_left <= old sweeps_left
 
   // Damping can hide all of a heading's pull, so with one of those a first sweep shows nothing.
   has_heading = limb.has_heading()

@@ -77,7 +77,7 @@ fn search_eased(limb: Limb, start: Attempt, options: Options, edit sweeps_left: 
 
 fn search(limb: Limb, start: Attempt, options: Options, edit sweeps_left: Size) -> Attempt {
   proved require limb.allows(start.pose)
-  claim limb.allows(result.pose)
+  claim limb.allows(result.pose) and sweeps_left <= old sweeps_left
 
   first = descend(limb, start, options.tolerance, edit sweeps_left)
   var best = close_small_gaps(limb, first, options.tolerance, edit sweeps_left)
@@ -141,7 +141,7 @@ fn shake(
   edit sweeps_left: Size,
 ) -> Attempt {
   proved require limb.allows(best.pose)
-  claim limb.allows(result.pose)
+  claim limb.allows(result.pose) and sweeps_left <= old sweeps_left
 
   to_beat = best.squared_gap * (1.0 - least_nudge_gain)
   if sweeps_left == 0 or limb.is_solved_by(best, tolerance) or to_beat <= least_squared_gap(limb) {
@@ -166,7 +166,7 @@ fn close_small_gaps(
   edit sweeps_left: Size,
 ) -> Attempt {
   proved require limb.allows(from.pose)
-  claim limb.allows(result.pose)
+  claim limb.allows(result.pose) and sweeps_left <= old sweeps_left
 
   if limb.is_solved_by(from, tolerance) { return from }
 

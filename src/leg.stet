@@ -29,7 +29,11 @@ pub spec fn Leg.fits(self, limb: Limb) -> Bool {
 // Returns none if the limb has any other shape, or any other targets.
 pub fn Leg.of(limb: Limb, start: Attempt) -> Leg? {
   proved require limb.allows(start.pose)
-  claim if result is some(leg) { leg.fits(limb) }
+  claim if result is some(leg) {
+    leg.fits(limb)
+      and identical(limb.targets, [leg.target])
+      and limb.turning_joints() == [leg.arm.shoulder, leg.arm.elbow, leg.wrist]
+  }
 
   [target] = limb.targets else return none
   if target.heading is none or not target.has_point { return none }
@@ -47,17 +51,67 @@ pub fn Leg.of(limb: Limb, start: Attempt) -> Leg? {
 pub fn Leg.solve(self, limb: Limb, start: Attempt, options: Options) -> (Attempt, Int) {
   proved require @fits(limb) and limb.allows(start.pose)
   claim limb.allows(result.0.pose)
+  claim @has_nearer_knee(limb, start, result.0.pose)
 
   candidates = @candidates(limb, start)
   (most_error, most_gap) = @rounding(limb, start)
   facing = candidates.filter(each => @error(each.attempt) <= most_error)
+  prove every each in candidates {
+    if @is_met_by(limb, start, each) {
+      any other in facing { identical(other, each) }
+    }
+  }
+
   if nearest(facing, most_gap, most_gap) is some(chosen) {
+    prove any each in candidates { identical(each, chosen) }
+    prove @is_met_by(limb, start, chosen)
+    prove every other in candidates {
+      not (@is_met_by(limb, start, other) and chosen.elbow_travel.exceeds(other.elbow_travel))
+    }
+
     // A huge lever can make even the rounding in the heading count for more than all that's gained.
     return (if chosen.attempt.squared_gap <= start.squared_gap { chosen.attempt } else { start }, 0)
   }
 
   close = candidates.filter(each => limb.is_solved_by(each.attempt, options.tolerance))
-  iterative.solve(limb, start, options, fallback: nearest(close, F64.infinity(), 0.0)?.attempt)
+  prove every each in close { limb.allows(each.attempt.pose) }
+  spare = nearest(close, F64.infinity(), 0.0) else return iterative.solve(limb, start, options)
+  iterative.solve(limb, start, options, fallback: spare.attempt)
+}
+
+// The knee rule. If any candidate meets the target to within rounding, the pose is that of one
+// which does, and no other has its elbow nearer to where it is now, by more than rounding. But the
+// leg stays as it is if that candidate's total is larger.
+pub spec fn Leg.has_nearer_knee(self, limb: Limb, start: Attempt, pose: [F64]) -> Bool {
+  if not (@fits(limb) and limb.allows(start.pose)) { return false }
+  if not (@candidates(limb, start) returns _) { return false }
+
+  candidates = @candidates(limb, start)
+  if not any each in candidates { @is_met_by(limb, start, each) } { return true }
+
+  any chosen in candidates {
+    @is_met_by(limb, start, chosen)
+      and identical(
+        pose,
+        if chosen.attempt.squared_gap <= start.squared_gap {
+          chosen.attempt.pose
+        } else {
+          start.pose
+        },
+      )
+      and every other in candidates {
+        @arm.has_measured(limb, start, other)
+          and not (@is_met_by(limb, start, other)
+            and chosen.elbow_travel.exceeds(other.elbow_travel))
+      }
+  }
+}
+
+spec fn Leg.is_met_by(self, limb: Limb, start: Attempt, candidate: Candidate) -> Bool {
+  require @fits(limb) and limb.allows(start.pose) and limb.allows(candidate.attempt.pose)
+
+  (most_error, most_gap) = @rounding(limb, start)
+  @error(candidate.attempt) <= most_error and candidate.gap <= most_gap
 }
 
 fn Leg.error(self, attempt: Attempt) -> F64 {

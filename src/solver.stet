@@ -73,13 +73,17 @@ pub spec fn keeps_limb_rules(
 }
 
 // A limb whose targets are all within tolerance doesn't move. Any other that has two joints, one
-// hand and no heading takes the nearer elbow.
+// hand and no heading takes the nearer elbow, and a leg takes the nearer knee.
 spec fn keeps_rules(limb: Limb, tolerance: F64, pose: [F64]) -> Bool {
   start = limb.attempt(limb.start)
   if limb.is_solved_by(start, tolerance) { return identical(pose, limb.start) }
 
-  arm = Arm.of(limb) else return true
-  arm.has_nearer_elbow(limb, start, tolerance - arm.spread, pose)
+  if Arm.of(limb) is some(arm) {
+    return arm.has_nearer_elbow(limb, start, tolerance - arm.spread, pose)
+  }
+
+  leg = Leg.of(limb, start) else return true
+  leg.has_nearer_knee(limb, start, pose)
 }
 
 fn solve_limb(limb: Limb, options: Options) -> (Attempt, Int) {

@@ -48,7 +48,7 @@ pub data Candidate {
 pub data Amount { value: F64, rounding: F64 }
 
 // Whether it's larger than the other by more than rounding.
-fn Amount.exceeds(self, other: Amount) -> Bool {
+pub fn Amount.exceeds(self, other: Amount) -> Bool {
   other.value < @value and other.value < @value - @rounding
 }
 
