@@ -67,7 +67,7 @@ pub fn Limb.with_small_gaps(take self, attempt: Attempt, share: F64) -> Limb? {
   if small.is_empty() { return none }
 
   large = @targets.filter(target => @gap(target, attempt) >= size)
-  is_held = leads_to_target(@parents, large)
+  is_held = leads_to_target(@parents, if @has_heading() { @before_wrists(large) } else { large })
   links = List.filled_by(@links.size, index => {
     if is_held[index] { @links[index].locked_at(attempt.pose[index]) } else { @links[index] }
   })
@@ -77,6 +77,27 @@ pub fn Limb.with_small_gaps(take self, attempt: Attempt, share: F64) -> Limb? {
   })
 
   Limb { ..self, links, start, targets: small }
+}
+
+// A link of no length can turn for a heading without moving its tip. So this moves each target
+// that's only a point back to the last link that has a length, or else to the first link.
+fn Limb.before_wrists(self, targets: [Target]) -> List<Target> {
+  proved require are_on_links(targets, @links.size)
+  claim are_on_links(result, @links.size)
+
+  var movers = List<Int>()
+  for index, link in @links {
+    invariant movers.size == index and every each in movers { @has_link(each) }
+
+    movers.push(
+      if link.length == 0.0 and @parents[index] is some(above) { movers[above] } else { index }
+    )
+  }
+
+  targets.map(each => Target {
+    ..each,
+    link: if each.heading is none { movers[each.link] } else { each.link },
+  })
 }
 
 // Returns the limb with no lever shorter than this, if any is under a share of that.

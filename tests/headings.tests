@@ -100,6 +100,17 @@ test "a limb with two joints takes the farther elbow if its heading needs that" 
   expect solution.is_reached() and solution.angles[0].is_near(0.0, 1e-5)
 }
 
+test "a heading that has a joint of its own is met beside a hopeless point" {
+  var rig = rope(3)
+  (length, parent, hand) = each((1.0, 0, 2), (0.0, 2, 2), (0.0, 2, 3))
+  head = rig.add(free(length), parent)
+  targets = [
+    target(hand, each(10.0, 1e3, 1e6), 5.0),
+    Target.facing(head, each(-2.0, 1.0, 3.0), lever: 1.0),
+  ]
+  expect solve(rig, [1.0, 0.5, 0.5, 0.0], targets).gaps[1].is_reached
+}
+
 test "a target that has no point ignores its coordinates" {
   goal = Target.facing(1, 1.0)
   targets = [target(2, 1.0, 2.0), Target { ..goal, at: vec2(F64.nan(), 1e200) }]
