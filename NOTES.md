@@ -32,6 +32,13 @@
   has a heading.
 - A leg takes a pose that meets its target to within rounding, if there's one, however loose the
   tolerance is. So a knee that a limit stops just short isn't valid if the other knee is exact.
+- If no pose meets a leg's target to within rounding, it's searched. If that doesn't reach, but a
+  pose that it tried outright is within tolerance, it takes that one.
+- A leg or a head stays put if its lever is so huge that rounding would make its total grow.
+- Where a leg is folded flat, or its shoulder makes exactly half a turn, rounding may decide which
+  way round that joint goes.
+- If a lever is under 1/40 of its limb's length, up to half of the limb's `max_sweeps` and
+  `max_nudges` go to a search with longer levers first. The answer still goes by my levers.
 - A neck can meet a heading if it comes within tolerance or within rounding. If it can't, the whole
   limb is searched from the pose that I gave, so the neck needn't end on its limit.
 - A target with neither a point nor a heading is refused. A lever with no heading does nothing, but

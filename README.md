@@ -53,16 +53,55 @@ limits, fails with a `Problem` that says what's wrong.
 To animate, pass each solution's `angles` as the next pose. Later nudges are large, so a stuck limb
 may jump to a different pose that comes closer. A low `max_nudges` makes that rarer.
 
-## How well it does
-A limb with just two joints that can turn, and with its targets on one tip, is solved directly, by
-intersecting circles. Of its two elbow positions, it takes the one nearer the current elbow. If a
-limit stops that one short of the target, it's still taken so long as the gap is within the
-tolerance. If only rounding separates the two, it takes the one that needs less turning, and then
-the counterclockwise bend, so a straight arm bends the same way whichever way it faces. A tip with
-several targets goes to their middle.
+## Headings
+A target can also say which way its link points, in radians counterclockwise from the x axis. This
+plants a foot flat on the ground:
 
-Any other limb is solved by turning one joint at a time. That's a search, so "not reached" doesn't
-show that no pose could reach.
+```stet
+import local/reach { Link, Rig, Target }
+import vectors { vec2 }
+
+fn main() {
+  thigh = Link { length: 0.45, min_angle: -2.3, max_angle: 0.4 }
+  shin = Link { length: 0.43, min_angle: -2.6, max_angle: 0.0 }
+  foot = Link { length: 0.18, min_angle: 0.7, max_angle: 2.6 }
+
+  planted = Target { link: 2, at: vec2(0.48, -0.8), heading: 0.0 }
+  solution = reach.solve(Rig.chain([thigh, shin, foot]), [-1.2, -0.5, 1.7], [planted])
+  Console.print("bend the ankle {solution.angles[2].to_degrees().to_fixed(0)} degrees")
+}
+```
+This prints `bend the ankle 84 degrees`. `Target.facing(link, heading)` makes a target with a
+heading and no point. Whole turns make no difference to a heading.
+
+A heading's `lever` is a length that says how much it matters. It's the link's own length unless you
+give one, so a link of no length needs one. Where a point and a heading conflict, the limb settles
+for the least total squared gap, and a longer lever favors the heading.
+
+| Each of `solution.gaps` has | Which is |
+|-|-|
+| `distance` | How far the tip is from the point, or 0 if there's none. |
+| `error` | The turn that the link still needs, from -π to π, or 0 if there's no heading. |
+| `miss` | 2 × lever × \|sin(error / 2)\|. |
+| `length()` | The gap, √(distance² + miss²). |
+| `is_reached` | Whether the gap is within the tolerance. |
+
+## How well it does
+A limb with just two joints that can turn, and with its targets on one tip and no heading, is solved
+directly, by intersecting circles. Of its two elbow positions, it takes the one nearer the current
+elbow. If a limit stops that one short of the target, it's still taken so long as the gap is within
+the tolerance. If only rounding separates the two, it takes the one that needs less turning, and
+then the counterclockwise bend, so a straight arm bends the same way whichever way it faces. A tip
+with several targets goes to their middle.
+
+A leg is a limb with just three joints that can turn, whose only target has a point and a heading.
+If any pose within its limits meets them, it finds one directly, to within rounding. It takes the
+nearer knee, and breaks a tie as a two-link limb does. If a limb's only target is a heading, and its
+last joint can meet that, then no other joint moves.
+
+Any other limb is solved by turning one joint at a time. If it has a heading, each sweep also tries
+each joint with the next ones turning back, which keeps the headings beyond them. That's a search,
+so "not reached" doesn't show that no pose could reach.
 
 Its arms take the nearer elbow too. An arm is the last two joints that can turn before a tip that
 has targets, so long as no other link with a target lies beyond the first of them. A joint with only
@@ -70,6 +109,10 @@ links of no length between it and the tip doesn't count. The elbow has two place
 hand where it is, one on each side of the line from shoulder to hand. If the limits allow both, it
 takes the one nearer to where it was in your pose. Bends farther up the limb aren't covered, so a
 spine may end up bent the other way.
+
+If a link has both a point and a heading, the last joint that can turn before its tip is its wrist,
+and its arm ends there. The wrist turns to keep the heading, so its limits have to allow both places
+too. A link with only a heading has no arm.
 
 If the search turns a joint to within 1e-4 of a limit, it goes exactly onto that limit, so that a
 straightened finger is listed in `at_limit`. It stays off only if that would lose a reached target,
@@ -90,6 +133,21 @@ bench/main.stet starts from random poses, with random targets that can all be re
 | A spine with 2 arms | over 99% | about 0.1 ms |
 | A spine with 5 arms | 91% to 100%, by how tight its limits are | up to 0.7 ms |
 
+It then tries the same with a heading at each point, and the default levers:
+
+| Rig | Reached | Time for one solve |
+|-|-|-|
+| 2 links | 100% | 25 µs |
+| A leg | 100% | 15 µs |
+| A chain of 4 | 100% | under 0.1 ms |
+| A chain of 10 | 100% | 0.15 ms |
+| A chain of 100 | 100% | 0.6 to 1.4 ms |
+| A spine with 2 arms | over 99% | 0.1 to 0.35 ms |
+| A spine with 5 arms | 97% to 100%, by how tight its limits are | up to 2 ms |
+
+These times are from a machine that takes about twice as long over the first table. Other levers can
+do a little worse: with levers from 1e-4 to 1e4 times a link, 5 arms reached as few as 91%.
+
 Other shapes can do worse. A chain of 8 that bends 2.5 radians each way loops against its limits in
 about 1 solve of 250, and misses. A chain of a million links takes about 5 seconds to reach a
 target, but about 100 seconds if its limits stop it. A lower `max_nudges` or `max_sweeps` cuts that.
@@ -108,22 +166,26 @@ memory. Unless it does:
 - Every angle is finite and within its limits. A joint that's locked, or has no target beyond it,
   comes back exactly as given.
 - Each link starts at its parent's tip, is turned from it by the returned angle, and has its length.
-- Each gap is the distance from the reported tip to its target, and it's called reached exactly when
-  that's within the tolerance. `is_reached()` is true exactly when every gap is.
+- Each gap's distance, error and miss are those of the reported link and its target. It's called
+  reached exactly when the gap is within the tolerance, and so only if its distance and its miss
+  both are. `is_reached()` is true exactly when every gap is.
 - `total_squared_gap` is the sum of the gaps' squares.
 - `at_limit` has exactly the joints that can turn and are on a limit, in order.
 
-Two more rules are proved of `solve`, but a limb at a time, and by the limb's own measurements:
+Three more rules are proved of `solve`, but a limb at a time, and by the limb's own measurements:
 - A limb whose targets are all within tolerance doesn't move.
 - Of the poses that a two-link limb finds and judges valid, it takes one whose elbow is nearest the
   current elbow, whatever locked links lie between its joints. That allows for its own estimate of
   rounding, which is never over 1e-10 of the arm's length plus its distance from the origin. It
   stays put if that pose neither reaches nor comes closer by more than rounding, or if the check on
   the total undoes the solve.
+- Of the poses that a leg finds and judges to meet its target, it takes one whose knee is nearest
+  the current knee, allowing for its own estimate of rounding. It stays put if that pose would make
+  its total grow, or if the check on the total undoes the solve.
 
-Those two proofs stop short of showing that a limb is given the right targets and the right place to
-hang from, that the poses found include both elbows, that the right ones are judged valid, and that
-a tip with several targets aims for their middle.
+Those proofs stop short of showing that a limb is given the right targets and the right place to
+hang from, that every leg is taken for one, that the poses found include both elbows or knees, that
+the right ones are judged valid, and that a tip with several targets aims for their middle.
 
 **Checked on every call,** with a proof that the check can't be skipped:
 - The total squared gap doesn't grow, and isn't a NaN. `solve` compares its answer with the pose
@@ -133,13 +195,14 @@ a tip with several targets aims for their middle.
   so the package has one `panic`, for an angle or a starting total that isn't finite.
 
 **Only tested:**
-- Everything that those two proofs stop short of, and how a tie between elbows is broken. Two-link
-  limbs are compared with searches that try many poses.
-- That each arm of a longer limb takes the nearer elbow. Random figures are checked by a model.
+- Everything that those proofs stop short of, and how a tie between elbows is broken. Two-link limbs
+  are compared with searches that try many poses, and random legs with a pose that's known to fit.
+- That each arm of a searched limb takes the nearer elbow or knee. A model checks random figures.
+- That a head turns at the neck alone.
 - That a searched joint goes onto a limit that it's near, and what that may add to the total.
 - That no accepted input reaches the panic, even with the most extreme numbers.
 - That the estimate of rounding covers a straight arm's tie, and doesn't cover 1e-9 of a radian.
-- That rounding keeps positions close to those of a plain model.
+- That rounding keeps positions and errors close to those of a plain model.
 - That rounding doesn't flip a two-link limb's elbow, or keep its joints just off their limits.
 - That longer limbs reach their targets and escape straight lines, even beside a hopeless target.
 - That a free joint turns the short way round, and that `sweeps` stays within `max_sweeps`.

@@ -1,5 +1,6 @@
 // Measures how often and how fast the solver reaches targets. Each puzzle takes its targets from a
-// random pose, so they can all be reached, and starts from another.
+// random pose, so they can all be reached, and starts from another. Each shape is tried with points
+// alone, and then with a heading at each point too.
 import random
 import reach { Link, Rig, Target }
 
@@ -30,11 +31,15 @@ fn random_pose(rig: Rig, edit rng: random.Rng) -> List<F64> {
 }
 
 // Returns how many of the puzzles were solved, and the sweeps that they all took.
-fn solve_puzzles(shape: Shape) -> (Int, Int) {
+fn solve_puzzles(shape: Shape, has_headings: Bool) -> (Int, Int) {
   var rng = random.new(7), solved = 0, sweeps = 0
   for _ in 0..shape.puzzles {
     known = shape.rig.positions(random_pose(shape.rig, edit rng))
-    targets = shape.tips.map(link => Target { link, at: known[link].tip })
+    targets = shape.tips.map(link => {
+      heading = known[link].direction.y.atan2(known[link].direction.x)
+      Target { link, at: known[link].tip, heading: if has_headings { heading } else { none } }
+    })
+
     solution = reach.solve(shape.rig, random_pose(shape.rig, edit rng), targets)
     if solution.is_reached() { solved += 1 }
     sweeps += solution.sweeps
@@ -43,12 +48,22 @@ fn solve_puzzles(shape: Shape) -> (Int, Int) {
   (solved, sweeps)
 }
 
+fn measure(shape: Shape, has_headings: Bool) {
+  began = Clock.monotonic()
+  (solved, sweeps) = solve_puzzles(shape, has_headings)
+  micros = (Clock.monotonic() - began).micros() / shape.puzzles
+  cost = "{sweeps / shape.puzzles} sweeps and {micros} us each"
+  Console.print("{shape.name.pad_end(30)} reached {solved} of {shape.puzzles}, in {cost}")
+}
+
 fn main() {
   shapes = [
     chain(2, 2.0),
     chain(3, 0.5),
     chain(3, 2.0),
     chain(3, 9.0),
+    chain(4, 0.5),
+    chain(4, 2.0),
     chain(10, 0.2),
     chain(10, 1.0),
     chain(100, 0.1),
@@ -62,11 +77,8 @@ fn main() {
     tree(5, 9.0),
   ]
 
-  for shape in shapes {
-    began = Clock.monotonic()
-    (solved, sweeps) = solve_puzzles(shape)
-    micros = (Clock.monotonic() - began).micros() / shape.puzzles
-    cost = "{sweeps / shape.puzzles} sweeps and {micros} us each"
-    Console.print("{shape.name.pad_end(30)} reached {solved} of {shape.puzzles}, in {cost}")
+  for has_headings in [false, true] {
+    Console.print(if has_headings { "\nWith headings:" } else { "With points alone:" })
+    for shape in shapes { measure(shape, has_headings) }
   }
 }
