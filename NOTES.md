@@ -13,7 +13,7 @@
    So does the elbow of each arm in a longer limb, reached or not, whatever the options. Its two
    places are those that leave the hand and every other joint as returned, if the limits allow both.
    If the hand has a heading too, the elbow is a knee. Its two places leave the hand where it is and
-   pointing as it does, by turning the wrist as well, and all three joints' limits have to allow both.
+   pointing as it does, by turning the wrist as well, and all three joints' limits must allow both.
 4. A target is called reached only if its distance and its miss are both within my tolerance.
 5. Solving never makes things worse: the total squared gap doesn't grow. A heading, choosing an
    elbow, or putting a joint on its limit never breaks this rule or the first two.
