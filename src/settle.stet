@@ -163,6 +163,8 @@ fn reached_tips(limb: Limb, attempt: Attempt, tolerance: F64) -> List<List<Tip>>
 
   var tips = List.filled(limb.links.size, List<Tip>())
   for target in limb.targets {
+    if not limb.gap(target, attempt) <= tolerance { continue }
+
     position = attempt.positions[target.link]
     var tip = Tip { at: position.tip, goal: if target.has_point { target.at } else { none } }
     if target.heading is some(heading) {
@@ -174,7 +176,7 @@ fn reached_tips(limb: Limb, attempt: Attempt, tolerance: F64) -> List<List<Tip>>
       }
     }
 
-    if tip.gap() <= tolerance { tips[target.link].push(tip) }
+    tips[target.link].push(tip)
   }
 
   tips

@@ -144,13 +144,21 @@ test "no joint of a random figure ends just short of a limit without a reason" (
   expect_figures_settle(seed)
 }
 
-test "nor does a joint of a figure that has headings" (seed: u32) {
+fn expect_figures_with_headings_settle(seed: u32) {
   var rng = random.new(seed)
   for _ in 0..5 {
     puzzle = with_headings(random_figure(edit rng), edit rng)
     expect_no_joint_just_short(puzzle)
     expect_no_joint_just_short(with_close_limits(puzzle, edit rng))
   }
+}
+
+test "nor does a joint of a figure that has headings" (seed: u32) {
+  expect_figures_with_headings_settle(seed)
+}
+
+test "a heading that's missed only by rounding doesn't keep a joint off its limit" {
+  expect_figures_with_headings_settle(1000)
 }
 
 test "an elbow that's almost straight stays off a limit that's on its farther side" {
