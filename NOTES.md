@@ -1,9 +1,13 @@
 # Notes
 
 ## Open questions
-- `Problem` has new cases for bad headings and levers. So a program that matches every case, with no
-  `else`, needs new arms even if it uses no headings. Is that all right? The other way is to report
-  them as `bad_target`, whose message would then have to change for every program.
+- Cutting each joint's turn down to the cap can make the total squared gap grow, against rule 5. The
+  rule wins, so there the limb takes another pose within the cap. But then a limb never makes a move
+  that has to get worse first, and may stay short of a target that it would reach with no cap.
+  Should a cap be allowed to let the total grow?
+- Cutting the turns can also leave an arm of a longer limb with its farther elbow, against rule 3,
+  which holds "whatever the options". That rule wins too, and slows the limb down more than the cap
+  alone would. Should rule 3 judge only the pose that the limb is heading for?
 
 ## Rules that must always hold
 1. No joint is ever bent past its limits.
@@ -19,8 +23,21 @@
    elbow, or putting a joint on its limit never breaks this rule or the first two.
 6. The positions, the gaps and the joints at their limits are those of the angles that I get back.
 7. A program that uses no headings gets exactly the answers that it did before there were any.
+   Likewise, one that sets no cap gets exactly the answers that it did before there was a cap.
+8. No joint turns by more than my cap in one solve. Its turn is the plain difference between the
+   angle that I get back and the one that I gave.
+9. An ordinary cap, such as 0.05, only slows a move down: fed its own answers, a two-link arm with
+   no limits still gets to any point within its reach.
 
 ## Other rules
+- A joint that would have turned farther than the cap turns by just the cap, the same way round.
+  Rounding may leave it short. The other joints turn as they would have. Only if that pose breaks
+  rule 3 or 5 is it changed, and then only in limbs that have a farther elbow or a larger total.
+- The cap isn't a limit. A joint that it stops isn't listed in `at_limit`, or put on a limit that's
+  near, and the cap doesn't rule out one of an elbow's two places.
+- A cap of 0 moves nothing, and an infinite one is the same as none. One that's negative or a NaN is
+  refused, even with no targets.
+- A new feature may add new kinds of `Problem`.
 - "Nearer" is the elbow's distance from where it is in the pose that I gave. How far the joints turn
   only breaks a tie.
 - A two-link limb's elbow that a limit stops within tolerance is valid. It has to be the limit that
