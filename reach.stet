@@ -8,6 +8,7 @@ pub module
 must only panic explicitly
 
 import ./src/branch { has_target_beyond }
+import ./src/cap { cut_turns, is_within_cap }
 import ./src/geometry
 import ./src/link { within_limits }
 import ./src/options
@@ -53,6 +54,11 @@ pub fn solve(rig: Rig, pose: [F64], targets: [Target], options: Options = Option
     }
   }
 
+  // No joint turns by more than the cap.
+  claim if succeeds {
+    every index, angle in pose { (result.angles[index] - angle).abs() <= options.max_turn }
+  }
+
   // The report is true of the angles, and a target is called reached only within tolerance.
   claim if succeeds {
     identical(result.positions, rig.positions(result.angles))
@@ -84,15 +90,19 @@ pub fn solve(rig: Rig, pose: [F64], targets: [Target], options: Options = Option
   }
 
   // Each two-link limb takes the nearer elbow, each leg the nearer knee, and a limb that's within
-  // tolerance doesn't move. Those angles are returned unless their total squared gap is larger, and
-  // then nothing moves.
+  // tolerance doesn't move. Those angles are returned if they're within the cap, unless their total
+  // squared gap is larger, and then nothing moves.
   claim if succeeds {
     start = rig.positions(pose)
     found = solve_limbs(rig, pose, start, targets, options).0
     is_no_worse = sum_of_squared_gaps(targets, rig.links, rig.positions(found))
       <= sum_of_squared_gaps(targets, rig.links, start)
     keeps_limb_rules(rig, pose, start, targets, options, found)
-      and identical(result.angles, if is_no_worse { found } else { pose })
+      and if not is_no_worse {
+        identical(result.angles, pose)
+      } else if options.max_turn == F64.infinity() or is_within_cap(pose, found, options.max_turn) {
+        identical(result.angles, found)
+      }
   }
 
   // The total squared gap never grows, and is never a NaN.
@@ -110,7 +120,13 @@ pub fn solve(rig: Rig, pose: [F64], targets: [Target], options: Options = Option
 
   (angles, sweeps) = solve_limbs(rig, pose, before, targets, options)
   solved = report(rig, angles, targets, options, sweeps)
-  if solved.total_squared_gap <= total_before { return solved }
+  if solved.total_squared_gap <= total_before {
+    if options.max_turn == F64.infinity() { return solved }
+
+    cut = cut_turns(pose, solved.angles, options.max_turn)
+    capped = report(rig, cut, targets, options, sweeps)
+    if capped.total_squared_gap <= total_before { return capped }
+  }
 
   // No limb's total grew, but this one is added up in another order. So rounding can make it
   // larger, if there was next to nothing to gain.
@@ -143,6 +159,7 @@ fn check_input(rig: Rig, pose: [F64], targets: [Target], options: Options) fails
   }
 
   if not options.tolerance >= 0.0 { fail :bad_tolerance }
+  if not options.max_turn >= 0.0 { fail :bad_max_turn }
 }
 
 pub spec fn is_valid_input(rig: Rig, pose: [F64], targets: [Target], options: Options) -> Bool {
@@ -150,6 +167,7 @@ pub spec fn is_valid_input(rig: Rig, pose: [F64], targets: [Target], options: Op
     and (every target in targets { is_valid_target(rig, target) })
     and (every link in options.locked { 0 <= link < rig.links.size })
     and options.tolerance >= 0.0
+    and options.max_turn >= 0.0
 }
 
 pub spec fn is_valid_target(rig: Rig, target: Target) -> Bool {

@@ -10,4 +10,6 @@ pub data Options {
   // The most times that a long limb is shaken loose when it's stuck. The first few nudges are
   // small. Later ones can find a very different pose, which an animation may not want.
   max_nudges: Size = 24,
+  // The cap: the most that any joint may turn in one solve, in radians.
+  max_turn: F64 = F64.infinity(),
 }

@@ -16,6 +16,7 @@ pub type Problem =
   | bad_heading(Int)
   | bad_lever(Int)
   | no_lever(Int)
+  | bad_max_turn
 
 pub Problem is Shown {
   fn text(self) -> Text {
@@ -32,6 +33,7 @@ pub Problem is Shown {
       :bad_heading(target) => "target {target} doesn't have a finite heading"
       :bad_lever(target) => "the lever of target {target} must be over 0 and at most {max_distance}"
       :no_lever(target) => "target {target} needs a lever, since its link has no length"
+      :bad_max_turn => "the cap on turning, max_turn, must be 0 or more"
     }
   }
 }

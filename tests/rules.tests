@@ -80,6 +80,7 @@ fn expect_joints_obey(puzzle: Puzzle, solution: Solution) {
   for index, link in puzzle.rig.links {
     angle = solution.angles[index]
     expect angle.is_finite() and link.min_angle <= angle <= link.max_angle
+    expect (angle - puzzle.pose[index]).abs() <= puzzle.options.max_turn
     if link == free(link.length) { expect angle.is_near(puzzle.pose[index], pi + 1e-12) }
 
     if puzzle.options.locked.has(index) {
@@ -132,6 +133,22 @@ test "the rules hold on random rigs that have headings" (seed: u32) {
     var puzzle = random_puzzle(edit rng, scale)
     headings = [0.0, pi, 5.0 * rng.normal(), 5.0 * rng.normal()]
     add_headings(edit rng, edit puzzle, headings, [1e-3 * scale, scale, 3.0 * scale])
+    solution = solve(puzzle.rig, puzzle.pose, puzzle.targets, puzzle.options)
+    expect solution.sweeps <= puzzle.options.max_sweeps
+    expect_joints_obey(puzzle, solution)
+    expect_model_agrees(puzzle, solution, scale)
+  }
+}
+
+test "the rules hold on random rigs that have a cap" (seed: u32) {
+  var rng = random.new(seed)
+  for scale in [1e-90, 1e-3, 1.0, 1.0, 1.0, 1e3, 1e98] {
+    var puzzle = random_puzzle(edit rng, scale)
+    if rng.chance(0.5) {
+      add_headings(edit rng, edit puzzle, [5.0 * rng.normal()], [scale])
+    }
+
+    puzzle.options.max_turn = [1e-9, 0.05, 0.3, 4.0 * rng.float()][rng.below(4)]
     solution = solve(puzzle.rig, puzzle.pose, puzzle.targets, puzzle.options)
     expect solution.sweeps <= puzzle.options.max_sweeps
     expect_joints_obey(puzzle, solution)
@@ -211,6 +228,21 @@ test "extreme numbers cause no panic and no NaN on a tree with several targets" 
       puzzle.targets.push(Target { link: puzzle.pose.size - 1, at: extreme_point(edit rng) })
     }
 
+    solution = solve(puzzle.rig, puzzle.pose, puzzle.targets, puzzle.options)
+    expect_joints_obey(puzzle, solution)
+    expect solution.total_squared_gap.is_finite()
+  }
+}
+
+test "the most extreme caps hold, and cause no panic and no NaN" (seed: u32) {
+  var rng = random.new(seed)
+  for _ in 0..30 {
+    var puzzle = extreme_puzzle(edit rng)
+    if rng.chance(0.3) {
+      add_headings(edit rng, edit puzzle, [1.0], [1e-200, 1.0, 1e100])
+    }
+
+    puzzle.options.max_turn = extreme_number(edit rng, F64.max_value()).abs()
     solution = solve(puzzle.rig, puzzle.pose, puzzle.targets, puzzle.options)
     expect_joints_obey(puzzle, solution)
     expect solution.total_squared_gap.is_finite()

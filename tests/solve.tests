@@ -45,6 +45,7 @@ test "a gap that equals the tolerance is reached, and any more isn't" {
 
 test "the options have the defaults that the README gives" {
   expect Options {} == Options { tolerance: 1e-6, locked: [], max_sweeps: 2000, max_nudges: 24 }
+  expect Options {}.max_turn == F64.infinity()
 }
 
 test "a solution isn't reached if any one of its targets is missed" {

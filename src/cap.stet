@@ -1,0 +1,27 @@
+// The cap on how far a joint turns in one solve.
+
+pub spec fn is_within_cap(from: [F64], to: [F64], max_turn: F64) -> Bool {
+  to.size == from.size and every index, angle in from { (to[index] - angle).abs() <= max_turn }
+}
+
+// Returns the pose `to`, with each joint's turn cut down to the cap.
+pub fn cut_turns(from: [F64], to: [F64], max_turn: F64) -> List<F64> {
+  proved require from.size == to.size
+
+  List.filled_by(from.size, index => cut_turn(from[index], to[index], max_turn))
+}
+
+// Returns the angle that's as far toward `to` as the cap allows.
+pub fn cut_turn(from: F64, to: F64, max_turn: F64) -> F64 {
+  if (to - from).abs() <= max_turn { return to }
+
+  // The sum may be rounded to just over the cap.
+  stop = if to > from { from + max_turn } else { from - max_turn }
+  for angle in [stop, stop.nextafter(from)] {
+    if (from < angle < to or to < angle < from) and (angle - from).abs() <= max_turn {
+      return angle
+    }
+  }
+
+  from  // The cap is too small to change this angle.
+}
