@@ -33,6 +33,10 @@
 - A joint that would have turned farther than the cap turns by just the cap, the same way round.
   Rounding may leave it short. The other joints turn as they would have. Only if that pose breaks
   rule 3 or 5 is it changed, and then only in limbs that have a farther elbow or a larger total.
+- Such a two-link limb takes the least gap within the cap, with its shoulder turning only toward the
+  elbow that it would have taken. If that gains nothing, its shoulder may turn either way.
+- If a joint's limit is a whole number of caps away, rounding may leave it just short. It then stays
+  there, unlisted, if a solve with no cap wouldn't move it for so little.
 - The cap isn't a limit. A joint that it stops isn't listed in `at_limit`, or put on a limit that's
   near, and the cap doesn't rule out one of an elbow's two places.
 - A cap of 0 moves nothing, and an infinite one is the same as none. One that's negative or a NaN is

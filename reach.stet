@@ -8,7 +8,8 @@ pub module
 must only panic explicitly
 
 import ./src/branch { has_target_beyond }
-import ./src/cap { cut_turns, is_within_cap }
+import ./src/cap { is_within_cap }
+import ./src/detour { cap_limbs }
 import ./src/geometry
 import ./src/link { within_limits }
 import ./src/options
@@ -123,8 +124,8 @@ pub fn solve(rig: Rig, pose: [F64], targets: [Target], options: Options = Option
   if solved.total_squared_gap <= total_before {
     if options.max_turn == F64.infinity() { return solved }
 
-    cut = cut_turns(pose, solved.angles, options.max_turn)
-    capped = report(rig, cut, targets, options, sweeps)
+    held = cap_limbs(rig, pose, before, targets, options, solved.angles)
+    capped = report(rig, held, targets, options, sweeps)
     if capped.total_squared_gap <= total_before { return capped }
   }
 

@@ -1,5 +1,6 @@
 // The part of a rig that a solver works on: one branch, hanging from a mount that doesn't move.
 import ./branch { Branch, leads_to_target }
+import ./cap { cut_turn }
 import ./geometry { Point, angle_between, direction_of }
 import ./link { Link, within_limits }
 import ./rig { Position, Rig, is_layout, is_tree, place }
@@ -113,6 +114,32 @@ pub fn Limb.with_levers_of(self, length: F64, share: F64) -> Limb? {
   targets =
     @targets.map(each => Target { ..each, lever: max(each.lever_on(@links[each.link]), length) })
   Limb { ..self, targets }
+}
+
+// Returns the limb with limits that also keep each joint within the cap.
+pub fn Limb.within_cap(self, max_turn: F64) -> Limb {
+  claim result.is_part_of(self) and result.allows(@start)
+
+  links = List.filled_by(@links.size, index => {
+    (link, angle) = (@links[index], @start[index])
+    min_angle = cut_turn(angle, link.min_angle, max_turn)
+    max_angle = cut_turn(angle, link.max_angle, max_turn)
+    Link { ..link, min_angle, max_angle }
+  })
+
+  Limb { ..self, links }
+}
+
+// Returns the limb with one joint that can only turn from its start toward an angle, and no
+// farther.
+pub fn Limb.turning_toward(self, joint: Int, angle: F64) -> Limb {
+  proved require @has_link(joint) and @links[joint].allows(angle)
+  claim result.is_part_of(self) and identical(result.start, @start)
+
+  var links = copy @links
+  links[joint].min_angle = min(@start[joint], angle)
+  links[joint].max_angle = max(@start[joint], angle)
+  Limb { ..self, links }
 }
 
 pub fn Limb.has_heading(self) -> Bool { @targets.any(target => target.heading is not none) }

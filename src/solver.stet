@@ -103,7 +103,7 @@ fn solve_limb(limb: Limb, options: Options) -> (Attempt, Int) {
 }
 
 // Copies a limb's pose into the whole rig's.
-fn put_angles(edit angles: List<F64>, branch: Branch, links: [Link], pose: [F64]) {
+pub fn put_angles(edit angles: List<F64>, branch: Branch, links: [Link], pose: [F64]) {
   proved require branch.fits(links.size) and are_separate([branch])
   proved require within_limits(links, angles)
   proved require within_limits(branch.members.map(index => links[index]), pose)
@@ -118,7 +118,7 @@ fn put_angles(edit angles: List<F64>, branch: Branch, links: [Link], pose: [F64]
   }
 }
 
-fn with_locks(links: [Link], pose: [F64], locked: [Int]) -> List<Link> {
+pub fn with_locks(links: [Link], pose: [F64], locked: [Int]) -> List<Link> {
   proved require pose.size == links.size and every index in locked { 0 <= index < links.size }
   claim result.size == links.size
   claim every index, link in links {

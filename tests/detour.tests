@@ -1,0 +1,109 @@
+// What a capped limb does where cutting its turns down would break a rule that must always hold.
+import math { pi }
+import random { Rng }
+import reach { Options, Rig, Solution, Target, solve }
+import ./helpers { Puzzle, free, hinge, target }
+
+const ordinary_cap = Options { max_turn: 0.05 }
+
+// The ticket's words: a joint that would have turned farther than the cap turns by just the cap.
+fn plain_cut(puzzle: Puzzle) -> List<F64> {
+  cap = puzzle.options.max_turn
+  uncapped = Options { ..puzzle.options, max_turn: F64.infinity() }
+  wanted = solve(puzzle.rig, puzzle.pose, puzzle.targets, uncapped).angles
+  List.filled_by(wanted.size, at => wanted[at].clamp(puzzle.pose[at] - cap, puzzle.pose[at] + cap))
+}
+
+fn total_of(puzzle: Puzzle, pose: [F64]) -> F64 {
+  locked = List.filled_by(pose.size, index => index)
+  solve(puzzle.rig, pose, puzzle.targets, Options { locked }).total_squared_gap
+}
+
+// Feeds the solver its own answers until it reaches, and checks the cap and the total in each.
+fn animate(puzzle: Puzzle, most_frames: Int) -> Solution {
+  var pose = copy puzzle.pose, frames = 0
+  loop {
+    solution = solve(puzzle.rig, pose, puzzle.targets, puzzle.options)
+    expect solution.total_squared_gap <= total_of(puzzle, pose)
+    for index, angle in pose {
+      expect (solution.angles[index] - angle).abs() <= puzzle.options.max_turn
+    }
+
+    frames += 1
+    if solution.is_reached() or frames == most_frames { return solution }
+    pose = solution.angles
+  }
+}
+
+// Returns a chain whose target is where the pose `known` has its tip.
+fn reaching(rig: Rig, pose: [F64], known: [F64]) -> Puzzle {
+  link = pose.size - 1
+  targets: List<Target> = [Target { link, at: rig.positions(known)[link].tip }]
+  Puzzle { rig, pose, targets, options: ordinary_cap }
+}
+
+// Its shoulder has to turn less than its elbow, so equal turns swing the hand off to one side.
+fn drawing_in() -> Puzzle {
+  rig = Rig.chain([free(3.0), free(4.0)])
+  Puzzle { rig, pose: [0.0, 0.0], targets: [target(1, 6.9, 0.0)], options: ordinary_cap }
+}
+
+test "an arm gains in every solve, where cutting its turns would widen its gap" {
+  puzzle = drawing_in()
+  expect total_of(puzzle, plain_cut(puzzle)) > total_of(puzzle, puzzle.pose)
+  expect animate(puzzle, 1).total_squared_gap < total_of(puzzle, puzzle.pose)
+  expect animate(puzzle, 10).is_reached()
+}
+
+test "one limb's detour leaves the turns of another as they'd have been" {
+  var puzzle = drawing_in()
+  puzzle.targets.push(Target.facing(puzzle.rig.add(free(0.01)), 1.0))
+  puzzle.pose.push(0.0)
+  angles = animate(puzzle, 1).angles
+  expect angles != plain_cut(puzzle) and angles[2] == 0.05
+}
+
+test "a limb's turns are just cut if another limb gains more than it loses" {
+  var puzzle = drawing_in()
+  puzzle.targets.push(Target.facing(puzzle.rig.add(free(10.0)), 1.0))
+  puzzle.pose.push(0.0)
+  expect animate(puzzle, 1).angles == plain_cut(puzzle)
+}
+
+// Straight and folded arms, and targets along them, are where an arm is likeliest to stick.
+fn awkward_angle(edit rng: Rng) -> F64 {
+  pi / 2.0 * F64(rng.between(-2, 2)) + [0.0, 0.0, 1e-5, 0.02, 1.0, 1.0][rng.below(6)] * rng.normal()
+}
+
+test "a capped free arm gets to any point within its reach, with the nearer elbow" (seed: u32) {
+  var rng = random.new(seed)
+  for forearm in [1.0, 1.001, 1e-3, 1e3, 0.2 + 2.0 * rng.float()] {
+    pose = List.filled_by(2, _ => awkward_angle(edit rng))
+    known = List.filled_by(2, _ => awkward_angle(edit rng))
+    puzzle = reaching(Rig.chain([free(1.0), free(forearm)]), pose, known)
+    last = animate(puzzle, 200)
+    expect last.is_reached()
+
+    elbow = puzzle.rig.positions(pose)[0].tip
+    nearer = solve(puzzle.rig, pose, puzzle.targets).positions[0].tip
+    expect (last.positions[0].tip - elbow).length() <= (nearer - elbow).length() + 1e-4
+  }
+}
+
+test "a capped arm whose elbow bends one way gets to any point within its reach" (seed: u32) {
+  var rng = random.new(seed)
+  rig = Rig.chain([free(1.0), hinge(0.2 + 2.0 * rng.float(), 0.0, 2.5)])
+  poses = List.filled_by(2, _ => rig.clamp([awkward_angle(edit rng), awkward_angle(edit rng)]))
+  expect animate(reaching(rig, poses[0], poses[1]), 200).is_reached()
+}
+
+test "an arm that could only reach by first moving away comes as close as it can" {
+  puzzle =
+    reaching(Rig.chain([hinge(3.0, -2.5, 2.5), hinge(1.0, -0.1, 0.1)]), [2.0, 0.0], [-2.4, 0.0])
+  expect solve(puzzle.rig, puzzle.pose, puzzle.targets).is_reached()
+  expect animate(Puzzle { ..puzzle, pose: [2.01, 0.0] }, 20).angles == [2.5, 0.1]
+
+  // Ten turns of the cap fall short by rounding, and an arm doesn't move for so small a gain.
+  angles = animate(puzzle, 20).angles
+  expect angles[0].is_near(2.5, 1e-14) and angles[1] == 0.1
+}
