@@ -35,6 +35,8 @@
   rule 3 or 5 is it changed, and then only in limbs that have a farther elbow or a larger total.
 - Such a two-link limb takes the least gap within the cap, with its shoulder turning only toward the
   elbow that it would have taken. If that gains nothing, its shoulder may turn either way.
+- Any other limb whose total would be larger is solved again, within the cap. That search has its
+  own `max_sweeps` and `max_nudges`, and `sweeps` is the most that any one search took.
 - If a joint's limit is a whole number of caps away, rounding may leave it just short. It then stays
   there, unlisted, if a solve with no cap wouldn't move it for so little.
 - The cap isn't a limit. A joint that it stops isn't listed in `at_limit`, or put on a limit that's

@@ -124,8 +124,8 @@ pub fn solve(rig: Rig, pose: [F64], targets: [Target], options: Options = Option
   if solved.total_squared_gap <= total_before {
     if options.max_turn == F64.infinity() { return solved }
 
-    held = cap_limbs(rig, pose, before, targets, options, solved.angles)
-    capped = report(rig, held, targets, options, sweeps)
+    (held, detour_sweeps) = cap_limbs(rig, pose, before, targets, options, solved.angles)
+    capped = report(rig, held, targets, options, max(sweeps, detour_sweeps))
     if capped.total_squared_gap <= total_before { return capped }
   }
 

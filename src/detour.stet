@@ -7,11 +7,12 @@ import ./limb { Attempt, Limb }
 import ./link { within_limits }
 import ./options { Options }
 import ./rig { Position, Rig, place }
-import ./solver { put_angles, with_locks }
+import ./solver { put_angles, solve_limb, with_locks }
 import ./target { Target, are_on_links, total_squared_gap }
 import ./two_link { Arm }
 
-// `positions` are those of `pose`, and `wanted` is the answer with no cap.
+// Returns the new pose, and the most sweeps that any detour took. `positions` are those of `pose`,
+// and `wanted` is the answer with no cap.
 pub fn cap_limbs(
   rig: Rig,
   pose: [F64],
@@ -19,15 +20,15 @@ pub fn cap_limbs(
   targets: [Target],
   options: Options,
   wanted: [F64],
-) -> List<F64> {
+) -> (List<F64>, Int) {
   proved require positions.size == pose.size
     and every index in options.locked { rig.has_link(index) }
   proved require within_limits(rig.links, pose) and are_on_links(targets, rig.links.size)
   proved require within_limits(rig.links, wanted)
 
-  var angles = cut_turns(pose, wanted, options.max_turn)
+  var angles = cut_turns(pose, wanted, options.max_turn), most_sweeps = 0
   total = total_squared_gap(targets, rig.links, place(rig.links, rig.parents, rig.mount(), angles))
-  if total <= total_squared_gap(targets, rig.links, positions) { return angles }
+  if total <= total_squared_gap(targets, rig.links, positions) { return (angles, 0) }
 
   links = with_locks(rig.links, pose, options.locked)
   for branch in split(links, rig.parents, targets) {
@@ -38,17 +39,24 @@ pub fn cap_limbs(
     cut = limb.attempt(branch.members.map(index => angles[index]))
     if cut.squared_gap <= start.squared_gap { continue }
 
-    put_angles(edit angles, branch, links, detour(limb, start, cut, options).pose)
+    (found, sweeps) = detour(limb, start, cut, options)
+    most_sweeps = max(most_sweeps, sweeps)
+    put_angles(edit angles, branch, links, found.pose)
   }
 
-  angles
+  (angles, most_sweeps)
 }
 
-fn detour(limb: Limb, start: Attempt, cut: Attempt, options: Options) -> Attempt {
+fn detour(limb: Limb, start: Attempt, cut: Attempt, options: Options) -> (Attempt, Int) {
   proved require limb.allows(start.pose) and limb.allows(cut.pose)
 
-  arm = Arm.of(limb) else return start
-  arm_detour(arm, limb, start, cut, options.max_turn)
+  if Arm.of(limb) is some(arm) {
+    return (arm_detour(arm, limb, start, cut, options.max_turn), 0)
+  }
+
+  // This search has sweeps of its own. A target that's out of reach often uses up those of the
+  // first, and the limb would then freeze.
+  solve_limb(limb.within_cap(options.max_turn), options)
 }
 
 // Returns the pose within the cap that has the least gap. The shoulder only turns toward the elbow

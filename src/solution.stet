@@ -15,7 +15,7 @@ pub data Solution {
   total_squared_gap: F64,
   // The links whose joints ended on a limit, in order. It leaves out joints that can't turn at all.
   at_limit: List<Int>,
-  // The most sweeps that any limb took. If it's max_sweeps, then more might have come closer.
+  // The most sweeps that any search took. If it's max_sweeps, then more might have come closer.
   sweeps: Int,
 }
 

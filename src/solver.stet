@@ -86,7 +86,7 @@ spec fn keeps_rules(limb: Limb, tolerance: F64, pose: [F64]) -> Bool {
   leg.has_nearer_knee(limb, start, pose)
 }
 
-fn solve_limb(limb: Limb, options: Options) -> (Attempt, Int) {
+pub fn solve_limb(limb: Limb, options: Options) -> (Attempt, Int) {
   claim limb.allows(result.0.pose)
   claim keeps_rules(limb, options.tolerance, result.0.pose)
 

@@ -2,7 +2,7 @@
 import math { pi }
 import random { Rng }
 import reach { Options, Rig, Solution, Target, solve }
-import ./helpers { Puzzle, free, hinge, target }
+import ./helpers { Puzzle, free, hinge, planted, rope, target }
 
 const ordinary_cap = Options { max_turn: 0.05 }
 
@@ -106,4 +106,23 @@ test "an arm that could only reach by first moving away comes as close as it can
   // Ten turns of the cap fall short by rounding, and an arm doesn't move for so small a gain.
   angles = animate(puzzle, 20).angles
   expect angles[0].is_near(2.5, 1e-14) and angles[1] == 0.1
+}
+
+test "a straight chain or leg draws in, where cutting its turns would widen its gap" {
+  goal = each(target(2, 2.9, 0.0), target(5, 5.7, 0.0), planted(2, 2.9, 0.0, 0.0))
+  size = Size(goal.link + 1)
+  pose = List.filled(size, 0.0)
+  puzzle = Puzzle { rig: rope(size), pose, targets: [goal], options: ordinary_cap }
+  expect total_of(puzzle, plain_cut(puzzle)) > total_of(puzzle, pose)
+  expect animate(puzzle, 30).is_reached()
+}
+
+test "a limb still gains if its first search used up the sweeps" {
+  options = Options { ..ordinary_cap, max_sweeps: 10 }
+  puzzle = Puzzle { rig: rope(3), pose: [0.0, 0.0, 0.0], targets: [target(2, 2.9, 0.0)], options }
+  expect solve(puzzle.rig, puzzle.pose, puzzle.targets, Options { max_sweeps: 10 }).sweeps == 10
+  expect total_of(puzzle, plain_cut(puzzle)) > total_of(puzzle, puzzle.pose)
+
+  solution = animate(puzzle, 1)
+  expect solution.total_squared_gap < total_of(puzzle, puzzle.pose) and solution.sweeps == 10
 }
