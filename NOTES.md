@@ -7,7 +7,9 @@
   Should a cap be allowed to let the total grow?
 - Cutting the turns can also leave an arm of a longer limb with its farther elbow, against rule 3,
   which holds "whatever the options". That rule wins too, and slows the limb down more than the cap
-  alone would. Should rule 3 judge only the pose that the limb is heading for?
+  alone would. With a cap of 0.05, stiff spines with arms took up to twice as many solves to reach,
+  and a chain of 100 can take hundreds in place of about 3. Should rule 3 judge only the pose that
+  the limb is heading for?
 
 ## Rules that must always hold
 1. No joint is ever bent past its limits.
@@ -37,6 +39,10 @@
   elbow that it would have taken. If that gains nothing, its shoulder may turn either way.
 - Any other limb whose total would be larger is solved again, within the cap. That search has its
   own `max_sweeps` and `max_nudges`, and `sweeps` is the most that any one search took.
+- If a capped move leaves an arm of a longer limb or a leg with its farther elbow, the arm takes the
+  nearer one. If that's over the cap, the arm turns toward it, and the rest of the limb's move is
+  halved until both rules hold. Failing that, the whole move is halved, and then the limb is solved
+  again within the cap. A limb that can't gain in any of those ways stays put.
 - If a joint's limit is a whole number of caps away, rounding may leave it just short. It then stays
   there, unlisted, if a solve with no cap wouldn't move it for so little.
 - The cap isn't a limit. A joint that it stops isn't listed in `at_limit`, or put on a limit that's

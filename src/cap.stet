@@ -4,6 +4,17 @@ pub spec fn is_within_cap(from: [F64], to: [F64], max_turn: F64) -> Bool {
   to.size == from.size and every index, angle in from { (to[index] - angle).abs() <= max_turn }
 }
 
+pub fn keeps_cap(from: [F64], to: [F64], max_turn: F64) -> Bool {
+  proved require from.size == to.size
+  claim result == is_within_cap(from, to, max_turn)
+
+  for index, angle in from {
+    if not (to[index] - angle).abs() <= max_turn { return false }
+  }
+
+  true
+}
+
 // Returns the pose `to`, with each joint's turn cut down to the cap.
 pub fn cut_turns(from: [F64], to: [F64], max_turn: F64) -> List<F64> {
   proved require from.size == to.size

@@ -2,6 +2,7 @@
 import math { pi }
 import random { Rng }
 import reach { Options, Rig, Solution, Target, solve }
+import ./figures { has_nearer_elbows, random_figure, with_headings }
 import ./helpers { Puzzle, free, hinge, planted, rope, target }
 
 const ordinary_cap = Options { max_turn: 0.05 }
@@ -125,4 +126,62 @@ test "a limb still gains if its first search used up the sweeps" {
 
   solution = animate(puzzle, 1)
   expect solution.total_squared_gap < total_of(puzzle, puzzle.pose) and solution.sweeps == 10
+}
+
+test "a random figure's turns are just cut, unless that breaks a rule, and no rule is broken" (
+  seed: u32,
+) {
+  var rng = random.new(seed)
+  for _ in 0..10 {
+    var puzzle = random_figure(edit rng)
+    if rng.chance(0.5) { puzzle = with_headings(puzzle, edit rng) }
+    puzzle.options.max_turn = [0.05, 0.3, 2.0 * rng.float()][rng.below(3)]
+    angles = animate(puzzle, 1).angles
+    expect has_nearer_elbows(puzzle, angles)
+
+    cut = plain_cut(puzzle)
+    is_gain = total_of(puzzle, cut) < total_of(puzzle, puzzle.pose) * (1.0 - 1e-9)
+    if is_gain and has_nearer_elbows(puzzle, cut) {
+      for index, angle in cut { expect angles[index].is_near(angle, 1e-12) }
+    }
+  }
+}
+
+test "a spine doesn't carry its arm so far in one solve that the other elbow is nearer" {
+  rig = Rig.chain([free(10.0), free(1.0), free(1.0)])
+  puzzle = reaching(rig, [0.0, 0.2, -0.4], [1.0, 0.2, -0.4])
+  cut = plain_cut(puzzle)
+  expect total_of(puzzle, cut) < total_of(puzzle, puzzle.pose)
+  expect not has_nearer_elbows(puzzle, cut)
+
+  angles = animate(puzzle, 1).angles
+  expect has_nearer_elbows(puzzle, angles) and angles[0] > 0.0
+  expect animate(puzzle, 30).is_reached()
+}
+
+test "a puppet follows a target that's out of reach, and doesn't jump as it does with no cap" {
+  var rig = Rig.chain([hinge(0.5, 1.0, 2.1), hinge(0.33, -2.9, 2.9), hinge(0.33, 0.0, 2.6)])
+  other_hand = rig.add(hinge(0.33, -2.6, 0.0), parent: rig.add(hinge(0.33, -2.9, 2.9), parent: 0))
+  max_turn = each(0.05, F64.infinity())
+  var pose: List<F64> = [1.0, -1.0, 0.0, 2.0, -0.5], longest_jump = 0.0
+  for frame in 0..300 {
+    bearing = 0.02 * F64(frame)
+    lure = target(2, 2.0 * bearing.cos(), 2.0 * bearing.sin())
+    targets: List<Target> = [lure, target(other_hand, -0.3, 0.6)]
+    puzzle = Puzzle { rig, pose, targets, options: Options { max_turn, max_nudges: 0 } }
+    solution = animate(puzzle, 1)
+    expect has_nearer_elbows(puzzle, solution.angles)
+    if frame == 80 { expect solution.gaps[0].distance.is_near(2.0 - 1.16, 1e-3) }
+
+    jump = (solution.positions[2].tip - rig.positions(pose)[2].tip).length()
+    longest_jump = max(longest_jump, jump)
+    pose = solution.angles
+  }
+
+  // Each joint can move the hand by the cap times the length beyond it.
+  expect if max_turn == 0.05 {
+    longest_jump <= 0.05 * (1.16 + 0.66 + 0.33)
+  } else {
+    longest_jump > 0.3
+  }
 }
