@@ -8,8 +8,8 @@ pub module
 must only panic explicitly
 
 import ./src/branch { has_target_beyond }
-import ./src/cap { is_within_cap }
-import ./src/detour { cap_limbs }
+import ./src/cap { is_cut, is_within_cap, keeps_cap }
+import ./src/detour { can_just_cut, cap_limbs }
 import ./src/geometry
 import ./src/link { within_limits }
 import ./src/options
@@ -106,6 +106,19 @@ pub fn solve(rig: Rig, pose: [F64], targets: [Target], options: Options = Option
       }
   }
 
+  // Each of those turns is cut down to the cap, unless that would break a rule.
+  claim if succeeds {
+    start = rig.positions(pose)
+    found = solve_limbs(rig, pose, start, targets, options).0
+    is_no_worse = sum_of_squared_gaps(targets, rig.links, rig.positions(found))
+      <= sum_of_squared_gaps(targets, rig.links, start)
+    if is_no_worse and can_just_cut(rig, pose, start, targets, options, found) {
+      every index, angle in result.angles {
+        is_cut(pose[index], found[index], options.max_turn, angle)
+      }
+    }
+  }
+
   // The total squared gap never grows, and is never a NaN.
   claim if succeeds {
     result.total_squared_gap
@@ -122,7 +135,9 @@ pub fn solve(rig: Rig, pose: [F64], targets: [Target], options: Options = Option
   (angles, sweeps) = solve_limbs(rig, pose, before, targets, options)
   solved = report(rig, angles, targets, options, sweeps)
   if solved.total_squared_gap <= total_before {
-    if options.max_turn == F64.infinity() { return solved }
+    if options.max_turn == F64.infinity() or keeps_cap(pose, solved.angles, options.max_turn) {
+      return solved
+    }
 
     (held, detour_sweeps) = cap_limbs(rig, pose, before, targets, options, solved.angles)
     capped = report(rig, held, targets, options, max(sweeps, detour_sweeps))

@@ -35,6 +35,13 @@ pub spec fn Branch.has_pose(self, angles: [F64], pose: [F64]) -> Bool {
   }
 }
 
+// Returns the members' angles, out of the whole rig's.
+pub fn Branch.pose_in(self, angles: [F64]) -> List<F64> {
+  proved require @fits(angles.size)
+
+  @members.map(index => angles[index])
+}
+
 // No link is a member twice.
 pub spec fn are_separate(branches: [Branch]) -> Bool {
   every a, first in branches {

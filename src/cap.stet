@@ -15,15 +15,28 @@ pub fn keeps_cap(from: [F64], to: [F64], max_turn: F64) -> Bool {
   true
 }
 
+// A turn that's within the cap is made in full. Any other goes the same way round, if it moves at
+// all, and stops within the cap.
+pub spec fn is_cut(from: F64, to: F64, max_turn: F64, angle: F64) -> Bool {
+  if (to - from).abs() <= max_turn { return identical(angle, to) }
+
+  identical(angle, from)
+    or ((from < angle < to or to < angle < from) and (angle - from).abs() <= max_turn)
+}
+
 // Returns the pose `to`, with each joint's turn cut down to the cap.
 pub fn cut_turns(from: [F64], to: [F64], max_turn: F64) -> List<F64> {
   proved require from.size == to.size
+  claim result.size == from.size
+  claim every index, angle in result { is_cut(from[index], to[index], max_turn, angle) }
 
   List.filled_by(from.size, index => cut_turn(from[index], to[index], max_turn))
 }
 
 // Returns the angle that's as far toward `to` as the cap allows.
 pub fn cut_turn(from: F64, to: F64, max_turn: F64) -> F64 {
+  claim is_cut(from, to, max_turn, result)
+
   if (to - from).abs() <= max_turn { return to }
 
   // The sum may be rounded to just over the cap.

@@ -1,8 +1,8 @@
 // Holds an answer to the cap. Mostly that just cuts each joint's turn down. But joints that arrive
 // at different times can swing a tip away from its target, or leave an arm with its farther elbow.
 // No solve may do either, so then the limb takes a detour: another pose that's within the cap.
-import ./branch { Branch, split }
-import ./cap { cut_turns, keeps_cap }
+import ./branch { has_target_beyond, split }
+import ./cap { cut_turns, is_within_cap, keeps_cap }
 import ./elbows { with_nearer_elbows }
 import ./limb { Attempt, Limb }
 import ./link { within_limits }
@@ -28,46 +28,88 @@ pub fn cap_limbs(
   proved require positions.size == pose.size
     and every index in options.locked { rig.has_link(index) }
   proved require within_limits(rig.links, pose) and are_on_links(targets, rig.links.size)
-  proved require within_limits(rig.links, wanted)
-
-  cut_pose = cut_turns(pose, wanted, options.max_turn)
-  links = with_locks(rig.links, pose, options.locked)
-  var at_fault = List<Branch>(), has_farther_elbow = false
-  for branch in take split(links, rig.parents, targets) {
-    if branch.members.all(index => cut_pose[index] == wanted[index]) { continue }
-
-    limb = Limb.new(rig, branch, links, pose, positions)
-    start = limb.attempt(limb.start)
-    cut = limb.attempt(branch.members.map(index => cut_pose[index]))
-
-    // A two-link limb's elbow is judged by where it's going, and not by its mirror image.
-    is_farther = Arm.of(limb) is none and with_nearer_elbows(limb, start, cut).pose != cut.pose
-    if is_farther { has_farther_elbow = true }
-    if is_farther or cut.squared_gap > start.squared_gap { at_fault.push(branch) }
+  proved require within_limits(rig.links, wanted) and options.max_turn >= 0.0
+  proved require every index in options.locked { identical(wanted[index], pose[index]) }
+  claim within_limits(rig.links, result.0) and is_within_cap(pose, result.0, options.max_turn)
+  claim every index in options.locked { identical(result.0[index], pose[index]) }
+  claim every index, angle in pose {
+    if identical(wanted[index], angle) and not has_target_beyond(rig.parents, targets, index) {
+      identical(result.0[index], angle)
+    }
   }
 
-  // One limb may lose, so long as the others gain as much.
-  cut_positions = place(rig.links, rig.parents, rig.mount(), cut_pose)
-  is_no_worse = total_squared_gap(targets, rig.links, cut_positions)
-    <= total_squared_gap(targets, rig.links, positions)
-  if is_no_worse and not has_farther_elbow { return (cut_pose, 0) }
+  claim if can_just_cut(rig, pose, positions, targets, options, wanted) {
+    identical(result.0, cut_turns(pose, wanted, options.max_turn))
+  }
 
-  var angles = copy cut_pose, most_sweeps = 0
-  for branch in at_fault {
+  var angles = cut_turns(pose, wanted, options.max_turn), most_sweeps = 0
+  if can_just_cut(rig, pose, positions, targets, options, wanted) { return (angles, 0) }
+
+  links = with_locks(rig.links, pose, options.locked)
+  for branch in split(links, rig.parents, targets) {
+    invariant within_limits(links, angles) and is_within_cap(pose, angles, options.max_turn)
+
+    cut_pose = branch.pose_in(angles)
+    if cut_pose == branch.pose_in(wanted) { continue }
+
     limb = Limb.new(rig, branch, links, pose, positions)
-    cut = limb.attempt(branch.members.map(index => cut_pose[index]))
-    (found, sweeps) = detour(limb, cut, options)
+    (start, cut) = (limb.attempt(limb.start), limb.attempt(cut_pose))
+    if cut.squared_gap <= start.squared_gap and not has_farther_elbow(limb, cut.pose) { continue }
+
+    (found, sweeps) = detour(limb, start, cut, options)
     most_sweeps = max(most_sweeps, sweeps)
+    prove every member, index in branch.members {
+      (found.pose[member] - pose[index]).abs() <= options.max_turn
+    }
+
     put_angles(edit angles, branch, links, found.pose)
   }
 
   (angles, most_sweeps)
 }
 
-fn detour(limb: Limb, cut: Attempt, options: Options) -> (Attempt, Int) {
-  proved require limb.allows(cut.pose)
+// Whether cutting the turns down leaves the total no larger, and each arm with its nearer elbow.
+// One limb may lose, so long as the others gain as much.
+pub fn can_just_cut(
+  rig: Rig,
+  pose: [F64],
+  positions: [Position],
+  targets: [Target],
+  options: Options,
+  wanted: [F64],
+) -> Bool {
+  proved require positions.size == pose.size
+    and every index in options.locked { rig.has_link(index) }
+  proved require within_limits(rig.links, pose) and are_on_links(targets, rig.links.size)
+  proved require within_limits(rig.links, wanted)
+  proved require every index in options.locked { identical(wanted[index], pose[index]) }
 
-  (start, max_turn) = (limb.attempt(limb.start), options.max_turn)
+  angles = cut_turns(pose, wanted, options.max_turn)
+  total = total_squared_gap(targets, rig.links, place(rig.links, rig.parents, rig.mount(), angles))
+  if not total <= total_squared_gap(targets, rig.links, positions) { return false }
+
+  links = with_locks(rig.links, pose, options.locked)
+  split(links, rig.parents, targets).all(branch => {
+    cut_pose = branch.pose_in(angles)
+    cut_pose == branch.pose_in(wanted)
+      or not has_farther_elbow(Limb.new(rig, branch, links, pose, positions), cut_pose)
+  })
+}
+
+// A two-link limb's elbow is judged by where it's going, and not by its mirror image.
+fn has_farther_elbow(limb: Limb, pose: [F64]) -> Bool {
+  proved require limb.allows(pose)
+
+  Arm.of(limb) is none
+    and with_nearer_elbows(limb, limb.attempt(limb.start), limb.attempt(pose)).pose != pose
+}
+
+fn detour(limb: Limb, start: Attempt, cut: Attempt, options: Options) -> (Attempt, Int) {
+  proved require identical(start.pose, limb.start)
+  proved require limb.allows(cut.pose) and options.max_turn >= 0.0
+  claim limb.allows(result.0.pose) and is_within_cap(limb.start, result.0.pose, options.max_turn)
+
+  max_turn = options.max_turn
   if Arm.of(limb) is some(arm) { return (arm_detour(arm, limb, start, cut, max_turn), 0) }
   if cut.squared_gap < start.squared_gap and advance(limb, start, cut, max_turn) is some(found) {
     return (found, 0)
@@ -83,6 +125,9 @@ fn detour(limb: Limb, cut: Attempt, options: Options) -> (Attempt, Int) {
 // short enough move leaves an elbow nearer on the side that it's on. Returns none if none gains.
 fn advance(limb: Limb, start: Attempt, goal: Attempt, max_turn: F64) -> Attempt? {
   proved require limb.allows(start.pose) and limb.allows(goal.pose)
+  claim if result is some(found) {
+    limb.allows(found.pose) and is_within_cap(start.pose, found.pose, max_turn)
+  }
 
   // An arm would hold the limb back in solve after solve, so it makes for its other elbow at full
   // speed, if it can.
@@ -99,13 +144,14 @@ fn advance(limb: Limb, start: Attempt, goal: Attempt, max_turn: F64) -> Attempt?
 // Tries moves from the longest to the shortest, and returns the first that keeps every rule.
 fn halve(limb: Limb, start: Attempt, longest: [F64], shortest: [F64], max_turn: F64) -> Attempt? {
   proved require limb.allows(start.pose) and longest.size == shortest.size == limb.links.size
+  claim if result is some(found) {
+    limb.allows(found.pose) and is_within_cap(start.pose, found.pose, max_turn)
+  }
 
   for halvings in 0..=most_halvings {
     moved = limb.blend(longest, shortest, 1.0 - 1.0.ldexp(-halvings))
     found = with_nearer_elbows(limb, start, moved)
-    if found.squared_gap < start.squared_gap and keeps_cap(start.pose, found.pose, max_turn) {
-      return found
-    }
+    if gains_within_cap(start, found, max_turn) { return found }
   }
 
   none
@@ -115,12 +161,21 @@ fn halve(limb: Limb, start: Attempt, longest: [F64], shortest: [F64], max_turn: 
 // that was chosen, so that the arm doesn't drift over to the other. A free arm can always gain that
 // way. If a limit keeps this one from gaining, its shoulder may turn either way.
 fn arm_detour(arm: Arm, limb: Limb, start: Attempt, cut: Attempt, max_turn: F64) -> Attempt {
-  proved require arm.fits(limb.links.size) and limb.allows(start.pose) and limb.allows(cut.pose)
+  proved require arm.fits(limb.links.size) and limb.allows(cut.pose)
+  proved require identical(start.pose, limb.start) and max_turn >= 0.0
+  claim limb.allows(result.pose) and is_within_cap(start.pose, result.pose, max_turn)
 
-  // With a tolerance, the cap would pass for a limit that makes a pose valid by stopping it.
-  onward = limb.turning_toward(arm.shoulder, cut.pose[arm.shoulder])
-  found = arm.solve(onward.within_cap(max_turn), start, tolerance: 0.0)
-  if found.pose != start.pose { return found }
+  for part in [limb.turning_toward(arm.shoulder, cut.pose[arm.shoulder]), limb] {
+    // With a tolerance, the cap would pass for a limit that makes a pose valid by stopping it.
+    found = arm.solve(part.within_cap(max_turn), start, tolerance: 0.0)
+    if gains_within_cap(start, found, max_turn) { return found }
+  }
 
-  arm.solve(limb.within_cap(max_turn), start, tolerance: 0.0)
+  start
+}
+
+fn gains_within_cap(start: Attempt, found: Attempt, max_turn: F64) -> Bool {
+  proved require start.pose.size == found.pose.size
+
+  found.squared_gap < start.squared_gap and keeps_cap(start.pose, found.pose, max_turn)
 }

@@ -46,6 +46,7 @@ pub fn Limb.new(
   proved require rig.links.size == links.size == positions.size
   proved require branch.fits(links.size) and within_limits(links, pose)
   claim identical(result.links, branch.members.map(index => links[index]))
+  claim identical(result.start, branch.members.map(index => pose[index]))
 
   parent = rig.parents[branch.members[0]]
   Limb {

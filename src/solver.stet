@@ -112,6 +112,10 @@ pub fn put_angles(edit angles: List<F64>, branch: Branch, links: [Link], pose: [
     identical(angles[index], (old angles)[index]) or (link.can_turn() and branch.members.has(index))
   }
 
+  claim every member, index in branch.members {
+    if links[index].can_turn() { identical(angles[index], pose[member]) }
+  }
+
   for member, index in branch.members {
     // Limits alone would let a locked -0.0 come back as 0.0.
     if links[index].can_turn() { angles[index] = pose[member] }
