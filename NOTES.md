@@ -50,6 +50,7 @@
 - A cap of 0 moves nothing, and an infinite one is the same as none. One that's negative or a NaN is
   refused, even with no targets.
 - A new feature may add new kinds of `Problem`.
+- The rules below on which pose a limb takes are about its pose before any cap.
 - "Nearer" is the elbow's distance from where it is in the pose that I gave. How far the joints turn
   only breaks a tie.
 - A two-link limb's elbow that a limit stops within tolerance is valid. It has to be the limit that

@@ -44,14 +44,42 @@ each link, in the order that they were added. A link with no limits turns freely
 |-|-|-|
 | `tolerance` | `1e-6` | The largest gap that counts as reached, in the units of your lengths. |
 | `locked` | `[]` | The links whose joints mustn't turn, as in `Options { locked: [hips] }`. |
-| `max_sweeps` | `2000` | The most passes over the joints of a long limb. |
+| `max_sweeps` | `2000` | The most passes over the joints of a long limb, in one search. |
 | `max_nudges` | `24` | The most times that a stuck limb is shaken loose. |
+| `max_turn` | infinity | The cap: the most that any joint may turn in one solve, in radians. |
 
 A target that's out of reach isn't an error. Bad input, such as a NaN or a pose that's outside its
 limits, fails with a `Problem` that says what's wrong.
 
+## Animating
 To animate, pass each solution's `angles` as the next pose. Later nudges are large, so a stuck limb
-may jump to a different pose that comes closer. A low `max_nudges` makes that rarer.
+may jump to a different pose that comes closer. A low `max_nudges` makes that rarer. To rule out
+jumps, set a cap, which spreads a move over several frames:
+
+```stet
+import local/reach { Link, Options, Rig, Target }
+import vectors { vec2 }
+
+fn main() {
+  arm = Rig.chain([Link { length: 3.0 }, Link { length: 4.0 }])
+  doorknob = Target { link: 1, at: vec2(5.0, 0.0) }
+  var pose: List<F64> = [0.8, -0.9]
+  for _ in 0..3 {
+    solution = reach.solve(arm, pose, [doorknob], Options { max_turn: 0.25 })
+    Console.print("{solution.gaps[0].distance.to_fixed(2)} away")
+    pose = solution.angles
+  }
+}
+```
+This prints `1.67 away`, `0.68 away` and `0.00 away`. A joint that would have turned farther than
+the cap turns by just the cap, the same way round, and the others turn as they would have. The
+solution describes that capped pose. The cap isn't a limit, so it doesn't put a joint in `at_limit`.
+
+Sometimes that pose would make the total squared gap grow, or leave an arm of a longer limb with its
+farther elbow. Then the limbs at fault take a detour: another pose within the cap that does neither,
+in which a joint may turn less, more or the other way. That can take a second search. A two-link arm
+with no limits still gets to any point within its reach. But a limb that would have to move away
+first, as when a limit makes it go the long way round, stops short. One solve with no cap frees it.
 
 ## Headings
 A target can also say which way its link points, in radians counterclockwise from the x axis. This
@@ -87,6 +115,8 @@ for the least total squared gap, and a longer lever favors the heading.
 | `is_reached` | Whether the gap is within the tolerance. |
 
 ## How well it does
+This is about the pose that a limb makes for, before any cap.
+
 A limb with just two joints that can turn, and with its targets on one tip and no heading, is solved
 directly, by intersecting circles. Of its two elbow positions, it takes the one nearer the current
 elbow. If a limit stops that one short of the target, it's still taken so long as the gap is within
@@ -171,8 +201,11 @@ memory. Unless it does:
   both are. `is_reached()` is true exactly when every gap is.
 - `total_squared_gap` is the sum of the gaps' squares.
 - `at_limit` has exactly the joints that can turn and are on a limit, in order.
+- Unless it finds that a detour is needed, a turn that's within the cap is made in full, and any
+  other goes the same way round if it moves at all. That it goes as far as the cap is only tested.
 
-Three more rules are proved of `solve`, but a limb at a time, and by the limb's own measurements:
+Three more rules are proved of the pose that `solve` finds before any cap, which is its answer if no
+turn is over the cap. They're proved a limb at a time, and by the limb's own measurements:
 - A limb whose targets are all within tolerance doesn't move.
 - Of the poses that a two-link limb finds and judges valid, it takes one whose elbow is nearest the
   current elbow, whatever locked links lie between its joints. That allows for its own estimate of
@@ -190,6 +223,7 @@ the right ones are judged valid, and that a tip with several targets aims for th
 **Checked on every call,** with a proof that the check can't be skipped:
 - The total squared gap doesn't grow, and isn't a NaN. `solve` compares its answer with the pose
   that it was given, and returns that pose unless the answer's total is no larger.
+- No joint turns by more than the cap. Each turn is measured, and one that's over isn't taken.
 - Putting a searched limb's joints on their limits loses no target that the limb had reached.
 - No angle or total that's returned is infinite or a NaN. The prover can't follow sines and cosines,
   so the package has one `panic`, for an angle or a starting total that isn't finite.
@@ -198,6 +232,9 @@ the right ones are judged valid, and that a tip with several targets aims for th
 - Everything that those proofs stop short of, and how a tie between elbows is broken. Two-link limbs
   are compared with searches that try many poses, and random legs with a pose that's known to fit.
 - That each arm of a searched limb takes the nearer elbow or knee. A model checks random figures.
+- That they do so under a cap too, and that a detour is only taken where it's needed.
+- That a capped two-link arm with no limits gets to any point within its reach, with the elbow that
+  was nearer when it set out.
 - That a head turns at the neck alone.
 - That a searched joint goes onto a limit that it's near, and what that may add to the total.
 - That no accepted input reaches the panic, even with the most extreme numbers.
