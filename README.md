@@ -79,7 +79,7 @@ Sometimes that pose would make the total squared gap grow, or leave an arm of a 
 farther elbow. Then the limbs at fault take a detour: another pose within the cap that does neither,
 in which a joint may turn less, more or the other way. That can take a second search. A two-link arm
 with no limits still gets to any point within its reach. But a limb that would have to move away
-first, as when a limit makes it go the long way round, stops short. One solve with no cap frees it.
+first, as when a limit makes it go the long way round, stops short. A solve with no cap may free it.
 
 ## Headings
 A target can also say which way its link points, in radians counterclockwise from the x axis. This
@@ -232,7 +232,7 @@ the right ones are judged valid, and that a tip with several targets aims for th
 - Everything that those proofs stop short of, and how a tie between elbows is broken. Two-link limbs
   are compared with searches that try many poses, and random legs with a pose that's known to fit.
 - That each arm of a searched limb takes the nearer elbow or knee. A model checks random figures.
-- That they do so under a cap too, and that a detour is only taken where it's needed.
+- That each does so under a cap too, and that there's only a detour if a rule calls for one.
 - That a capped two-link arm with no limits gets to any point within its reach, with the elbow that
   was nearer when it set out.
 - That a head turns at the neck alone.
