@@ -184,6 +184,7 @@ target, but about 100 seconds if its limits stop it. A lower `max_nudges` or `ma
 
 ## What's proved
 The proofs are about floating-point numbers as the program works them out, and not exact geometry.
+None of them says that a target gets reached. That's only tested.
 
 **Every `Rig`** is a tree of valid links, with each parent before its child. `add` and `move_base`
 refuse exactly the bad input, and then change nothing. `chain` hangs each link from the one before,
@@ -200,25 +201,28 @@ memory. Unless it does:
   reached exactly when the gap is within the tolerance, and so only if its distance and its miss
   both are. `is_reached()` is true exactly when every gap is.
 - `total_squared_gap` is the sum of the gaps' squares.
-- `at_limit` has exactly the joints that can turn and are on a limit, in order.
-- Unless it finds that a detour is needed, a turn that's within the cap is made in full, and any
-  other goes the same way round if it moves at all. That it goes as far as the cap is only tested.
+- `at_limit` has just the joints that can turn and are exactly on a limit, in order. With a cap,
+  rounding can leave a joint about 1e-15 short of its limit for good, and then it isn't listed.
+- Unless `solve` decides on a detour, a turn that's within the cap is made in full, and a longer one
+  goes the same way round if it moves at all. That it goes as far as the cap is only tested.
 
-Three more rules are proved of the pose that `solve` finds before any cap, which is its answer if no
-turn is over the cap. They're proved a limb at a time, and by the limb's own measurements:
+**The pose that `solve` finds before any cap** keeps three more rules. That pose is its answer,
+unless a turn is over the cap or the total would grow.
 - A limb whose targets are all within tolerance doesn't move.
-- Of the poses that a two-link limb finds and judges valid, it takes one whose elbow is nearest the
-  current elbow, whatever locked links lie between its joints. That allows for its own estimate of
-  rounding, which is never over 1e-10 of the arm's length plus its distance from the origin. It
-  stays put if that pose neither reaches nor comes closer by more than rounding, or if the check on
-  the total undoes the solve.
-- Of the poses that a leg finds and judges to meet its target, it takes one whose knee is nearest
-  the current knee, allowing for its own estimate of rounding. It stays put if that pose would make
-  its total grow, or if the check on the total undoes the solve.
+- A two-link limb with its targets on one tip, and no heading, takes the nearest elbow of the poses
+  that it finds and judges valid. But it stays put if it judges that this pose neither reaches nor
+  comes closer.
+- A leg takes the nearest knee of the poses that it finds and judges to meet its target. But it
+  stays put if that pose would make its total grow.
 
-Those proofs stop short of showing that a limb is given the right targets and the right place to
-hang from, that every leg is taken for one, that the poses found include both elbows or knees, that
-the right ones are judged valid, and that a tip with several targets aims for their middle.
+"Nearest" is measured from the current elbow or knee. It allows for rounding, of at most 1e-10 of
+the sum of the limb's length and its distance from the origin.
+
+Those three proofs rely on the solver's own findings. They don't show that:
+- a limb is given the right targets and the right place to hang from,
+- every leg is recognized as one, or a tip with several targets aims for their middle,
+- the poses that it finds include both elbows or knees, or
+- it judges rightly which poses are valid, and which come closer.
 
 **Checked on every call,** with a proof that the check can't be skipped:
 - The total squared gap doesn't grow, and isn't a NaN. `solve` compares its answer with the pose
@@ -229,17 +233,19 @@ the right ones are judged valid, and that a tip with several targets aims for th
   so the package has one `panic`, for an angle or a starting total that isn't finite.
 
 **Only tested:**
-- Everything that those proofs stop short of, and how a tie between elbows is broken. Two-link limbs
+- All that those three proofs don't show, and how a tie between elbows is broken. Two-link limbs
   are compared with searches that try many poses, and random legs with a pose that's known to fit.
-- That each arm of a searched limb takes the nearer elbow or knee. A model checks random figures.
-- That each does so under a cap too, and that there's only a detour if a rule calls for one.
+- That each arm of a searched limb takes the nearer elbow or knee, with or without a cap.
+- That a capped solve makes for the same pose as one with no cap, and only takes a detour if a rule
+  calls for one.
 - That a capped two-link arm with no limits gets to any point within its reach, with the elbow that
-  was nearer when it set out.
+  was nearer when it set out. Other capped limbs may stop short for good, even with no limits.
 - That a head turns at the neck alone.
-- That a searched joint goes onto a limit that it's near, and what that may add to the total.
+- That with no cap, a searched joint goes onto a limit that it's near, at little cost to the total.
 - That no accepted input reaches the panic, even with the most extreme numbers.
 - That the estimate of rounding covers a straight arm's tie, and doesn't cover 1e-9 of a radian.
 - That rounding keeps positions and errors close to those of a plain model.
-- That rounding doesn't flip a two-link limb's elbow, or keep its joints just off their limits.
+- That with no cap, rounding doesn't flip a two-link limb's elbow, or keep its joints just off their
+  limits.
 - That longer limbs reach their targets and escape straight lines, even beside a hopeless target.
 - That a free joint turns the short way round, and that `sweeps` stays within `max_sweeps`.
