@@ -1,11 +1,7 @@
 // The cap on how far a joint turns in one solve.
 import reach { Options, Problem, Rig, Solution, Target, solve }
+import ./animation { has_angles }
 import ./helpers { free, hinge, planted, rope, target }
-
-fn has_angles(solution: Solution, angles: [F64]) -> Bool {
-  solution.angles.size == angles.size
-    and every index, angle in angles { solution.angles[index].is_near(angle, 1e-3) }
-}
 
 fn has_gap(solution: Solution, gap: F64) -> Bool { solution.gaps[0].length().is_near(gap, 1e-3) }
 

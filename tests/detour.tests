@@ -1,47 +1,10 @@
 // What a capped limb does where cutting its turns down would break a rule that must always hold.
 import math { pi }
 import random { Rng }
-import reach { Options, Rig, Solution, Target, solve }
+import reach { Options, Rig, Target, solve }
+import ./animation { animate, ordinary_cap, plain_cut, reaching, total_of }
 import ./figures { has_nearer_elbows, random_figure, with_headings }
 import ./helpers { Puzzle, free, hinge, planted, rope, target }
-
-const ordinary_cap = Options { max_turn: 0.05 }
-
-// The ticket's words: a joint that would have turned farther than the cap turns by just the cap.
-fn plain_cut(puzzle: Puzzle) -> List<F64> {
-  cap = puzzle.options.max_turn
-  uncapped = Options { ..puzzle.options, max_turn: F64.infinity() }
-  wanted = solve(puzzle.rig, puzzle.pose, puzzle.targets, uncapped).angles
-  List.filled_by(wanted.size, at => wanted[at].clamp(puzzle.pose[at] - cap, puzzle.pose[at] + cap))
-}
-
-fn total_of(puzzle: Puzzle, pose: [F64]) -> F64 {
-  locked = List.filled_by(pose.size, index => index)
-  solve(puzzle.rig, pose, puzzle.targets, Options { locked }).total_squared_gap
-}
-
-// Feeds the solver its own answers until it reaches, and checks the cap and the total in each.
-fn animate(puzzle: Puzzle, most_frames: Int) -> Solution {
-  var pose = copy puzzle.pose, frames = 0
-  loop {
-    solution = solve(puzzle.rig, pose, puzzle.targets, puzzle.options)
-    expect solution.total_squared_gap <= total_of(puzzle, pose)
-    for index, angle in pose {
-      expect (solution.angles[index] - angle).abs() <= puzzle.options.max_turn
-    }
-
-    frames += 1
-    if solution.is_reached() or frames == most_frames { return solution }
-    pose = solution.angles
-  }
-}
-
-// Returns a chain whose target is where the pose `known` has its tip.
-fn reaching(rig: Rig, pose: [F64], known: [F64]) -> Puzzle {
-  link = pose.size - 1
-  targets: List<Target> = [Target { link, at: rig.positions(known)[link].tip }]
-  Puzzle { rig, pose, targets, options: ordinary_cap }
-}
 
 // Its shoulder has to turn less than its elbow, so equal turns swing the hand off to one side.
 fn drawing_in() -> Puzzle {

@@ -1,0 +1,55 @@
+// Helpers that feed a capped solver its own answers.
+import reach { Options, Rig, Solution, Target, solve }
+import ./helpers { Puzzle }
+
+pub const ordinary_cap = Options { max_turn: 0.05 }
+
+pub fn uncapped(puzzle: Puzzle) -> Solution {
+  options = Options { ..puzzle.options, max_turn: F64.infinity() }
+  solve(puzzle.rig, puzzle.pose, puzzle.targets, options)
+}
+
+// The ticket's words: a joint that would have turned farther than the cap turns by just the cap.
+pub fn plain_cut(puzzle: Puzzle) -> List<F64> {
+  (cap, wanted) = (puzzle.options.max_turn, uncapped(puzzle).angles)
+  List.filled_by(wanted.size, at => wanted[at].clamp(puzzle.pose[at] - cap, puzzle.pose[at] + cap))
+}
+
+pub fn total_of(puzzle: Puzzle, pose: [F64]) -> F64 {
+  locked = List.filled_by(pose.size, index => index)
+  solve(puzzle.rig, pose, puzzle.targets, Options { locked }).total_squared_gap
+}
+
+// Solves again and again until it reaches, and checks the cap and the total in each solve.
+pub fn frames_of(puzzle: Puzzle, most_frames: Int) -> List<Solution> {
+  var pose = copy puzzle.pose, frames = List<Solution>()
+  loop {
+    solution = solve(puzzle.rig, pose, puzzle.targets, puzzle.options)
+    expect solution.total_squared_gap <= total_of(puzzle, pose)
+    for index, angle in pose {
+      expect (solution.angles[index] - angle).abs() <= puzzle.options.max_turn
+    }
+
+    frames.push(solution)
+    if solution.is_reached() or frames.size == most_frames { return frames }
+    pose = solution.angles
+  }
+}
+
+// Returns the last of those frames.
+pub fn animate(puzzle: Puzzle, most_frames: Int) -> Solution {
+  frames = frames_of(puzzle, most_frames)
+  frames[frames.size - 1]
+}
+
+// Returns a chain whose target is where the pose `known` has its tip.
+pub fn reaching(rig: Rig, pose: [F64], known: [F64]) -> Puzzle {
+  link = pose.size - 1
+  targets: List<Target> = [Target { link, at: rig.positions(known)[link].tip }]
+  Puzzle { rig, pose, targets, options: ordinary_cap }
+}
+
+pub fn has_angles(solution: Solution, angles: [F64]) -> Bool {
+  solution.angles.size == angles.size
+    and every index, angle in angles { solution.angles[index].is_near(angle, 1e-3) }
+}
