@@ -1,5 +1,6 @@
 // Helpers that feed a capped solver its own answers.
 import reach { Options, Rig, Solution, Target, solve }
+import ./figures { has_nearer_elbows }
 import ./helpers { Puzzle }
 
 pub const ordinary_cap = Options { max_turn: 0.05 }
@@ -18,6 +19,14 @@ pub fn plain_cut(puzzle: Puzzle) -> List<F64> {
 pub fn total_of(puzzle: Puzzle, pose: [F64]) -> F64 {
   locked = List.filled_by(pose.size, index => index)
   solve(puzzle.rig, pose, puzzle.targets, Options { locked }).total_squared_gap
+}
+
+// Whether one solve may go to these angles, as far as the total and the elbows are concerned. The
+// rig is one limb, and a two-link limb's elbow is judged only by where it's going.
+pub fn keeps_rules(puzzle: Puzzle, angles: [F64]) -> Bool {
+  is_two_link = angles.size == 2 and puzzle.targets.all(target => target.heading is none)
+  total_of(puzzle, angles) <= total_of(puzzle, puzzle.pose)
+    and (is_two_link or has_nearer_elbows(puzzle, angles))
 }
 
 // Solves again and again until it reaches, and checks the cap and the total in each solve.

@@ -1,6 +1,10 @@
 // A capped leg or two-link arm makes for the pose that it would take with no cap.
-import reach { Link, Rig, Target }
-import ./animation { animate, frames_of, has_angles, ordinary_cap }
+import math { pi }
+import random { Rng }
+import reach { Link, Rig, Solution, Target }
+import ./animation {
+  animate, frames_of, has_angles, keeps_rules, ordinary_cap, plain_cut, reaching, uncapped,
+}
 import ./helpers { Puzzle, free, hinge, planted, target }
 
 fn capped(links: [Link], pose: [F64], goal: Target) -> Puzzle {
@@ -37,4 +41,105 @@ test "a wrist of no length doesn't make an arm crawl" {
   links = [free(1.0), free(10.0), free(0.0)]
   last = animate(capped(links, [0.0, 3.13, 0.0], target(2, 10.67, -2.67)), 126)
   expect last.is_reached() and has_angles(last, [-0.2024, 6.2361, 0.0])
+}
+
+// Returns how many solves it would take to turn every joint evenly to the goal, or none if one of
+// them would break a rule.
+fn clear_way(puzzle: Puzzle, goal: [F64]) -> Int? {
+  turns = List.filled_by(goal.size, at => goal[at] - puzzle.pose[at])
+  longest = try turns.map(turn => turn.abs()).max_by(turn => turn)
+  solves = try (longest / puzzle.options.max_turn).ceil().to_int()
+  var frame = copy puzzle
+  for done in 1..=solves {
+    share = F64(done) / F64(solves)
+    next = puzzle.rig.clamp(List.filled_by(goal.size, at => puzzle.pose[at] + share * turns[at]))
+    if not keeps_rules(frame, next) { return none }
+    frame.pose = next
+  }
+
+  solves
+}
+
+fn has_same_elbow(a: Solution, b: Solution) -> Bool {
+  (a.positions[0].tip - b.positions[0].tip).length() <= 0.01
+}
+
+// Whether it lost its way by a solve that had no choice, which is the open question in NOTES.md.
+// Either a cut that kept the rules left the way blocked, or a shoulder that had to go the long way
+// round came nearer to the other elbow.
+fn was_led_astray(puzzle: Puzzle, goal: Solution, frames: [Solution]) -> Bool {
+  var before = copy puzzle
+  for frame in frames {
+    after = Puzzle { ..puzzle, pose: frame.angles }
+    if not has_same_elbow(uncapped(after), goal) {
+      return (goal.angles[0] - puzzle.pose[0]).abs() > pi
+    }
+
+    if clear_way(after, uncapped(after).angles) is none {
+      return has_angles(frame, plain_cut(before))
+    }
+
+    before = after
+  }
+
+  false
+}
+
+fn random_link(edit rng: Rng, length: F64) -> Link {
+  bend = 0.3 + 2.8 * rng.float()
+  [free(length), free(length), hinge(length, -bend, bend), hinge(length, 0.0, bend)][rng.below(4)]
+}
+
+// Returns a two-link arm, one with a wrist of no length, or a leg, with a target that it can reach.
+fn random_limb(edit rng: Rng) -> Puzzle {
+  var lengths: List<F64> = [1.0, [1.0, 0.5 + rng.float(), 0.1 + 9.0 * rng.float()][rng.below(3)]]
+  if rng.chance(0.75) {
+    lengths.push(if rng.chance(0.3) { 0.0 } else { 0.1 + rng.float() })
+  }
+
+  rig = Rig.chain(lengths.map(length => random_link(edit rng, length)))
+  pose = rig.clamp(lengths.map(_ => [0.0, 0.1, 1.5, 1.5][rng.below(4)] * rng.normal()))
+  known = rig.clamp(pose.map(angle => angle + rng.normal()))
+  var puzzle = reaching(rig, pose, known)
+  if lengths is [_, _, foot] and foot > 0.0 { puzzle.targets[0].heading = known.sum() }
+  puzzle.options.max_turn = [0.05, 0.05, 0.2][rng.below(3)]
+  puzzle
+}
+
+test "where the way is clear, a limb gets there in twice the solves, with the same elbow" (
+  seed: u32,
+) {
+  var rng = random.new(seed)
+  for _ in 0..10 {
+    puzzle = random_limb(edit rng)
+    goal = uncapped(puzzle)
+    if not goal.is_reached() { continue }
+
+    solves = clear_way(puzzle, goal.angles) else continue
+    frames = frames_of(puzzle, max(2 * solves, 1))
+    last = frames[frames.size - 1]
+    expect (last.is_reached() and has_same_elbow(last, goal))
+      or was_led_astray(puzzle, goal, frames)
+  }
+}
+
+test "a lifted foot gets there with the knee that it has with no cap, clear way or not" {
+  bend = each(0.0, 0.02, 0.1, 0.3)
+  for across in -3..=3 {
+    for down in 0..5 {
+      puzzle = lifting([-1.6, -bend, 1.6 + bend], 0.18 + 0.1 * F64(across), -0.4 - 0.1 * F64(down))
+      last = animate(puzzle, 100)
+      expect last.is_reached() and has_angles(last, uncapped(puzzle).angles)
+    }
+  }
+}
+
+// If the shin is the longer, then even turns would leave the farther knee, so the way isn't clear.
+test "a capped straight leg bends counterclockwise, whatever its lengths" (seed: u32) {
+  var rng = random.new(seed)
+  (facing, shin) = (2.0 * pi * rng.float(), 0.3 + 2.0 * rng.float())
+  span = 1.2 + shin - 1.5 * min(1.0, shin) * (0.01 + rng.float())
+  goal = planted(2, span * facing.cos(), span * facing.sin(), facing)
+  last = animate(capped([free(1.0), free(shin), free(0.2)], [facing, 0.0, 0.0], goal), 200)
+  expect last.is_reached() and last.angles[1] > 0.0
 }
