@@ -1,15 +1,15 @@
 # Notes
 
 ## Open questions
-- Cutting each joint's turn down to the cap can make the total squared gap grow, against rule 5. The
-  rule wins, so there the limb takes another pose within the cap. But then a limb never makes a move
-  that has to get worse first, and may stay short of a target that it would reach with no cap.
-  Should a cap be allowed to let the total grow?
-- Cutting the turns can also leave an arm of a longer limb with its farther elbow, against rule 3,
-  which holds "whatever the options". That rule wins too, and slows the limb down more than the cap
-  alone would. With a cap of 0.05, stiff spines with arms took up to twice as many solves to reach,
-  and a chain of 100 can take hundreds in place of about 3. Should rule 3 judge only the pose that
-  the limb is heading for?
+- Rule 10 clashes with cutting each turn to the cap wherever that keeps the other rules. Cuts can
+  lead a limb off a clear way, to where it would have to move away first. The cut wins, since only
+  playing the whole move ahead in each solve could tell. About 1 in 1,000 random legs with limits
+  and a clear way stops short for this, and 1 in 10,000 two-link arms. Fewer legs end with the other
+  knee or take too long. For example, take lengths 1 and 0.71, with limits of -1.82 to 1.34 on the
+  elbow, the pose [0.28, 1.26], the point (0.27, 1.23) and a cap of 0.05. It makes 17 cuts, and then
+  stops 0.09 away. Should even turns come before cuts?
+- Rule 10 also clashes with rule 3. If a limit sends a shoulder the long way round, it passes poses
+  from which the other knee is the nearer, and then makes for that one. Rule 3 wins. Is that right?
 
 ## Rules that must always hold
 1. No joint is ever bent past its limits.
@@ -30,13 +30,25 @@
    angle that I get back and the one that I gave.
 9. An ordinary cap, such as 0.05, only slows a move down: fed its own answers, a two-link arm with
    no limits still gets to any point within its reach.
+10. Where the way is clear, a capped leg or two-link arm gets there, and the leg has the knee that
+    it would with no cap. The way is clear if turning all its joints evenly, toward the pose that
+    reaches with no cap, would keep every rule in each solve. It takes at most twice as many solves
+    as that would, with or without a wrist of no length. The open questions have the exceptions.
 
 ## Other rules
 - A joint that would have turned farther than the cap turns by just the cap, the same way round.
   Rounding may leave it short. The other joints turn as they would have. Only if that pose breaks
   rule 3 or 5 is it changed, and then only in limbs that have a farther elbow or a larger total.
-- Such a two-link limb takes the least gap within the cap, with its shoulder turning only toward the
-  elbow that it would have taken. If that gains nothing, its shoulder may turn either way.
+- Rules 3 and 5 hold in each capped solve, even where that slows a limb down or stops it short.
+- Such a leg or two-link arm turns its joints evenly toward the pose that it would have taken, in
+  the fewest equal steps. A wrist that can't change a gap stays still. If that breaks a rule too,
+  the joint that has farthest to go keeps its pace, and the others make up for it as little as they
+  can. A two-link limb with no limits skips that.
+- Failing those, its shoulder turns only toward the elbow that it would have taken, and a two-link
+  limb takes the least gap within the cap. If that gains nothing, its shoulder may turn either way.
+- An arm with a wrist of no length is searched. So with links of very unequal length, it can be slow
+  to close the last of its gap from a pose that's near its target, with or without a cap. If one
+  of its elbows is right on a limit, the search may take either, and a capped arm may waver.
 - Any other limb whose total would be larger is solved again, within the cap. That search has its
   own `max_sweeps` and `max_nudges`, and `sweeps` is the most that any one search took.
 - If a capped move leaves an arm of a longer limb or a leg with its farther elbow, the arm takes the

@@ -2,13 +2,14 @@
 // at different times can swing a tip away from its target, or leave an arm with its farther elbow.
 // No solve may do either, so then the limb takes a detour: another pose that's within the cap.
 import ./branch { has_target_beyond, split }
-import ./cap { cut_turns, is_within_cap, keeps_cap }
-import ./elbows { with_nearer_elbows }
-import ./limb { Attempt, Limb }
+import ./cap { cut_turns, is_within_cap }
+import ./elbows { has_farther_elbow, with_nearer_elbows }
+import ./limb { Attempt, Limb, gains_within_cap }
 import ./link { within_limits }
 import ./options { Options }
 import ./rig { Position, Rig, place }
 import ./solver { put_angles, solve_limb, with_locks }
+import ./steer { steer }
 import ./target { Target, are_on_links, total_squared_gap }
 import ./two_link { Arm }
 
@@ -49,14 +50,14 @@ pub fn cap_limbs(
   for branch in split(links, rig.parents, targets) {
     invariant within_limits(links, angles) and is_within_cap(pose, angles, options.max_turn)
 
-    cut_pose = branch.pose_in(angles)
-    if cut_pose == branch.pose_in(wanted) { continue }
+    (cut_pose, goal) = (branch.pose_in(angles), branch.pose_in(wanted))
+    if cut_pose == goal { continue }
 
     limb = Limb.new(rig, branch, links, pose, positions)
     (start, cut) = (limb.attempt(limb.start), limb.attempt(cut_pose))
     if cut.squared_gap <= start.squared_gap and not has_farther_elbow(limb, cut.pose) { continue }
 
-    (found, sweeps) = detour(limb, start, cut, options)
+    (found, sweeps) = detour(limb, start, cut, goal, options)
     most_sweeps = max(most_sweeps, sweeps)
     prove every member, index in branch.members {
       (found.pose[member] - pose[index]).abs() <= options.max_turn
@@ -96,20 +97,19 @@ pub fn can_just_cut(
   })
 }
 
-// A two-link limb's elbow is judged by where it's going, and not by its mirror image.
-fn has_farther_elbow(limb: Limb, pose: [F64]) -> Bool {
-  proved require limb.allows(pose)
-
-  Arm.of(limb) is none
-    and with_nearer_elbows(limb, limb.attempt(limb.start), limb.attempt(pose)).pose != pose
-}
-
-fn detour(limb: Limb, start: Attempt, cut: Attempt, options: Options) -> (Attempt, Int) {
-  proved require identical(start.pose, limb.start)
+fn detour(
+  limb: Limb,
+  start: Attempt,
+  cut: Attempt,
+  wanted: [F64],
+  options: Options,
+) -> (Attempt, Int) {
+  proved require identical(start.pose, limb.start) and limb.allows(wanted)
   proved require limb.allows(cut.pose) and options.max_turn >= 0.0
   claim limb.allows(result.0.pose) and is_within_cap(limb.start, result.0.pose, options.max_turn)
 
   max_turn = options.max_turn
+  if steer(limb, start, wanted, max_turn) is some(found) { return (found, 0) }
   if Arm.of(limb) is some(arm) { return (arm_detour(arm, limb, start, cut, max_turn), 0) }
   if cut.squared_gap < start.squared_gap and advance(limb, start, cut, max_turn) is some(found) {
     return (found, 0)
@@ -172,10 +172,4 @@ fn arm_detour(arm: Arm, limb: Limb, start: Attempt, cut: Attempt, max_turn: F64)
   }
 
   start
-}
-
-fn gains_within_cap(start: Attempt, found: Attempt, max_turn: F64) -> Bool {
-  proved require start.pose.size == found.pose.size
-
-  found.squared_gap < start.squared_gap and keeps_cap(start.pose, found.pose, max_turn)
 }

@@ -7,6 +7,7 @@ import ./geometry {
   Point, angle_between, angle_of, direction_of, distance, turn_between, turn_rounding,
 }
 import ./limb { Attempt, Limb }
+import ./two_link
 
 // How far rounding may move a mirrored arm, as a share of its length.
 const rounding = 1e-13
@@ -30,6 +31,14 @@ pub fn with_nearer_elbows(limb: Limb, start: Attempt, take found: Attempt) -> At
   for arm in arms(limb, found) { arm.mirror_if_nearer(limb, start, found, edit pose) }
 
   if pose == found.pose { found } else { limb.attempt(pose) }
+}
+
+// A two-link limb's elbow is judged by where it's going, and not by its mirror image.
+pub fn has_farther_elbow(limb: Limb, pose: [F64]) -> Bool {
+  proved require limb.allows(pose)
+
+  two_link.Arm.of(limb) is none
+    and with_nearer_elbows(limb, limb.attempt(limb.start), limb.attempt(pose)).pose != pose
 }
 
 // No arm can move another, since each leads to just one link that has targets.

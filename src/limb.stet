@@ -1,6 +1,6 @@
 // The part of a rig that a solver works on: one branch, hanging from a mount that doesn't move.
 import ./branch { Branch, leads_to_target }
-import ./cap { cut_turn }
+import ./cap { cut_turn, keeps_cap }
 import ./geometry { Point, angle_between, direction_of }
 import ./link { Link, within_limits }
 import ./rig { Position, Rig, is_layout, is_tree, place }
@@ -33,6 +33,12 @@ pub fn Attempt.place_for(self, joint: Int, target: Target) -> Point {
   hand = @positions[target.link]
   piece = hand.tip - @positions[joint].start
   target.at - piece.rotate(direction_of(target.error_of(hand)))
+}
+
+pub fn gains_within_cap(start: Attempt, found: Attempt, max_turn: F64) -> Bool {
+  proved require start.pose.size == found.pose.size
+
+  found.squared_gap < start.squared_gap and keeps_cap(start.pose, found.pose, max_turn)
 }
 
 // `links` are the rig's with their locks, and `positions` are where `pose` puts them.
@@ -141,6 +147,28 @@ pub fn Limb.turning_toward(self, joint: Int, angle: F64) -> Limb {
   links[joint].min_angle = min(@start[joint], angle)
   links[joint].max_angle = max(@start[joint], angle)
   Limb { ..self, links }
+}
+
+// Returns the limb with one joint locked at an angle.
+pub fn Limb.holding(take self, joint: Int, angle: F64) -> Limb {
+  proved require @has_link(joint) and @links[joint].allows(angle)
+
+  var links = copy @links, start = copy @start
+  links[joint] = links[joint].locked_at(angle)
+  start[joint] = angle
+  Limb { ..self, links, start }
+}
+
+// Says of each joint whether turning it could change a gap.
+pub fn Limb.joints_that_matter(self) -> List<Bool> {
+  claim result.size == @links.size
+
+  leads_to_target(@parents, @before_wrists(@targets))
+}
+
+// Whether any joint that can turn has a limit.
+pub fn Limb.has_limits(self) -> Bool {
+  @links.any(link => link.can_turn() and (link.min_angle.is_finite() or link.max_angle.is_finite()))
 }
 
 pub fn Limb.has_heading(self) -> Bool { @targets.any(target => target.heading is not none) }

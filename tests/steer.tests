@@ -64,15 +64,25 @@ fn has_same_elbow(a: Solution, b: Solution) -> Bool {
   (a.positions[0].tip - b.positions[0].tip).length() <= 0.01
 }
 
-// Whether it lost its way by a solve that had no choice, which is the open question in NOTES.md.
-// Either a cut that kept the rules left the way blocked, or a shoulder that had to go the long way
-// round came nearer to the other elbow.
+// An arm with a wrist is searched, which only finds its elbow to within tolerance. So if one of the
+// two is right on a limit, then a solve with no cap may take either.
+fn is_elbow_in_doubt(puzzle: Puzzle, solution: Solution) -> Bool {
+  is_searched = puzzle.pose.size == 3 and puzzle.targets[0].heading is none
+  is_searched and [0, 1].any(joint => {
+    (link, angle) = (puzzle.rig.links[joint], solution.angles[joint])
+    angle.is_near(link.min_angle, 1e-4) or angle.is_near(link.max_angle, 1e-4)
+  })
+}
+
+// Whether it lost its way by a solve that had no choice, as NOTES.md says that it can. Either a cut
+// that kept the rules left the way blocked, or a solve with no cap changed to the other elbow.
 fn was_led_astray(puzzle: Puzzle, goal: Solution, frames: [Solution]) -> Bool {
   var before = copy puzzle
   for frame in frames {
     after = Puzzle { ..puzzle, pose: frame.angles }
     if not has_same_elbow(uncapped(after), goal) {
-      return (goal.angles[0] - puzzle.pose[0]).abs() > pi
+      goes_long_way = (goal.angles[0] - puzzle.pose[0]).abs() > pi
+      return goes_long_way or [goal, uncapped(after)].any(each => is_elbow_in_doubt(puzzle, each))
     }
 
     if clear_way(after, uncapped(after).angles) is none {
@@ -142,4 +152,35 @@ test "a capped straight leg bends counterclockwise, whatever its lengths" (seed:
   goal = planted(2, span * facing.cos(), span * facing.sin(), facing)
   last = animate(capped([free(1.0), free(shin), free(0.2)], [facing, 0.0, 0.0], goal), 200)
   expect last.is_reached() and last.angles[1] > 0.0
+}
+
+test "an arm with a long forearm doesn't shake on its way round" {
+  puzzle = capped([free(1.0), free(1e3)], [-3.1337, -0.9471], target(1, -43.8, -998.04))
+  expect animate(puzzle, 130).is_reached()
+}
+
+// The way is clear, but the cuts come first, and leave it where even turns would lose.
+test "a leg gets there by the long way round, though cuts have led it off the even way" {
+  links = [hinge(1.0, -0.444, 0.444), hinge(0.742, -2.66, 2.66), hinge(0.126, -2.66, 2.89)]
+  puzzle = capped(links, [0.284, -0.056, -2.113], planted(2, 1.517, -0.291, 1.272))
+  goal = uncapped(puzzle).angles
+  expect clear_way(puzzle, goal) == 85
+
+  last = animate(puzzle, 170)
+  expect last.is_reached() and has_angles(last, goal)
+}
+
+test "a wrist that the search nudges doesn't set an arm's pace" {
+  links = [free(1.0), free(0.6654), free(0.0)]
+  puzzle = capped(links, [0.9831, 0.2197, -2.1217], target(2, 0.9607, 1.3539))
+  expect animate(puzzle, 16).is_reached()
+}
+
+// This is the example of the open question in NOTES.md.
+test "a cut that keeps the other rules is made, even if it leads an arm off a clear way" {
+  links = [free(1.0), hinge(0.71, -1.82, 1.34)]
+  puzzle = capped(links, [0.28, 1.26], target(1, 0.27, 1.23))
+  expect clear_way(puzzle, uncapped(puzzle).angles) is not none
+  expect has_angles(animate(puzzle, 17), [1.13, 0.41])
+  expect animate(puzzle, 100).gaps[0].distance.is_near(0.09, 0.005)
 }
