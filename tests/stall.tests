@@ -1,6 +1,8 @@
 // A cap never stops a limb for good while a small turn of one joint would clearly bring it closer.
+import random
 import reach { Options }
-import ./animation { animate }
+import ./animation { animate, frames_of, keeps_rules, total_of, uncapped }
+import ./figures { random_figure, with_headings }
 import ./helpers { Puzzle, rope, target }
 
 fn curled(size: Size, bend: F64, x: F64, y: F64, max_turn: F64 = 0.05) -> Puzzle {
@@ -21,4 +23,52 @@ test "a long curled chain reaches" {
     curled(100, 0.2, -66.0, 68.0),
   )
   expect animate(puzzle, 100).is_reached()
+}
+
+// Whether some small turn of one joint would clearly narrow the gaps, and keep every rule.
+fn could_gain(puzzle: Puzzle) -> Bool {
+  total = total_of(puzzle, puzzle.pose)
+  for joint in 0..puzzle.pose.size {
+    if puzzle.options.locked.has(joint) { continue }
+
+    for share in [1.0, -1.0, 0.1, -0.1] {
+      var pose = copy puzzle.pose
+      pose[joint] += share * puzzle.options.max_turn
+      pose = puzzle.rig.clamp(pose)
+      if total_of(puzzle, pose) < total * (1.0 - 1e-4) and keeps_rules(puzzle, pose) { return true }
+    }
+  }
+
+  false
+}
+
+// The cap is only to blame if a solve with no cap would gain.
+fn expect_no_stall(puzzle: Puzzle, most_frames: Int) {
+  var before = copy puzzle
+  for frame in frames_of(puzzle, most_frames) {
+    stalled = total_of(puzzle, before.pose) * (1.0 - 1e-12)
+    if frame.total_squared_gap >= stalled {
+      expect uncapped(before).total_squared_gap >= stalled or not could_gain(before)
+      return
+    }
+
+    before.pose = frame.angles
+  }
+}
+
+// A chain is likeliest to stall if it's coiled, and its target is far out.
+test "no curled chain stalls while one joint could gain" (seed: u32) {
+  var rng = random.new(seed)
+  size = rng.between(30, 60)
+  (span, bearing) = (F64(size) * (0.9 + 0.09 * rng.float()), rng.float())
+  bend = (4.5 + rng.float()) / F64(size)
+  expect_no_stall(curled(size, bend, span * bearing.cos(), span * bearing.sin()), 5)
+}
+
+test "no random figure stalls while one joint could gain" (seed: u32) {
+  var rng = random.new(seed)
+  var puzzle = random_figure(edit rng)
+  if rng.chance(0.5) { puzzle = with_headings(puzzle, edit rng) }
+  puzzle.options.max_turn = [0.05, 0.3][rng.below(2)]
+  expect_no_stall(puzzle, 60)
 }
