@@ -34,6 +34,8 @@
     it would with no cap. The way is clear if turning all its joints evenly, toward the pose that
     reaches with no cap, would keep every rule in each solve. It takes at most twice as many solves
     as that would, with or without a wrist of no length. The open questions have the exceptions.
+11. A cap never stops a limb for good while a small turn of one joint would clearly bring it closer
+    and keep every rule.
 
 ## Other rules
 - A joint that would have turned farther than the cap turns by just the cap, the same way round.
@@ -54,7 +56,9 @@
 - If a capped move leaves an arm of a longer limb or a leg with its farther elbow, the arm takes the
   nearer one. If that's over the cap, the arm turns toward it, and the rest of the limb's move is
   halved until both rules hold. Failing that, the whole move is halved, and then the limb is solved
-  again within the cap. A limb that can't gain in any of those ways stays put.
+  again within the cap.
+- If all that gains under 1e-8 of what one joint could by itself, the limb turns just the joint that
+  would gain most, or the next if the elbows hold that one back. Failing that, it stays put.
 - If a joint's limit is a whole number of caps away, rounding may leave it just short. It then stays
   there, unlisted, if a solve with no cap wouldn't move it for so little.
 - The cap isn't a limit. A joint that it stops isn't listed in `at_limit`, or put on a limit that's

@@ -8,13 +8,19 @@ import ./limb { Attempt, Limb, gains_within_cap }
 import ./link { within_limits }
 import ./options { Options }
 import ./rig { Position, Rig, place }
+import ./settle { total_rounding }
 import ./solver { put_angles, solve_limb, with_locks }
 import ./steer { steer }
+import ./sweep { single_turns }
 import ./target { Target, are_on_links, total_squared_gap }
 import ./two_link { Arm }
 
 // After this many halvings, what's left of a move is only its rounding.
 const most_halvings = 52
+
+// A detour has stalled if it gains under this share of what one joint could by itself. It's small,
+// since a detour that gains little is often setting up a better one.
+const stalled_share = 1e-8
 
 // Returns the new pose, and the most sweeps that any detour took. `positions` are those of `pose`,
 // and `wanted` is the answer with no cap.
@@ -57,7 +63,8 @@ pub fn cap_limbs(
     (start, cut) = (limb.attempt(limb.start), limb.attempt(cut_pose))
     if cut.squared_gap <= start.squared_gap and not has_farther_elbow(limb, cut.pose) { continue }
 
-    (found, sweeps) = detour(limb, start, cut, goal, options)
+    (planned, sweeps) = detour(limb, start, cut, goal, options)
+    found = unstalled(limb, start, planned, options.max_turn)
     most_sweeps = max(most_sweeps, sweeps)
     prove every member, index in branch.members {
       (found.pose[member] - pose[index]).abs() <= options.max_turn
@@ -119,6 +126,28 @@ fn detour(
   // first, and the limb would then freeze.
   (goal, sweeps) = solve_limb(limb.within_cap(max_turn), options)
   (advance(limb, start, goal, max_turn) else start, sweeps)
+}
+
+// A move toward a better pose may be uphill at first, and too long for the elbows in full. But a
+// joint that could gain by itself gains from the start. So if the detour has stalled, this turns
+// just one joint.
+fn unstalled(limb: Limb, start: Attempt, take planned: Attempt, max_turn: F64) -> Attempt {
+  proved require identical(start.pose, limb.start)
+  proved require limb.allows(planned.pose) and is_within_cap(start.pose, planned.pose, max_turn)
+  claim limb.allows(result.pose) and is_within_cap(start.pose, result.pose, max_turn)
+
+  rounding = total_rounding(limb, start)
+  var best = planned
+  for turn in single_turns(limb.within_cap(max_turn), start).sorted_by(each => -each.gain) {
+    gained = start.squared_gap - best.squared_gap
+    if turn.gain <= rounding or gained >= stalled_share * turn.gain { break }
+
+    turned = limb.with_exact_angle(start, turn.joint, turn.angle)
+    found = halve(limb, start, turned.pose, start.pose, max_turn) else continue
+    if found.squared_gap < best.squared_gap { best = found }
+  }
+
+  best
 }
 
 // Moves toward a goal, but only so far that each arm can have its nearer elbow within the cap. A

@@ -146,7 +146,7 @@ fn affordable(
 }
 
 // Returns how much of the total squared gap may be rounding.
-fn total_rounding(limb: Limb, attempt: Attempt) -> F64 {
+pub fn total_rounding(limb: Limb, attempt: Attempt) -> F64 {
   proved require limb.allows(attempt.pose)
 
   limb.targets.sum(target => {

@@ -79,6 +79,24 @@ pub fn sweep(limb: Limb, from: Attempt, damping: F64) -> List<F64> {
   pose
 }
 
+// One joint's best angle while the others stay still, and what it takes off the total squared gap.
+pub data SingleTurn { joint: Int, angle: F64, gain: F64 }
+
+pub fn single_turns(limb: Limb, from: Attempt) -> List<SingleTurn> {
+  proved require limb.allows(from.pose)
+  claim every turn in result { limb.has_link(turn.joint) }
+
+  var turns = List<SingleTurn>(), pulls = pulls_at_tips(limb, from)
+  for joint, link in reverse limb.links {
+    pull = pulls[joint].shifted(from.positions[joint].direction * link.length)
+    angle = link.closest_angle(from.pose[joint] + angle_of(pull.turns), near: from.pose[joint])
+    turns.push(SingleTurn { joint, angle, gain: -pull.loss(angle - from.pose[joint]) })
+    if limb.parents[joint] is some(parent) { pulls[parent] += pull }
+  }
+
+  turns
+}
+
 // Returns the pose after another kind of pass, in which the next joints turn back by as much as
 // each joint turns. So the links beyond those slide along, and keep their headings. Without this, a
 // heading that has a long lever would hold every joint still. A joint that's on a limit stays
