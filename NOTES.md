@@ -36,6 +36,8 @@
     as that would, with or without a wrist of no length. The open questions have the exceptions.
 11. A cap never stops a limb for good while a small turn of one joint would clearly bring it closer
     and keep every rule.
+12. Under a cap, a joint that's pressed against its limit ends exactly on it, and is listed. That's
+    at most one solve later than the cap calls for, unless its limb takes a detour.
 
 ## Other rules
 - A joint that would have turned farther than the cap turns by just the cap, the same way round.
@@ -59,8 +61,11 @@
   again within the cap.
 - If all that gains under 1e-8 of what one joint could by itself, the limb turns just the joint that
   would gain most, or the next if the elbows hold that one back. Failing that, it stays put.
-- If a joint's limit is a whole number of caps away, rounding may leave it just short. It then stays
-  there, unlisted, if a solve with no cap wouldn't move it for so little.
+- A joint that's making for its limit is never cut to within 5e-4 of it, or a tenth of the cap if
+  that's less. It stops that far short, and the next solve takes it there.
+- But a cap doesn't make a move that a solve with no cap wouldn't. So a joint stays short if I gave
+  it 1e-16 from its limit, or if its limb is within tolerance by then. So may a straightening joint
+  whose target is millions of lengths away, or whose arm would then have its farther elbow.
 - The cap isn't a limit. A joint that it stops isn't listed in `at_limit`, or put on a limit that's
   near, and the cap doesn't rule out one of an elbow's two places.
 - A cap of 0 moves nothing, and an infinite one is the same as none. One that's negative or a NaN is

@@ -1,4 +1,12 @@
 // The cap on how far a joint turns in one solve.
+import ./link { Link }
+
+// A joint that's making for its limit is left at least this far short of it. That's enough for a
+// solve to move for, even where the limb is almost straight, and the gain goes as its square.
+const least_remainder = 5e-4
+
+// But a turn never gives up more than this share of the cap for that.
+const most_given_up = 0.1
 
 pub spec fn is_within_cap(from: [F64], to: [F64], max_turn: F64) -> Bool {
   to.size == from.size and every index, angle in from { (to[index] - angle).abs() <= max_turn }
@@ -25,12 +33,26 @@ pub spec fn is_cut(from: F64, to: F64, max_turn: F64, angle: F64) -> Bool {
 }
 
 // Returns the pose `to`, with each joint's turn cut down to the cap.
-pub fn cut_turns(from: [F64], to: [F64], max_turn: F64) -> List<F64> {
-  proved require from.size == to.size
+pub fn cut_turns(links: [Link], from: [F64], to: [F64], max_turn: F64) -> List<F64> {
+  proved require links.size == from.size == to.size
   claim result.size == from.size
   claim every index, angle in result { is_cut(from[index], to[index], max_turn, angle) }
 
-  List.filled_by(from.size, index => cut_turn(from[index], to[index], max_turn))
+  List.filled_by(from.size, index => cut_joint(links[index], from[index], to[index], max_turn))
+}
+
+// Cuts one joint's turn. No later solve would close a sliver between the joint and its limit, since
+// that gains next to nothing. So it stops a little sooner, and the next solve takes it there.
+pub fn cut_joint(link: Link, from: F64, to: F64, max_turn: F64) -> F64 {
+  claim is_cut(from, to, max_turn, result)
+
+  angle = cut_turn(from, to, max_turn)
+  remainder = min(least_remainder, most_given_up * max_turn)
+  if link.is_at_limit(to) and 0.0 < (to - angle).abs() < remainder {
+    cut_turn(from, angle, (to - from).abs() - remainder)
+  } else {
+    angle
+  }
 }
 
 // Returns the angle that's as far toward `to` as the cap allows.

@@ -46,10 +46,10 @@ pub fn cap_limbs(
   }
 
   claim if can_just_cut(rig, pose, positions, targets, options, wanted) {
-    identical(result.0, cut_turns(pose, wanted, options.max_turn))
+    identical(result.0, cut_turns(rig.links, pose, wanted, options.max_turn))
   }
 
-  var angles = cut_turns(pose, wanted, options.max_turn), most_sweeps = 0
+  var angles = cut_turns(rig.links, pose, wanted, options.max_turn), most_sweeps = 0
   if can_just_cut(rig, pose, positions, targets, options, wanted) { return (angles, 0) }
 
   links = with_locks(rig.links, pose, options.locked)
@@ -92,7 +92,7 @@ pub fn can_just_cut(
   proved require within_limits(rig.links, wanted)
   proved require every index in options.locked { identical(wanted[index], pose[index]) }
 
-  angles = cut_turns(pose, wanted, options.max_turn)
+  angles = cut_turns(rig.links, pose, wanted, options.max_turn)
   total = total_squared_gap(targets, rig.links, place(rig.links, rig.parents, rig.mount(), angles))
   if not total <= total_squared_gap(targets, rig.links, positions) { return false }
 
@@ -161,7 +161,7 @@ fn advance(limb: Limb, start: Attempt, goal: Attempt, max_turn: F64) -> Attempt?
   // An arm would hold the limb back in solve after solve, so it makes for its other elbow at full
   // speed, if it can.
   mirrored = with_nearer_elbows(limb, start, goal).pose
-  longest = cut_turns(start.pose, mirrored, max_turn)
+  longest = cut_turns(limb.links, start.pose, mirrored, max_turn)
   shortest = List.filled_by(longest.size, joint => {
     if mirrored[joint] == goal.pose[joint] { start.pose[joint] } else { longest[joint] }
   })
@@ -177,10 +177,12 @@ fn halve(limb: Limb, start: Attempt, longest: [F64], shortest: [F64], max_turn: 
     limb.allows(found.pose) and is_within_cap(start.pose, found.pose, max_turn)
   }
 
+  // A gain that's only rounding could lift a joint just off a limit that it's pressed against.
+  to_beat = start.squared_gap - total_rounding(limb, start)
   for halvings in 0..=most_halvings {
     moved = limb.blend(longest, shortest, 1.0 - 1.0.ldexp(-halvings))
     found = with_nearer_elbows(limb, start, moved)
-    if gains_within_cap(start, found, max_turn) { return found }
+    if found.squared_gap < to_beat and gains_within_cap(start, found, max_turn) { return found }
   }
 
   none

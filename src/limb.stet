@@ -1,6 +1,6 @@
 // The part of a rig that a solver works on: one branch, hanging from a mount that doesn't move.
 import ./branch { Branch, leads_to_target }
-import ./cap { cut_turn, keeps_cap }
+import ./cap { cut_joint, keeps_cap }
 import ./geometry { Point, angle_between, direction_of }
 import ./link { Link, within_limits }
 import ./rig { Position, Rig, is_layout, is_tree, place }
@@ -129,8 +129,8 @@ pub fn Limb.within_cap(self, max_turn: F64) -> Limb {
 
   links = List.filled_by(@links.size, index => {
     (link, angle) = (@links[index], @start[index])
-    min_angle = cut_turn(angle, link.min_angle, max_turn)
-    max_angle = cut_turn(angle, link.max_angle, max_turn)
+    min_angle = cut_joint(link, angle, link.min_angle, max_turn)
+    max_angle = cut_joint(link, angle, link.max_angle, max_turn)
     Link { ..link, min_angle, max_angle }
   })
 

@@ -65,11 +65,7 @@ test "an arm that could only reach by first moving away comes as close as it can
   puzzle =
     reaching(Rig.chain([hinge(3.0, -2.5, 2.5), hinge(1.0, -0.1, 0.1)]), [2.0, 0.0], [-2.4, 0.0])
   expect solve(puzzle.rig, puzzle.pose, puzzle.targets).is_reached()
-  expect animate(Puzzle { ..puzzle, pose: [2.01, 0.0] }, 20).angles == [2.5, 0.1]
-
-  // Ten turns of the cap fall short by rounding, and an arm doesn't move for so small a gain.
-  angles = animate(puzzle, 20).angles
-  expect angles[0].is_near(2.5, 1e-14) and angles[1] == 0.1
+  expect animate(Puzzle { ..puzzle, pose: [each(2.0, 2.01), 0.0] }, 20).angles == [2.5, 0.1]
 }
 
 test "a straight chain or leg draws in, where cutting its turns would widen its gap" {
@@ -105,7 +101,12 @@ test "a random figure's turns are just cut, unless that breaks a rule, and no ru
     cut = plain_cut(puzzle)
     is_gain = total_of(puzzle, cut) < total_of(puzzle, puzzle.pose) * (1.0 - 1e-9)
     if is_gain and has_nearer_elbows(puzzle, cut) {
-      for index, angle in cut { expect angles[index].is_near(angle, 1e-12) }
+      for index, angle in cut {
+        // A joint may stop a little sooner, so as not to be left a sliver short of its limit.
+        link = puzzle.rig.links[index]
+        is_arriving = 0.0 < min(angle - link.min_angle, link.max_angle - angle) < 5e-4
+        expect angles[index].is_near(angle, if is_arriving { 5e-4 } else { 1e-12 })
+      }
     }
   }
 }
