@@ -151,7 +151,8 @@ pub fn Limb.turning_toward(self, joint: Int, angle: F64) -> Limb {
 
 // Returns the limb with one joint locked at an angle.
 pub fn Limb.holding(take self, joint: Int, angle: F64) -> Limb {
-  proved require @has_link(joint) and @links[joint].allows(angle)
+  proved require @has_link(joint) and angle.is_finite()
+  claim result.links.size == old @links.size
 
   var links = copy @links, start = copy @start
   links[joint] = links[joint].locked_at(angle)

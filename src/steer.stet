@@ -40,7 +40,7 @@ pub fn steer(limb: Limb, start: Attempt, wanted: [F64], max_turn: F64) -> Attemp
 
   // The joint that has farthest to go keeps its pace, and the others make up for it. They do as
   // little as they can, since a gap that's closed early may be needed to get over a rise later.
-  corrected = sweep(limb.within_cap(max_turn).holding(lead, even.pose[lead]), even, damping: 0.0)
+  corrected = swept(limb.within_cap(max_turn).holding(lead, even.pose[lead]), even.pose)
   for halvings in reverse 0..=correction_halvings {
     found = eased(limb, start, limb.blend(even.pose, corrected, 1.0.ldexp(-halvings)))
     if not keeps_rules(limb, start, found, max_turn) { continue }
@@ -55,7 +55,7 @@ pub fn steer(limb: Limb, start: Attempt, wanted: [F64], max_turn: F64) -> Attemp
   if is_two_link { return none }
 
   part = limb.turning_toward(shoulder, goal.pose[shoulder]).within_cap(max_turn)
-  found = eased(limb, start, limb.attempt(sweep(part, even, damping: 0.0)))
+  found = eased(limb, start, limb.attempt(swept(part, even.pose)))
   if keeps_rules(limb, start, found, max_turn) { found } else { none }
 }
 
@@ -78,6 +78,15 @@ fn even_step(limb: Limb, goal: [F64], lead: Int, max_turn: F64) -> Attempt {
     (from, to) = (limb.start[joint], goal[joint])
     cut_turn(from, to, min((to - from).abs() / steps, max_turn))
   }))
+}
+
+// Makes one sweep, from the allowed pose that's nearest to this one.
+fn swept(part: Limb, pose: [F64]) -> List<F64> {
+  proved require pose.size == part.links.size
+  claim part.allows(result)
+
+  from = List.filled_by(pose.size, joint => part.links[joint].clamp(pose[joint]))
+  sweep(part, part.attempt(from), damping: 0.0)
 }
 
 // If the shoulder has swung so far that the other elbow is nearer, this holds it back to where the
