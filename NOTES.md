@@ -40,10 +40,10 @@
     at most one solve later than the cap calls for, unless its limb takes a detour.
 
 ## Other rules
-- A joint that would have turned farther than the cap turns by just the cap, the same way round.
-  Rounding may leave it short. The other joints turn as they would have. Only if that pose breaks
-  rule 3 or 5 is it changed, and then only in limbs that have a farther elbow or a larger total.
 - Rules 3 and 5 hold in each capped solve, even where that slows a limb down or stops it short.
+- A joint that would have turned farther than the cap turns by just the cap, the same way round.
+  Rounding or a near limit may leave it short. The others turn as they would have. Only if that
+  breaks rule 3 or 5 is it changed, and then only in limbs with a farther elbow or a larger total.
 - Such a leg or two-link arm turns its joints evenly toward the pose that it would have taken, in
   the fewest equal steps. A wrist that can't change a gap stays still. If that breaks a rule too,
   the joint that has farthest to go keeps its pace, and the others make up for it as little as they
@@ -53,8 +53,9 @@
 - An arm with a wrist of no length is searched. So with links of very unequal length, it can be slow
   to close the last of its gap from a pose that's near its target, with or without a cap. If one
   of its elbows is right on a limit, the search may take either, and a capped arm may waver.
-- Any other limb whose total would be larger is solved again, within the cap. That search has its
-  own `max_sweeps` and `max_nudges`, and `sweeps` is the most that any one search took.
+- Any other limb whose total would be larger is solved again, within the cap, and so is a leg or an
+  arm with a wrist that none of that helps. That search has its own `max_sweeps` and `max_nudges`,
+  and `sweeps` is the most that any one search took.
 - If a capped move leaves an arm of a longer limb or a leg with its farther elbow, the arm takes the
   nearer one. If that's over the cap, the arm turns toward it, and the rest of the limb's move is
   halved until both rules hold. Failing that, the whole move is halved, and then the limb is solved

@@ -74,12 +74,29 @@ fn main() {
 This prints `1.67 away`, `0.68 away` and `0.00 away`. A joint that would have turned farther than
 the cap turns by just the cap, the same way round, and the others turn as they would have. The
 solution describes that capped pose. The cap isn't a limit, so it doesn't put a joint in `at_limit`.
+A joint that's pressed against its limit still ends exactly on it, and is listed. For that, it may
+turn up to 0.0005 less than the cap on its way, and take one more solve.
 
 Sometimes that pose would make the total squared gap grow, or leave an arm of a longer limb with its
 farther elbow. Then the limbs at fault take a detour: another pose within the cap that does neither,
-in which a joint may turn less, more or the other way. That can take a second search. A two-link arm
-with no limits still gets to any point within its reach. But a limb that would have to move away
-first, as when a limit makes it go the long way round, stops short. A solve with no cap may free it.
+in which a joint may turn less, more or the other way. That can take a second search. No limb stops
+for good while a small turn of one joint would clearly bring it closer and keep the rules.
+
+A leg or a two-link arm, with or without a wrist of no length, first tries turning all its joints
+evenly toward the pose that it takes with no cap. If doing that all the way would keep the rules,
+its way is clear. Then it gets there in at most twice as many solves, and a leg has the same knee as
+with no cap. But a cap can still do more than slow a move down:
+- **A limb may stop short** if it would have to move away first, as when a limit makes it go the
+  long way round. A solve with no cap may free it. That never happens to a two-link arm with no
+  limits and no heading. It can to any other limb, and often does to one with limits.
+- **A limb may end with the other elbow or knee,** since each solve takes the one that's nearer by
+  then. That goes for an arm of a longer limb, an arm with limits or a wrist, and a leg whose way
+  isn't clear or whose hip goes the long way round. Limits that bend it only one way rule that out.
+- **A clear way can be lost.** Turns are cut to the cap wherever that keeps the rules, even if that
+  leads a limb to where its way is blocked. From random poses, about 1 in 1,000 legs with limits
+  then stops short, and 1 in 10,000 two-link arms. A few legs take longer, or change their knee.
+- **A long chain may take hundreds of solves over a short move,** since no solve may carry its last
+  two links so far that their other elbow is the nearer. So may a limb with one very short link.
 
 ## Headings
 A target can also say which way its link points, in radians counterclockwise from the x axis. This
@@ -201,10 +218,9 @@ memory. Unless it does:
   reached exactly when the gap is within the tolerance, and so only if its distance and its miss
   both are. `is_reached()` is true exactly when every gap is.
 - `total_squared_gap` is the sum of the gaps' squares.
-- `at_limit` has just the joints that can turn and are exactly on a limit, in order. With a cap,
-  rounding can leave a joint about 1e-15 short of its limit for good, and then it isn't listed.
+- `at_limit` has just the joints that can turn and are exactly on a limit, in order.
 - Unless `solve` decides on a detour, a turn that's within the cap is made in full, and a longer one
-  goes the same way round if it moves at all. That it goes as far as the cap is only tested.
+  goes the same way round if it moves at all. How far it goes is only tested.
 
 **The pose that `solve` finds before any cap** keeps three more rules. That pose is its answer,
 unless a turn is over the cap or the total would grow.
@@ -239,7 +255,11 @@ Those three proofs rely on the solver's own findings. They don't show that:
 - That a capped solve makes for the same pose as one with no cap, and only takes a detour if a rule
   calls for one.
 - That a capped two-link arm with no limits gets to any point within its reach, with the elbow that
-  was nearer when it set out. Other capped limbs may stop short for good, even with no limits.
+  was nearer when it set out.
+- That a capped leg or two-link arm gets there in time where its way is clear, and a leg with the
+  same knee, apart from the exceptions under "Animating".
+- That no capped limb stalls while one joint could clearly gain.
+- That a capped joint that's pressed against its limit ends on it, and in time.
 - That a head turns at the neck alone.
 - That with no cap, a searched joint goes onto a limit that it's near, at little cost to the total.
 - That no accepted input reaches the panic, even with the most extreme numbers.
