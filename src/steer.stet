@@ -13,6 +13,9 @@ const shoulder = 0
 // The smallest correction that's tried is the whole one, halved this many times.
 const correction_halvings = 8
 
+// A shoulder that's held back stays this share short of a tie, which rounding could decide.
+const tie_margin = 1e-6
+
 // Returns a pose that gains and keeps every rule, or none if it finds none, or if the limb has more
 // joints than an arm or a leg. A wrist that can't move the hand doesn't count, and stays still.
 pub fn steer(limb: Limb, start: Attempt, wanted: [F64], max_turn: F64) -> Attempt? {
@@ -98,7 +101,7 @@ fn eased(limb: Limb, start: Attempt, take found: Attempt) -> Attempt {
   if not has_farther_elbow(limb, found.pose) { return found }
 
   swing = found.pose[shoulder] - with_nearer_elbows(limb, start, found).pose[shoulder]
-  limb.with_exact_angle(found, shoulder, start.pose[shoulder] + swing / 2.0)
+  limb.with_exact_angle(found, shoulder, start.pose[shoulder] + swing / 2.0 * (1.0 - tie_margin))
 }
 
 fn keeps_rules(limb: Limb, start: Attempt, found: Attempt, max_turn: F64) -> Bool {

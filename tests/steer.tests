@@ -2,6 +2,7 @@
 import math { pi }
 import random { Rng }
 import reach { Link, Rig, Solution, Target }
+import vectors { vec2 }
 import ./animation {
   animate, frames_of, has_angles, keeps_rules, ordinary_cap, plain_cut, reaching, uncapped,
 }
@@ -183,4 +184,17 @@ test "a cut that keeps the other rules is made, even if it leads an arm off a cl
   expect clear_way(puzzle, uncapped(puzzle).angles) is not none
   expect has_angles(animate(puzzle, 17), [1.13, 0.41])
   expect animate(puzzle, 100).gaps[0].distance.is_near(0.09, 0.005)
+}
+
+test "a capped straight leg bends counterclockwise far from the origin too" {
+  (base, shin) = (vec2(3.0, -4.0) * each(1e2, 1e4), each(1.0, 1.3))
+  for degrees in 0..360 by 5 {
+    facing = F64(degrees).to_radians()
+    at = base + vec2(facing.cos(), facing.sin()) * 1.6
+    links = [free(1.0), free(shin), free(0.2)]
+    var puzzle = capped(links, [facing, 0.0, 0.0], planted(2, at.x, at.y, facing))
+    puzzle.rig.move_base(base)
+    last = animate(puzzle, 100)
+    expect last.is_reached() and last.angles[1] > 0.0
+  }
 }
