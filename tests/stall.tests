@@ -42,13 +42,16 @@ fn could_gain(puzzle: Puzzle) -> Bool {
   false
 }
 
-// The cap is only to blame if a solve with no cap would gain.
+// The cap is only to blame if a solve with no cap would gain. And a pause isn't for good: two
+// joints at one point may be cut to opposite turns, which gain nothing until one of them arrives.
 fn expect_no_stall(puzzle: Puzzle, most_frames: Int) {
   var before = copy puzzle
   for frame in frames_of(puzzle, most_frames) {
     stalled = total_of(puzzle, before.pose) * (1.0 - 1e-12)
     if frame.total_squared_gap >= stalled {
-      expect uncapped(before).total_squared_gap >= stalled or not could_gain(before)
+      expect uncapped(before).total_squared_gap >= stalled
+        or not could_gain(before)
+        or animate(before, 200).total_squared_gap < stalled * (1.0 - 1e-6)
       return
     }
 
