@@ -10,7 +10,7 @@ pub fn uncapped(puzzle: Puzzle) -> Solution {
   solve(puzzle.rig, puzzle.pose, puzzle.targets, options)
 }
 
-// The ticket's words: a joint that would have turned farther than the cap turns by just the cap.
+// A plain model of the cut: a joint that would have turned farther than the cap turns by just that.
 pub fn plain_cut(puzzle: Puzzle) -> List<F64> {
   (cap, wanted) = (puzzle.options.max_turn, uncapped(puzzle).angles)
   List.filled_by(wanted.size, at => wanted[at].clamp(puzzle.pose[at] - cap, puzzle.pose[at] + cap))

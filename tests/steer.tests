@@ -177,7 +177,7 @@ test "a wrist that the search nudges doesn't set an arm's pace" {
   expect animate(puzzle, 16).is_reached()
 }
 
-// This is the example of the open question in NOTES.md.
+// It makes 17 cuts, and from there it would have to move away first.
 test "a cut that keeps the other rules is made, even if it leads an arm off a clear way" {
   links = [free(1.0), hinge(0.71, -1.82, 1.34)]
   puzzle = capped(links, [0.28, 1.26], target(1, 0.27, 1.23))
