@@ -1,7 +1,8 @@
 // Longer limbs, which are solved one joint at a time.
 import math { pi }
 import random
-import reach { Link, Options, Rig, Target, solve }
+import reach { Link, Options, Rig, Solution, Target, solve }
+import ./animation { has_angles }
 import ./helpers { free, hinge, rope, target }
 
 test "a straight chain is stuck without a nudge" {
@@ -125,6 +126,37 @@ test "damping doesn't freeze a tree with very many arms" {
   targets =
     List.filled_by(100_000, i => target(rig.add(free(1.0), 0), 1.0 + F64(i).cos(), F64(i).sin()))
   expect solve(rig, List.filled(100_001, 0.0), targets, Options { tolerance: 1e-3 }).is_reached()
+}
+
+test "two joints are searched if each of their links has a target" {
+  targets = [target(0, 1.8, -2.4), target(1, 5.0, 0.0)]
+  solution = solve(Rig.chain([free(3.0), free(4.0)]), [1.0, -1.0], targets)
+  expect solution.sweeps > 0 and solution.is_reached() and has_angles(solution, [-0.9273, 1.5708])
+}
+
+// Solves a straight rope that has a target on every link, along an even curve.
+fn fit_to_curve(size: Size) -> Solution {
+  curve = rope(size).positions(List.filled(size, 0.1))
+  targets = List.filled_by(size, link => Target { link, at: curve[link].tip })
+  solve(rope(size), List.filled(size, 0.0), targets)
+}
+
+test "a long chain with a target on every link runs out of sweeps" {
+  expect fit_to_curve(20).is_reached()
+
+  long = fit_to_curve(100)
+  expect not long.is_reached() and long.sweeps == 2_000
+  expect long.gaps.map(gap => gap.length()).max_by(gap => gap) is some(largest)
+    and largest.is_near(0.104, 1e-3)
+}
+
+test "a searched limb doesn't move for an extremely far target, but a two-link limb does" {
+  expect has_angles(solve(rope(1), [0.0], [target(0, 0.0, 1e9)]), [1.5708])
+  expect solve(rope(1), [0.0], [target(0, 0.0, 1e14)]).angles == [0.0]
+  expect solve(rope(3), [0.0, 0.0, 0.0], [target(2, 0.0, 1e14)]).angles == [0.0, 0.0, 0.0]
+
+  direct = solve(rope(2), [0.0, 0.0], [target(1, 0.0, 1e14)])
+  expect direct.sweeps == 0 and has_angles(direct, [1.5708, 0.0])
 }
 
 // Returns a target that's at least 90% of a rope's length away, so that a stretch may be tried.

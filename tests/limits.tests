@@ -28,6 +28,12 @@ test "a joint goes onto either limit from within 1e-4, and from no farther" {
   expect pointed(1.0, 1.01e-4, 2.0) > 0.0 and pointed(1.0, 1.5 - 1.01e-4, 2.0) < 1.5
 }
 
+test "a joint that's within 1e-4 of both its limits goes onto the nearer" {
+  (from, y, limit) = each((0.00015, 0.00012, 0.0), (0.0, 0.00018, 0.00015))
+  solution = solve(Rig.chain([hinge(1.0, 0.0, 0.00015)]), [from], [target(0, 2.0, y)])
+  expect solution.angles == [limit] and solution.at_limit == [0]
+}
+
 // These would add 0.9 and 1.1 parts in a million.
 test "a joint stays off its limit if that adds over one part in a million to the total" {
   expect pointed(1.0, 5e-5, 1.054) == 0.0 and pointed(1.0, 5e-5, 1.049) > 0.0

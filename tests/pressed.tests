@@ -28,6 +28,20 @@ test "an arm that would have to move away first stops exactly on its limits" {
   expect last.angles == [2.5, 0.1] and last.at_limit == [0, 1]
 }
 
+test "a joint stops 5e-4 short of its limit, or a tenth of the cap, and then lands on it" {
+  (limit, max_turn, on_the_way): (F64, F64, List<F64>) =
+    each((0.0502, 0.05, [0.0497]), (0.0041, 0.002, [0.002, 0.0039]))
+  (rig, goal) = (Rig.chain([hinge(1.0, -0.5, limit)]), Target.facing(0, 1.0))
+  puzzle = Puzzle { rig, pose: [0.0], targets: [goal], options: Options { max_turn } }
+  frames = frames_of(puzzle, on_the_way.size + 1)
+  for done, angle in on_the_way {
+    expect frames[done].angles[0].is_near(angle, 1e-9) and frames[done].at_limit.is_empty()
+  }
+
+  last = frames[on_the_way.size]
+  expect last.angles == [limit] and last.at_limit == [0]
+}
+
 fn tenths(edit rng: Rng, low: Int, high: Int) -> F64 { F64(rng.between(low, high)) / 10.0 }
 
 // Returns a short chain whose target is out of reach. Its limits are round numbers, and so is its

@@ -198,3 +198,31 @@ test "a capped straight leg bends counterclockwise far from the origin too" {
     expect last.is_reached() and last.angles[1] > 0.0
   }
 }
+
+test "a leg with locked links turns evenly, and then its turns are cut" {
+  links = [free(1.0), free(0.2), free(0.25), free(0.43), free(0.18)]
+  var puzzle = capped(links, [0.0, -1.6, 0.0, -0.1, 1.7], planted(4, 1.03, -0.65, 0.0))
+  puzzle.options.locked = [0, 2]
+  frames = frames_of(puzzle, 100)
+  expect has_angles(frames[0], [0.0, -1.5817, 0.0, -0.1489, 1.7307])
+  expect has_angles(frames[1], [0.0, -1.5317, 0.0, -0.1989, 1.7807])
+  expect frames.size == 27 and frames[26].is_reached()
+  expect has_angles(frames[26], [0.0, -1.1065, 0.0, -1.4214, 2.5279])
+}
+
+test "two links with no limits can stop short under a cap, if they have a heading" {
+  puzzle = capped([free(1.0), free(1.0)], [0.0, -1.7], planted(1, 0.0, -1.0, -pi / 6.0))
+  expect uncapped(puzzle).is_reached() and has_angles(uncapped(puzzle), [-2.618, -4.1888])
+
+  last = animate(puzzle, 30)
+  expect last.gaps[0].length().is_near(1.4099, 1e-3) and has_angles(last, [-0.0456, -1.6164])
+}
+
+test "a hip that goes the long way round may end with the other knee" {
+  links = [hinge(1.0, -3.0, 3.0), free(1.0), free(0.2)]
+  puzzle = capped(links, [2.6, 0.6, 0.1], planted(2, 0.0, 0.4, 1.0))
+  expect uncapped(puzzle).is_reached() and has_angles(uncapped(puzzle), [-2.8334, 3.398, 0.4354])
+
+  last = animate(puzzle, 70)
+  expect last.is_reached() and has_angles(last, [0.5646, 2.8852, -2.4498])
+}
