@@ -32,8 +32,8 @@ pub spec fn is_cut(from: F64, to: F64, max_turn: F64, angle: F64) -> Bool {
     or ((from < angle < to or to < angle < from) and (angle - from).abs() <= max_turn)
 }
 
-// Returns the pose `to`, with each joint's turn cut down to the cap.
-pub fn cut_turns(links: [Link], from: [F64], to: [F64], max_turn: F64) -> List<F64> {
+// Returns the pose `to`, with each joint cut as `cut_joint` does.
+pub fn cut_joints(links: [Link], from: [F64], to: [F64], max_turn: F64) -> List<F64> {
   proved require links.size == from.size == to.size
   claim result.size == from.size
   claim every index, angle in result { is_cut(from[index], to[index], max_turn, angle) }
@@ -41,8 +41,9 @@ pub fn cut_turns(links: [Link], from: [F64], to: [F64], max_turn: F64) -> List<F
   List.filled_by(from.size, index => cut_joint(links[index], from[index], to[index], max_turn))
 }
 
-// Cuts one joint's turn. No later solve would close a sliver between the joint and its limit, since
-// that gains next to nothing. So it stops a little sooner, and the next solve takes it there.
+// Cuts one joint's turn, unless that would leave a sliver between the joint and its limit. No later
+// solve would close one, since that gains next to nothing. So the joint stops a little sooner, and
+// the next solve takes it there.
 pub fn cut_joint(link: Link, from: F64, to: F64, max_turn: F64) -> F64 {
   claim is_cut(from, to, max_turn, result)
 

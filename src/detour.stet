@@ -2,7 +2,7 @@
 // at different times can swing a tip away from its target, or leave an arm with its farther elbow.
 // No solve may do either, so then the limb takes a detour: another pose that's within the cap.
 import ./branch { has_target_beyond, split }
-import ./cap { cut_turns, is_within_cap }
+import ./cap { cut_joints, is_within_cap }
 import ./elbows { has_farther_elbow, with_nearer_elbows }
 import ./limb { Attempt, Limb, gains_within_cap }
 import ./link { within_limits }
@@ -13,7 +13,7 @@ import ./solver { put_angles, solve_limb, with_locks }
 import ./steer { steer }
 import ./sweep { single_turns }
 import ./target { Target, are_on_links, total_squared_gap }
-import ./two_link { Arm }
+import ./two_link { TwoLink }
 
 // After this many halvings, what's left of a move is only its rounding.
 const most_halvings = 52
@@ -46,10 +46,10 @@ pub fn cap_limbs(
   }
 
   claim if can_just_cut(rig, pose, positions, targets, options, wanted) {
-    identical(result.0, cut_turns(rig.links, pose, wanted, options.max_turn))
+    identical(result.0, cut_joints(rig.links, pose, wanted, options.max_turn))
   }
 
-  var angles = cut_turns(rig.links, pose, wanted, options.max_turn), most_sweeps = 0
+  var angles = cut_joints(rig.links, pose, wanted, options.max_turn), most_sweeps = 0
   if can_just_cut(rig, pose, positions, targets, options, wanted) { return (angles, 0) }
 
   links = with_locks(rig.links, pose, options.locked)
@@ -92,7 +92,7 @@ pub fn can_just_cut(
   proved require within_limits(rig.links, wanted)
   proved require every index in options.locked { identical(wanted[index], pose[index]) }
 
-  angles = cut_turns(rig.links, pose, wanted, options.max_turn)
+  angles = cut_joints(rig.links, pose, wanted, options.max_turn)
   total = total_squared_gap(targets, rig.links, place(rig.links, rig.parents, rig.mount(), angles))
   if not total <= total_squared_gap(targets, rig.links, positions) { return false }
 
@@ -117,7 +117,7 @@ fn detour(
 
   max_turn = options.max_turn
   if steer(limb, start, wanted, max_turn) is some(found) { return (found, 0) }
-  if Arm.of(limb) is some(arm) { return (arm_detour(arm, limb, start, cut, max_turn), 0) }
+  if TwoLink.of(limb) is some(arm) { return (arm_detour(arm, limb, start, cut, max_turn), 0) }
   if cut.squared_gap < start.squared_gap and advance(limb, start, cut, max_turn) is some(found) {
     return (found, 0)
   }
@@ -161,7 +161,7 @@ fn advance(limb: Limb, start: Attempt, goal: Attempt, max_turn: F64) -> Attempt?
   // An arm would hold the limb back in solve after solve, so it makes for its other elbow at full
   // speed, if it can.
   mirrored = with_nearer_elbows(limb, start, goal).pose
-  longest = cut_turns(limb.links, start.pose, mirrored, max_turn)
+  longest = cut_joints(limb.links, start.pose, mirrored, max_turn)
   shortest = List.filled_by(longest.size, joint => {
     if mirrored[joint] == goal.pose[joint] { start.pose[joint] } else { longest[joint] }
   })
@@ -191,7 +191,7 @@ fn halve(limb: Limb, start: Attempt, longest: [F64], shortest: [F64], max_turn: 
 // Returns the pose within the cap that has the least gap. The shoulder only turns toward the elbow
 // that was chosen, so that the arm doesn't drift over to the other. A free arm can always gain that
 // way. If a limit keeps this one from gaining, its shoulder may turn either way.
-fn arm_detour(arm: Arm, limb: Limb, start: Attempt, cut: Attempt, max_turn: F64) -> Attempt {
+fn arm_detour(arm: TwoLink, limb: Limb, start: Attempt, cut: Attempt, max_turn: F64) -> Attempt {
   proved require arm.fits(limb.links.size) and limb.allows(cut.pose)
   proved require identical(start.pose, limb.start) and max_turn >= 0.0
   claim limb.allows(result.pose) and is_within_cap(start.pose, result.pose, max_turn)

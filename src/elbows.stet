@@ -37,7 +37,7 @@ pub fn with_nearer_elbows(limb: Limb, start: Attempt, take found: Attempt) -> At
 pub fn has_farther_elbow(limb: Limb, pose: [F64]) -> Bool {
   proved require limb.allows(pose)
 
-  two_link.Arm.of(limb) is none
+  two_link.TwoLink.of(limb) is none
     and with_nearer_elbows(limb, limb.attempt(limb.start), limb.attempt(pose)).pose != pose
 }
 

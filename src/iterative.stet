@@ -39,7 +39,7 @@ pub fn solve(
 
   var sweeps_left = options.max_sweeps
   var found = if limb.has_heading() {
-    search_eased(limb, start, options, edit sweeps_left)
+    search_with_headings(limb, start, options, edit sweeps_left)
   } else {
     search(limb, start, options, edit sweeps_left)
   }
@@ -53,17 +53,22 @@ pub fn solve(
 // Sweeps crawl toward a heading that has a very short lever. But a pose that meets every target
 // does so whatever the levers. So half of the sweeps and nudges go to a search with longer levers
 // first.
-fn search_eased(limb: Limb, start: Attempt, options: Options, edit sweeps_left: Size) -> Attempt {
+fn search_with_headings(
+  limb: Limb,
+  start: Attempt,
+  options: Options,
+  edit sweeps_left: Size,
+) -> Attempt {
   proved require limb.allows(start.pose)
   claim limb.allows(result.pose)
 
-  eased = limb.with_levers_of(easy_lever * limb.longest_span(), short_lever)
+  levered = limb.with_levers_of(easy_lever * limb.longest_span(), short_lever)
     else return search(limb, start, options, edit sweeps_left)
 
   kept = sweeps_left / 2
   sweeps_left -= kept
   half = Options { ..options, max_nudges: options.max_nudges / 2 }
-  guess = limb.attempt(search(eased, eased.attempt(start.pose), half, edit sweeps_left).pose)
+  guess = limb.attempt(search(levered, levered.attempt(start.pose), half, edit sweeps_left).pose)
   sweeps_left += kept
 
   rest = Options { ..options, max_nudges: options.max_nudges - half.max_nudges }
@@ -94,7 +99,7 @@ fn search(limb: Limb, start: Attempt, options: Options, edit sweeps_left: Size) 
     sweeps_before = sweeps_left
     var part = copy limb
     for _ in limb.targets {
-      invariant part.is_part_of(limb) and part.allows(best.pose)
+      invariant part.is_no_looser_than(limb) and part.allows(best.pose)
 
       best =
         shake(part, part.attempt(best.pose), size, options.tolerance, edit rng, edit sweeps_left)
@@ -172,7 +177,7 @@ fn close_small_gaps(
 
   var part = copy limb, best = from
   for _ in limb.targets {
-    invariant part.is_part_of(limb) and part.allows(best.pose)
+    invariant part.is_no_looser_than(limb) and part.allows(best.pose)
 
     part = part.with_small_gaps(best, small_gap) else break
     best = descend(part, part.attempt(best.pose), tolerance, edit sweeps_left)

@@ -5,14 +5,14 @@ import ./iterative
 import ./limb { Attempt, Limb }
 import ./options { Options }
 import ./target { Target }
-import ./two_link { Arm, Candidate, nearest }
+import ./two_link { TwoLink, Candidate, nearest }
 
 // How much of a distance may be rounding, as a share of the leg's distance from the origin.
 const rounding = 4e-14
 
 pub data Leg {
   // The shoulder and the elbow, whose target is where the wrist has to be.
-  arm: Arm,
+  arm: TwoLink,
   // The link whose tip is the elbow.
   upper_arm: Int,
   wrist: Int,
@@ -42,7 +42,7 @@ pub fn Leg.of(limb: Limb, start: Attempt) -> Leg? {
   (upper_arm, forearm) = (try limb.parents[elbow], try limb.parents[wrist])
   spans = limb.spans()
   goal = Target { link: forearm, at: start.place_for(wrist, target) }
-  arm = Arm { shoulder, elbow, target: goal, overhang: spans[target.link] - spans[forearm] }
+  arm = TwoLink { shoulder, elbow, target: goal, overhang: spans[target.link] - spans[forearm] }
   Leg { arm, upper_arm, wrist, target }
 }
 

@@ -68,7 +68,9 @@ pub fn Limb.new(
 // any. Each joint that could move one of the other tips is locked where the attempt has it.
 pub fn Limb.with_small_gaps(take self, attempt: Attempt, share: F64) -> Limb? {
   proved require @allows(attempt.pose)
-  claim if result is some(part) { part.is_part_of(old self) and part.allows(attempt.pose) }
+  claim if result is some(part) {
+    part.is_no_looser_than(old self) and part.allows(attempt.pose)
+  }
 
   size = share * try @targets.map(target => @gap(target, attempt)).max_by(each => each)
   small = @targets.filter(target => @gap(target, attempt) < size)
@@ -110,7 +112,7 @@ fn Limb.before_wrists(self, targets: [Target]) -> List<Target> {
 
 // Returns the limb with no lever shorter than this, if any is under a share of that.
 pub fn Limb.with_levers_of(self, length: F64, share: F64) -> Limb? {
-  claim if result is some(eased) { identical(eased.links, @links) }
+  claim if result is some(levered) { identical(levered.links, @links) }
 
   if not @targets.any(
     each => each.heading is not none and each.lever_on(@links[each.link]) < share * length
@@ -125,7 +127,7 @@ pub fn Limb.with_levers_of(self, length: F64, share: F64) -> Limb? {
 
 // Returns the limb with limits that also keep each joint within the cap.
 pub fn Limb.within_cap(self, max_turn: F64) -> Limb {
-  claim result.is_part_of(self) and result.allows(@start)
+  claim result.is_no_looser_than(self) and result.allows(@start)
 
   links = List.filled_by(@links.size, index => {
     (link, angle) = (@links[index], @start[index])
@@ -141,7 +143,7 @@ pub fn Limb.within_cap(self, max_turn: F64) -> Limb {
 // farther.
 pub fn Limb.turning_toward(self, joint: Int, angle: F64) -> Limb {
   proved require @has_link(joint) and @links[joint].allows(angle)
-  claim result.is_part_of(self) and identical(result.start, @start)
+  claim result.is_no_looser_than(self) and identical(result.start, @start)
 
   var links = copy @links
   links[joint].min_angle = min(@start[joint], angle)
@@ -174,11 +176,11 @@ pub fn Limb.has_limits(self) -> Bool {
 
 pub fn Limb.has_heading(self) -> Bool { @targets.any(target => target.heading is not none) }
 
-// Whether it has as many links as the whole, and allows no angle that the whole doesn't.
-pub spec fn Limb.is_part_of(self, whole: Limb) -> Bool {
-  @links.size == whole.links.size and every index, link in @links {
-    whole.links[index].min_angle <= link.min_angle
-      and link.max_angle <= whole.links[index].max_angle
+// Whether it has as many links as the other, and allows no angle that the other doesn't.
+pub spec fn Limb.is_no_looser_than(self, other: Limb) -> Bool {
+  @links.size == other.links.size and every index, link in @links {
+    other.links[index].min_angle <= link.min_angle
+      and link.max_angle <= other.links[index].max_angle
   }
 }
 

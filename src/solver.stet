@@ -8,7 +8,7 @@ import ./link { Link, within_limits }
 import ./options { Options }
 import ./rig { Position, Rig }
 import ./target { Target, are_on_links }
-import ./two_link { Arm }
+import ./two_link { TwoLink }
 
 // Returns the new pose, and the most sweeps that any limb took. `positions` are those of `pose`.
 pub fn solve_limbs(
@@ -37,7 +37,11 @@ pub fn solve_limbs(
     invariant poses.size == done
     invariant every at in 0..done { branches[at].has_pose(angles, poses[at]) }
     invariant every at in 0..done {
-      keeps_rules(Limb.new(rig, branches[at], links, pose, positions), options.tolerance, poses[at])
+      is_proper_pose(
+        Limb.new(rig, branches[at], links, pose, positions),
+        options.tolerance,
+        poses[at],
+      )
     }
 
     limb = Limb.new(rig, branch, links, pose, positions)
@@ -50,7 +54,7 @@ pub fn solve_limbs(
   (angles, most_sweeps)
 }
 
-// Whether `angles` keep `keeps_rules` for each limb of the rig.
+// Whether `angles` give each limb of the rig a proper pose.
 pub spec fn keeps_limb_rules(
   rig: Rig,
   pose: [F64],
@@ -67,18 +71,18 @@ pub spec fn keeps_limb_rules(
   every branch in split(links, rig.parents, targets) {
     limb = Limb.new(rig, branch, links, pose, positions)
     any limb_pose: List<F64> {
-      branch.has_pose(angles, limb_pose) and keeps_rules(limb, options.tolerance, limb_pose)
+      branch.has_pose(angles, limb_pose) and is_proper_pose(limb, options.tolerance, limb_pose)
     }
   }
 }
 
 // A limb whose targets are all within tolerance doesn't move. Any other that has two joints, one
 // hand and no heading takes the nearer elbow, and a leg takes the nearer knee.
-spec fn keeps_rules(limb: Limb, tolerance: F64, pose: [F64]) -> Bool {
+spec fn is_proper_pose(limb: Limb, tolerance: F64, pose: [F64]) -> Bool {
   start = limb.attempt(limb.start)
   if limb.is_solved_by(start, tolerance) { return identical(pose, limb.start) }
 
-  if Arm.of(limb) is some(arm) {
+  if TwoLink.of(limb) is some(arm) {
     return arm.has_nearer_elbow(limb, start, tolerance - arm.spread, pose)
   }
 
@@ -88,11 +92,11 @@ spec fn keeps_rules(limb: Limb, tolerance: F64, pose: [F64]) -> Bool {
 
 pub fn solve_limb(limb: Limb, options: Options) -> (Attempt, Int) {
   claim limb.allows(result.0.pose)
-  claim keeps_rules(limb, options.tolerance, result.0.pose)
+  claim is_proper_pose(limb, options.tolerance, result.0.pose)
 
   start = limb.attempt(limb.start)
   if limb.is_solved_by(start, options.tolerance) { return (start, 0) }
-  if Arm.of(limb) is some(arm) {
+  if TwoLink.of(limb) is some(arm) {
     return (arm.solve(limb, start, options.tolerance - arm.spread), 0)
   }
 

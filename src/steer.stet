@@ -5,7 +5,7 @@ import ./cap { cut_turn, is_within_cap }
 import ./elbows { has_farther_elbow, with_nearer_elbows }
 import ./limb { Attempt, Limb, gains_within_cap }
 import ./sweep { sweep }
-import ./two_link { Arm }
+import ./two_link { TwoLink }
 
 // A limb's first joint can always turn, so in a leg or an arm it's the shoulder.
 const shoulder = 0
@@ -35,18 +35,19 @@ pub fn steer(limb: Limb, start: Attempt, wanted: [F64], max_turn: F64) -> Attemp
 
   lead = farthest(start.pose, goal.pose)
   even = even_step(limb, goal.pose, lead, max_turn)
-  if keeps_rules(limb, start, even, max_turn) { return even }
+  if is_valid_step(limb, start, even, max_turn) { return even }
 
   // Nothing can trap a two-link limb that has no limits, and its own detour is quicker.
-  is_two_link = Arm.of(limb) is not none
+  is_two_link = TwoLink.of(limb) is not none
   if is_two_link and not limb.has_limits() { return none }
 
   // The joint that has farthest to go keeps its pace, and the others make up for it. They do as
   // little as they can, since a gap that's closed early may be needed to get over a rise later.
   corrected = swept(limb.within_cap(max_turn).holding(lead, even.pose[lead]), even.pose)
   for halvings in reverse 0..=correction_halvings {
-    found = eased(limb, start, limb.blend(even.pose, corrected, 1.0.ldexp(-halvings)))
-    if not keeps_rules(limb, start, found, max_turn) { continue }
+    found =
+      with_shoulder_held_back(limb, start, limb.blend(even.pose, corrected, 1.0.ldexp(-halvings)))
+    if not is_valid_step(limb, start, found, max_turn) { continue }
 
     // From there it has to have less far to go, and the same elbow to make for.
     is_nearer = farthest(found.pose, goal.pose) == lead
@@ -58,8 +59,8 @@ pub fn steer(limb: Limb, start: Attempt, wanted: [F64], max_turn: F64) -> Attemp
   if is_two_link { return none }
 
   part = limb.turning_toward(shoulder, goal.pose[shoulder]).within_cap(max_turn)
-  found = eased(limb, start, limb.attempt(swept(part, even.pose)))
-  if keeps_rules(limb, start, found, max_turn) { found } else { none }
+  found = with_shoulder_held_back(limb, start, limb.attempt(swept(part, even.pose)))
+  if is_valid_step(limb, start, found, max_turn) { found } else { none }
 }
 
 // Returns the joint that has farthest to go.
@@ -94,7 +95,7 @@ fn swept(part: Limb, pose: [F64]) -> List<F64> {
 
 // If the shoulder has swung so far that the other elbow is nearer, this holds it back to where the
 // two are equally near. They're as far apart as before, and where it began is then halfway between.
-fn eased(limb: Limb, start: Attempt, take found: Attempt) -> Attempt {
+fn with_shoulder_held_back(limb: Limb, start: Attempt, take found: Attempt) -> Attempt {
   proved require identical(start.pose, limb.start) and limb.allows(found.pose)
   claim limb.allows(result.pose)
 
@@ -104,7 +105,7 @@ fn eased(limb: Limb, start: Attempt, take found: Attempt) -> Attempt {
   limb.with_exact_angle(found, shoulder, start.pose[shoulder] + swing / 2.0 * (1.0 - tie_margin))
 }
 
-fn keeps_rules(limb: Limb, start: Attempt, found: Attempt, max_turn: F64) -> Bool {
+fn is_valid_step(limb: Limb, start: Attempt, found: Attempt, max_turn: F64) -> Bool {
   proved require limb.allows(start.pose) and limb.allows(found.pose)
 
   gains_within_cap(start, found, max_turn) and not has_farther_elbow(limb, found.pose)

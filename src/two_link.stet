@@ -20,7 +20,7 @@ const settling = 1e-6
 
 // The two joints of a limb that can turn. Any other links are locked, so they're just rigid parts
 // of the upper arm or the forearm.
-pub data Arm {
+pub data TwoLink {
   shoulder: Int,
   elbow: Int,
   // If the hand has several targets, this is their middle, since nearer to that is a smaller total.
@@ -53,12 +53,12 @@ pub fn Amount.exceeds(self, other: Amount) -> Bool {
 }
 
 // Whether its joints and its target are among this many links.
-pub spec fn Arm.fits(self, link_count: Int) -> Bool {
+pub spec fn TwoLink.fits(self, link_count: Int) -> Bool {
   0 <= @shoulder < link_count and 0 <= @elbow < link_count and 0 <= @target.link < link_count
 }
 
 // Returns none if the limb has any other shape, or has a heading.
-pub fn Arm.of(limb: Limb) -> Arm? {
+pub fn TwoLink.of(limb: Limb) -> TwoLink? {
   claim (result is not none)
     == (limb.turning_joints().size == 2 and limb.targets.size > 0 and every target in limb.targets {
       target.link == limb.targets[0].link and target.heading is none
@@ -78,19 +78,19 @@ pub fn Arm.of(limb: Limb) -> Arm? {
   [shoulder, elbow] = limb.turning_joints() else return none
   first = try limb.targets.first()
   if limb.targets.any(each => each.link != first.link or each.heading is not none) { return none }
-  if limb.targets.size == 1 { return Arm { shoulder, elbow, target: first } }
+  if limb.targets.size == 1 { return TwoLink { shoulder, elbow, target: first } }
 
   // Measuring from the first makes the middle exact if they're all the same.
   var middle = first.at
   for each in limb.targets { middle += (each.at - first.at) / F64(limb.targets.size) }
   farthest = try limb.targets.max_by(each => distance(each.at, middle))
   target = Target { link: first.link, at: middle }
-  Arm { shoulder, elbow, target, spread: distance(farthest.at, middle) }
+  TwoLink { shoulder, elbow, target, spread: distance(farthest.at, middle) }
 }
 
 // Returns the valid pose that has the nearest elbow, or `start` if that's no closer to the target.
 // It's for an arm that isn't within tolerance yet, and `tolerance` is what's left after its spread.
-pub fn Arm.solve(self, limb: Limb, start: Attempt, tolerance: F64) -> Attempt {
+pub fn TwoLink.solve(self, limb: Limb, start: Attempt, tolerance: F64) -> Attempt {
   proved require @fits(limb.links.size) and limb.allows(start.pose)
   claim limb.allows(result.pose)
   claim @has_nearer_elbow(limb, start, tolerance, result.pose)
@@ -103,7 +103,7 @@ pub fn Arm.solve(self, limb: Limb, start: Attempt, tolerance: F64) -> Attempt {
 // The elbow rule. The pose is that of a valid candidate, and no valid one has its elbow nearer to
 // where it is now, by more than rounding. But the arm stays as it is if that candidate neither
 // reaches nor comes closer.
-pub spec fn Arm.has_nearer_elbow(
+pub spec fn TwoLink.has_nearer_elbow(
   self,
   limb: Limb,
   start: Attempt,
@@ -130,7 +130,7 @@ pub spec fn Arm.has_nearer_elbow(
 
 // Whether a candidate is within the limits, its gap is the hand's, and its travel is the elbow's.
 // The travel allows for the rounding in the shoulder's aim, and never for over 1e-10 of the scale.
-pub spec fn Arm.has_measured(self, limb: Limb, start: Attempt, candidate: Candidate) -> Bool {
+pub spec fn TwoLink.has_measured(self, limb: Limb, start: Attempt, candidate: Candidate) -> Bool {
   limb.allows(candidate.attempt.pose)
     and @fits(limb.links.size)
     and start.positions.get(@elbow) is some(before)
@@ -149,7 +149,7 @@ pub spec fn Arm.has_measured(self, limb: Limb, start: Attempt, candidate: Candid
 }
 
 // Returns the poses that may be the answer, and the largest gap that counts as their least.
-pub fn Arm.search(self, limb: Limb, start: Attempt) -> (List<Candidate>, F64) {
+pub fn TwoLink.search(self, limb: Limb, start: Attempt) -> (List<Candidate>, F64) {
   proved require @fits(limb.links.size) and limb.allows(start.pose)
   claim every each in result.0 { @has_measured(limb, start, each) }
 
@@ -176,7 +176,7 @@ pub fn Arm.search(self, limb: Limb, start: Attempt) -> (List<Candidate>, F64) {
 
 // An elbow may do as well by turning either way, and then rounding picked the way that it took. So
 // if it made half a turn clockwise, or came to a limit, this returns the angle on the other side.
-pub fn Arm.other_way(self, limb: Limb, start: Attempt, attempt: Attempt) -> F64? {
+pub fn TwoLink.other_way(self, limb: Limb, start: Attempt, attempt: Attempt) -> F64? {
   proved require @fits(limb.links.size) and limb.allows(start.pose) and limb.allows(attempt.pose)
 
   (link, from, angle) = (limb.links[@elbow], start.pose[@elbow], attempt.pose[@elbow])
@@ -188,7 +188,7 @@ pub fn Arm.other_way(self, limb: Limb, start: Attempt, attempt: Attempt) -> F64?
 
 // Nothing pulls a straight or folded joint against its limit, so rounding can leave it just short,
 // by more the farther the arm is from the origin. This puts it on the limit if that's as good.
-fn Arm.settled(
+fn TwoLink.settled(
   self,
   limb: Limb,
   start: Attempt,
@@ -214,7 +214,7 @@ fn Arm.settled(
 }
 
 // If the arm is as close as it can get already, then no elbow is nearer than the one it has.
-fn Arm.is_gain(self, chosen: Candidate, start: Attempt, tolerance: F64) -> Bool {
+fn TwoLink.is_gain(self, chosen: Candidate, start: Attempt, tolerance: F64) -> Bool {
   proved require @fits(start.pose.size)
 
   chosen.gap <= tolerance or chosen.gap + @point_rounding(start) < @gap(start)
@@ -254,20 +254,20 @@ pub fn nearest(candidates: [Candidate], best_gap: F64, tolerance: F64) -> Candid
 }
 
 // Returns where the shoulder, the elbow and the hand are.
-fn Arm.points(self, attempt: Attempt) -> (Point, Point, Point) {
+fn TwoLink.points(self, attempt: Attempt) -> (Point, Point, Point) {
   proved require @fits(attempt.pose.size)
 
   positions = attempt.positions
   (positions[@shoulder].start, positions[@elbow].start, positions[@target.link].tip)
 }
 
-fn Arm.gap(self, attempt: Attempt) -> F64 {
+fn TwoLink.gap(self, attempt: Attempt) -> F64 {
   proved require @fits(attempt.pose.size)
 
   distance(attempt.positions[@target.link].tip, @target.at)
 }
 
-fn Arm.scale(self, attempt: Attempt) -> F64 {
+fn TwoLink.scale(self, attempt: Attempt) -> F64 {
   proved require @fits(attempt.pose.size)
 
   (shoulder, elbow, hand) = @points(attempt)
@@ -275,7 +275,7 @@ fn Arm.scale(self, attempt: Attempt) -> F64 {
 }
 
 // Returns how much two gaps may differ by rounding. An angle with many whole turns is less exact.
-fn Arm.gap_rounding(self, start: Attempt) -> F64 {
+fn TwoLink.gap_rounding(self, start: Attempt) -> F64 {
   proved require @fits(start.pose.size)
 
   largest_angle = max(start.pose[@shoulder].abs(), start.pose[@elbow].abs())
@@ -283,14 +283,14 @@ fn Arm.gap_rounding(self, start: Attempt) -> F64 {
 }
 
 // Returns the part of that which comes from placing the hand, and from measuring to a far target.
-fn Arm.point_rounding(self, start: Attempt) -> F64 {
+fn TwoLink.point_rounding(self, start: Attempt) -> F64 {
   proved require @fits(start.pose.size)
 
   rounding * @scale(start) + 4.0 * F64.epsilon() * @gap(start)
 }
 
 // Returns the poses that aim for the two crossings, as far as the limits allow.
-fn Arm.crossings(self, limb: Limb, start: Attempt) -> List<Candidate> {
+fn TwoLink.crossings(self, limb: Limb, start: Attempt) -> List<Candidate> {
   proved require @fits(limb.links.size) and limb.allows(start.pose)
   claim result.size == 2
   claim every each in result { @has_measured(limb, start, each) }
@@ -300,7 +300,7 @@ fn Arm.crossings(self, limb: Limb, start: Attempt) -> List<Candidate> {
 
 // Returns the two shoulder angles that put the elbow where the circles cross. If they don't cross,
 // both put it where they're closest.
-fn Arm.crossing_angles(self, start: Attempt) -> [F64; 2] {
+fn TwoLink.crossing_angles(self, start: Attempt) -> [F64; 2] {
   proved require @fits(start.pose.size)
 
   (shoulder, elbow, hand) = @points(start)
@@ -328,7 +328,7 @@ fn corner_angle(a: F64, b: F64, opposite: F64) -> F64 {
 fn excess(a: F64, b: F64, third: F64) -> F64 { max(a + b - third, 0.0) }
 
 // Returns the best pose for each limit that a joint can rest on.
-fn Arm.on_limits(self, limb: Limb, start: Attempt) -> List<Candidate> {
+fn TwoLink.on_limits(self, limb: Limb, start: Attempt) -> List<Candidate> {
   proved require @fits(limb.links.size) and limb.allows(start.pose)
   claim every each in result { @has_measured(limb, start, each) }
 
@@ -347,7 +347,7 @@ fn Arm.on_limits(self, limb: Limb, start: Attempt) -> List<Candidate> {
 }
 
 // Whether a joint is on a limit, and turning past it would bring the hand nearer to the target.
-fn Arm.is_stopped(self, limb: Limb, attempt: Attempt, joint: Int) -> Bool {
+fn TwoLink.is_stopped(self, limb: Limb, attempt: Attempt, joint: Int) -> Bool {
   proved require @fits(limb.links.size) and limb.allows(attempt.pose) and limb.has_link(joint)
 
   hand = attempt.positions[@target.link].tip
@@ -357,7 +357,7 @@ fn Arm.is_stopped(self, limb: Limb, attempt: Attempt, joint: Int) -> Bool {
 }
 
 // Sets one joint, and turns the other to point the hand at the target.
-fn Arm.posed(self, limb: Limb, start: Attempt, joint: Int, angle: F64) -> Attempt {
+fn TwoLink.posed(self, limb: Limb, start: Attempt, joint: Int, angle: F64) -> Attempt {
   proved require limb.has_link(joint)
   proved require @fits(limb.links.size) and limb.allows(start.pose)
   claim limb.allows(result.pose)
@@ -371,7 +371,7 @@ fn Arm.posed(self, limb: Limb, start: Attempt, joint: Int, angle: F64) -> Attemp
   if lever <= rounding * @scale(start) { set } else { limb.aimed(set, other, @target) }
 }
 
-pub fn Arm.candidate(
+pub fn TwoLink.candidate(
   self,
   start: Attempt,
   take attempt: Attempt,
@@ -399,7 +399,7 @@ pub fn Arm.candidate(
 }
 
 // Returns how far the rounding in the shoulder's aim may move the elbow.
-fn Arm.travel_rounding(self, attempt: Attempt, aim_rounding: F64) -> F64 {
+fn TwoLink.travel_rounding(self, attempt: Attempt, aim_rounding: F64) -> F64 {
   proved require @fits(attempt.pose.size)
   claim not result > 1e-10 * @scale(attempt)
 
@@ -410,7 +410,7 @@ fn Arm.travel_rounding(self, attempt: Attempt, aim_rounding: F64) -> F64 {
 
 // Returns how much of a joint's angle may be rounding. It's aimed by the points around it, and the
 // nearer one of them is, the less exact is the direction to it.
-fn Arm.aim_rounding(self, attempt: Attempt, pivot: Point) -> F64 {
+fn TwoLink.aim_rounding(self, attempt: Attempt, pivot: Point) -> F64 {
   proved require @fits(attempt.pose.size)
 
   (shoulder, elbow, hand) = @points(attempt)

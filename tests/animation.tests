@@ -23,7 +23,7 @@ pub fn total_of(puzzle: Puzzle, pose: [F64]) -> F64 {
 
 // Whether one solve may go to these angles, as far as the total and the elbows are concerned. The
 // rig is one limb, and a two-link limb's elbow is judged only by where it's going.
-pub fn keeps_rules(puzzle: Puzzle, angles: [F64], rounding: F64 = 1e-12) -> Bool {
+pub fn can_step_to(puzzle: Puzzle, angles: [F64], rounding: F64 = 1e-12) -> Bool {
   is_two_link = angles.size == 2 and puzzle.targets.all(target => target.heading is none)
   total_of(puzzle, angles) <= total_of(puzzle, puzzle.pose)
     and (is_two_link or has_nearer_elbows(puzzle, angles, rounding))

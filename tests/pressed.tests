@@ -3,7 +3,7 @@ import math { tau }
 import random { Rng }
 import reach { Options, Rig, Target }
 import ./animation {
-  animate, frames_of, has_angles, keeps_rules, ordinary_cap, plain_cut, uncapped,
+  animate, frames_of, has_angles, can_step_to, ordinary_cap, plain_cut, uncapped,
 }
 import ./helpers { Puzzle, hinge, target }
 
@@ -92,7 +92,7 @@ test "a joint that's turned at the cap is listed at most one solve later than th
   var before = copy puzzle
   for done, frame in frames_of(puzzle, 82) {
     // A detour may take longer, and so may a search that finds another pose to make for.
-    if not keeps_rules(before, plain_cut(before), rounding: 0.0) { return }
+    if not can_step_to(before, plain_cut(before), rounding: 0.0) { return }
     if not has_angles(uncapped(before), goal.angles) { return }
 
     for joint in goal.at_limit {

@@ -1,7 +1,7 @@
 // A cap never stops a limb for good while a small turn of one joint would clearly bring it closer.
 import random
 import reach { Options }
-import ./animation { animate, frames_of, keeps_rules, total_of, uncapped }
+import ./animation { animate, frames_of, can_step_to, total_of, uncapped }
 import ./figures { random_figure, with_headings }
 import ./helpers { Puzzle, rope, target }
 
@@ -35,7 +35,7 @@ fn could_gain(puzzle: Puzzle) -> Bool {
       var pose = copy puzzle.pose
       pose[joint] += share * puzzle.options.max_turn
       pose = puzzle.rig.clamp(pose)
-      if total_of(puzzle, pose) < total * (1.0 - 1e-4) and keeps_rules(puzzle, pose) { return true }
+      if total_of(puzzle, pose) < total * (1.0 - 1e-4) and can_step_to(puzzle, pose) { return true }
     }
   }
 

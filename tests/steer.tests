@@ -4,7 +4,7 @@ import random { Rng }
 import reach { Link, Rig, Solution, Target }
 import vectors { vec2 }
 import ./animation {
-  animate, frames_of, has_angles, keeps_rules, ordinary_cap, plain_cut, reaching, uncapped,
+  animate, frames_of, has_angles, can_step_to, ordinary_cap, plain_cut, reaching, uncapped,
 }
 import ./helpers { Puzzle, free, hinge, planted, target }
 
@@ -54,7 +54,7 @@ fn clear_way(puzzle: Puzzle, goal: [F64]) -> Int? {
   for done in 1..=solves {
     share = F64(done) / F64(solves)
     next = puzzle.rig.clamp(List.filled_by(goal.size, at => puzzle.pose[at] + share * turns[at]))
-    if not keeps_rules(frame, next) { return none }
+    if not can_step_to(frame, next) { return none }
     frame.pose = next
   }
 
