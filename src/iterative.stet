@@ -4,11 +4,13 @@
 // the elbows, and puts joints on the limits that they've almost come to.
 import math { pi }
 import random
+import ./branch { leads_to_target }
 import ./descent { descend }
 import ./elbows { with_nearer_elbows }
 import ./limb { Attempt, Limb }
 import ./options { Options }
 import ./settle { settle }
+import ./target { Target }
 
 // A nudged pose has to win by this share, so that a limb doesn't jump between equally good poses.
 const least_nudge_gain = 1e-6
@@ -62,8 +64,7 @@ fn search_with_headings(
   proved require limb.allows(start.pose)
   claim limb.allows(result.pose)
 
-  levered = limb.with_levers_of(easy_lever * limb.longest_span(), short_lever)
-    else return search(limb, start, options, edit sweeps_left)
+  levered = with_longer_levers(limb) else return search(limb, start, options, edit sweeps_left)
 
   kept = sweeps_left / 2
   sweeps_left -= kept
@@ -78,6 +79,22 @@ fn search_with_headings(
     rest,
     edit sweeps_left,
   )
+}
+
+// Returns the limb with each lever at least an easy one, or none if no lever is very short.
+fn with_longer_levers(limb: Limb) -> Limb? {
+  claim if result is some(levered) { identical(levered.links, limb.links) }
+
+  length = easy_lever * limb.longest_span()
+  has_short_lever = limb.targets.any(each => {
+    each.heading is not none and each.lever_on(limb.links[each.link]) < short_lever * length
+  })
+
+  if not has_short_lever { return none }
+
+  limb.with_targets(limb.targets.map(each => {
+    Target { ..each, lever: max(each.lever_on(limb.links[each.link]), length) }
+  }))
 }
 
 fn search(limb: Limb, start: Attempt, options: Options, edit sweeps_left: Size) -> Attempt {
@@ -103,7 +120,7 @@ fn search(limb: Limb, start: Attempt, options: Options, edit sweeps_left: Size) 
 
       best =
         shake(part, part.attempt(best.pose), size, options.tolerance, edit rng, edit sweeps_left)
-      part = part.with_small_gaps(best, small_gap) else break
+      part = with_small_gaps(part, best) else break
     }
 
     best = limb.attempt(best.pose)
@@ -179,11 +196,41 @@ fn close_small_gaps(
   for _ in limb.targets {
     invariant part.is_no_looser_than(limb) and part.allows(best.pose)
 
-    part = part.with_small_gaps(best, small_gap) else break
+    part = with_small_gaps(part, best) else break
     best = descend(part, part.attempt(best.pose), tolerance, edit sweeps_left)
   }
 
   limb.attempt(best.pose)
+}
+
+// Returns the limb with just the targets whose gaps are small, if there are any. Each joint that
+// could change one of the other gaps is locked where the attempt has it.
+fn with_small_gaps(take limb: Limb, attempt: Attempt) -> Limb? {
+  proved require limb.allows(attempt.pose)
+  claim if result is some(part) {
+    part.is_no_looser_than(old limb) and part.allows(attempt.pose)
+  }
+
+  size = small_gap * try limb.targets.map(target => limb.gap(target, attempt)).max_by(each => each)
+  small = limb.targets.filter(target => limb.gap(target, attempt) < size)
+  if small.is_empty() { return none }
+
+  // A wrist of no length can't move its tip, and may be the only joint that's left to meet a
+  // heading, so it stays free. With no heading it's locked like any other joint before the tip.
+  // Freeing it there too would be sound, but would change the poses that callers get.
+  large = limb.targets.filter(target => limb.gap(target, attempt) >= size)
+  is_held = if limb.has_heading() {
+    limb.joints_that_matter(large)
+  } else {
+    leads_to_target(limb.parents, large)
+  }
+
+  var part = limb.with_targets(small)
+  for joint, angle in attempt.pose {
+    if is_held[joint] { part.lock(joint, angle) }
+  }
+
+  part
 }
 
 // Returns the squared gap that's left in every pose, because the links are too short.

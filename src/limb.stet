@@ -64,29 +64,32 @@ pub fn Limb.new(
   }
 }
 
-// Returns the limb with just the targets whose gaps are under a share of the largest, if there are
-// any. Each joint that could move one of the other tips is locked where the attempt has it.
-pub fn Limb.with_small_gaps(take self, attempt: Attempt, share: F64) -> Limb? {
-  proved require @allows(attempt.pose)
-  claim if result is some(part) {
-    part.is_no_looser_than(old self) and part.allows(attempt.pose)
+// Returns the limb with other targets.
+pub fn Limb.with_targets(take self, take targets: List<Target>) -> Limb {
+  proved require are_on_links(targets, @links.size)
+  claim identical(result.links, old @links)
+
+  Limb { ..self, targets }
+}
+
+// Locks a joint at an angle, which is then where it starts.
+pub fn Limb.lock(edit self, joint: Int, angle: F64) {
+  proved require @has_link(joint) and angle.is_finite()
+  claim @links.size == old @links.size and identical(@targets, old @targets)
+  claim every index, link in old @links {
+    identical(@links[index], if index == joint { link.locked_at(angle) } else { link })
   }
 
-  size = share * try @targets.map(target => @gap(target, attempt)).max_by(each => each)
-  small = @targets.filter(target => @gap(target, attempt) < size)
-  if small.is_empty() { return none }
+  @links[joint] = @links[joint].locked_at(angle)
+  @start[joint] = angle
+}
 
-  large = @targets.filter(target => @gap(target, attempt) >= size)
-  is_held = leads_to_target(@parents, if @has_heading() { @before_wrists(large) } else { large })
-  links = List.filled_by(@links.size, index => {
-    if is_held[index] { @links[index].locked_at(attempt.pose[index]) } else { @links[index] }
-  })
+// Says of each joint whether turning it could change the gap of one of these targets.
+pub fn Limb.joints_that_matter(self, targets: [Target]) -> List<Bool> {
+  proved require are_on_links(targets, @links.size)
+  claim result.size == @links.size
 
-  start = List.filled_by(@links.size, index => {
-    if is_held[index] { attempt.pose[index] } else { @start[index] }
-  })
-
-  Limb { ..self, links, start, targets: small }
+  leads_to_target(@parents, @before_wrists(targets))
 }
 
 // A link of no length can turn for a heading without moving its tip. So this moves each target
@@ -108,21 +111,6 @@ fn Limb.before_wrists(self, targets: [Target]) -> List<Target> {
     ..each,
     link: if each.heading is none { movers[each.link] } else { each.link },
   })
-}
-
-// Returns the limb with no lever shorter than this, if any is under a share of that.
-pub fn Limb.with_levers_of(self, length: F64, share: F64) -> Limb? {
-  claim if result is some(levered) { identical(levered.links, @links) }
-
-  if not @targets.any(
-    each => each.heading is not none and each.lever_on(@links[each.link]) < share * length
-  ) {
-    return none
-  }
-
-  targets =
-    @targets.map(each => Target { ..each, lever: max(each.lever_on(@links[each.link]), length) })
-  Limb { ..self, targets }
 }
 
 // Returns the limb with limits that also keep each joint within the cap.
@@ -160,13 +148,6 @@ pub fn Limb.holding(take self, joint: Int, angle: F64) -> Limb {
   links[joint] = links[joint].locked_at(angle)
   start[joint] = angle
   Limb { ..self, links, start }
-}
-
-// Says of each joint whether turning it could change a gap.
-pub fn Limb.joints_that_matter(self) -> List<Bool> {
-  claim result.size == @links.size
-
-  leads_to_target(@parents, @before_wrists(@targets))
 }
 
 // Whether any joint that can turn has a limit.

@@ -24,7 +24,7 @@ pub fn steer(limb: Limb, start: Attempt, wanted: [F64], max_turn: F64) -> Attemp
     limb.allows(found.pose) and is_within_cap(start.pose, found.pose, max_turn)
   }
 
-  matters = limb.joints_that_matter()
+  matters = limb.joints_that_matter(limb.targets)
   most_joints = if limb.has_heading() { 3 } else { 2 }
   if limb.turning_joints().count(joint => matters[joint]) > most_joints { return none }
 
