@@ -1,10 +1,12 @@
 // The part of a rig that a solver works on: one branch, hanging from a mount that doesn't move.
 import ./branch { Branch, leads_to_target }
-import ./cap { cut_joint, keeps_cap }
 import ./geometry { Point, angle_between, direction_of }
 import ./link { Link, within_limits }
 import ./rig { Position, Rig, is_layout, is_tree, place }
 import ./target { Target, are_on_links, gap, total_squared_gap }
+
+// How much of a gap may be rounding, as a share of the size of the coordinates.
+const rounding = 1e-14
 
 // A locked joint has both its limits at its angle here, so the solvers only deal with limits.
 pub type Limb {
@@ -35,12 +37,6 @@ pub fn Attempt.place_for(self, joint: Int, target: Target) -> Point {
   target.at - piece.rotate(direction_of(target.error_of(hand)))
 }
 
-pub fn gains_within_cap(start: Attempt, found: Attempt, max_turn: F64) -> Bool {
-  proved require start.pose.size == found.pose.size
-
-  found.squared_gap < start.squared_gap and keeps_cap(start.pose, found.pose, max_turn)
-}
-
 // `links` are the rig's with their locks, and `positions` are where `pose` puts them.
 pub fn Limb.new(
   rig: Rig,
@@ -62,6 +58,14 @@ pub fn Limb.new(
     start: branch.members.map(index => pose[index]),
     targets: branch.targets,
   }
+}
+
+// Returns the limb with other links, which have to allow its starting pose.
+pub fn Limb.with_links(self, take links: List<Link>) -> Limb {
+  proved require within_limits(links, @start)
+  claim identical(result.links, old links) and identical(result.start, @start)
+
+  Limb { ..self, links }
 }
 
 // Returns the limb with other targets.
@@ -113,48 +117,6 @@ fn Limb.before_wrists(self, targets: [Target]) -> List<Target> {
   })
 }
 
-// Returns the limb with limits that also keep each joint within the cap.
-pub fn Limb.within_cap(self, max_turn: F64) -> Limb {
-  claim result.is_no_looser_than(self) and result.allows(@start)
-
-  links = List.filled_by(@links.size, index => {
-    (link, angle) = (@links[index], @start[index])
-    min_angle = cut_joint(link, angle, link.min_angle, max_turn)
-    max_angle = cut_joint(link, angle, link.max_angle, max_turn)
-    Link { ..link, min_angle, max_angle }
-  })
-
-  Limb { ..self, links }
-}
-
-// Returns the limb with one joint that can only turn from its start toward an angle, and no
-// farther.
-pub fn Limb.turning_toward(self, joint: Int, angle: F64) -> Limb {
-  proved require @has_link(joint) and @links[joint].allows(angle)
-  claim result.is_no_looser_than(self) and identical(result.start, @start)
-
-  var links = copy @links
-  links[joint].min_angle = min(@start[joint], angle)
-  links[joint].max_angle = max(@start[joint], angle)
-  Limb { ..self, links }
-}
-
-// Returns the limb with one joint locked at an angle.
-pub fn Limb.holding(take self, joint: Int, angle: F64) -> Limb {
-  proved require @has_link(joint) and angle.is_finite()
-  claim result.links.size == old @links.size
-
-  var links = copy @links, start = copy @start
-  links[joint] = links[joint].locked_at(angle)
-  start[joint] = angle
-  Limb { ..self, links, start }
-}
-
-// Whether any joint that can turn has a limit.
-pub fn Limb.has_limits(self) -> Bool {
-  @links.any(link => link.can_turn() and (link.min_angle.is_finite() or link.max_angle.is_finite()))
-}
-
 pub fn Limb.has_heading(self) -> Bool { @targets.any(target => target.heading is not none) }
 
 // Whether it has as many links as the other, and allows no angle that the other doesn't.
@@ -183,6 +145,18 @@ pub fn Limb.gap(self, target: Target, attempt: Attempt) -> F64 {
   proved require @has_link(target.link) and attempt.pose.size == @links.size
 
   gap(target, @links, attempt.positions)
+}
+
+// Returns how much of the total squared gap may be rounding.
+pub fn Limb.total_rounding(self, attempt: Attempt) -> F64 {
+  proved require @allows(attempt.pose)
+
+  @targets.sum(target => {
+    length = @gap(target, attempt)
+    far = if target.has_point { target.at.length() } else { 0.0 }
+    lever = if target.heading is none { 0.0 } else { target.lever_on(@links[target.link]) }
+    rounding * length * (length + far + lever + @mount.tip.length())
+  })
 }
 
 pub fn Limb.is_solved_by(self, attempt: Attempt, tolerance: F64) -> Bool {

@@ -13,9 +13,6 @@ const most_turn = 1e-4
 // The most that this may add to the limb's total squared gap, as a share of it.
 const most_loss = 1e-6
 
-// How much of a gap may be rounding, as a share of the size of the coordinates.
-const rounding = 1e-14
-
 data Move { joint: Int, limit: F64 }
 
 // A target that's been reached: where the tip is and its point, and the way that the link points
@@ -113,7 +110,7 @@ fn affordable(
   claim every move in result { move.fits(limb) }
 
   // Going back to the starting pose costs exactly what was gained, so rounding mustn't forbid it.
-  most_total = start.squared_gap + total_rounding(limb, from)
+  most_total = start.squared_gap + limb.total_rounding(from)
 
   // Both of these are handed down the tree, so a joint has those of all the links beyond it.
   var pulls = pulls_at_tips(limb, from), reached = reached_tips(limb, from, tolerance)
@@ -143,18 +140,6 @@ fn affordable(
   }
 
   plan
-}
-
-// Returns how much of the total squared gap may be rounding.
-pub fn total_rounding(limb: Limb, attempt: Attempt) -> F64 {
-  proved require limb.allows(attempt.pose)
-
-  limb.targets.sum(target => {
-    length = limb.gap(target, attempt)
-    far = if target.has_point { target.at.length() } else { 0.0 }
-    lever = if target.heading is none { 0.0 } else { target.lever_on(limb.links[target.link]) }
-    rounding * length * (length + far + lever + limb.mount.tip.length())
-  })
 }
 
 fn reached_tips(limb: Limb, attempt: Attempt, tolerance: F64) -> List<List<Tip>> {

@@ -1,19 +1,19 @@
 // Holds an answer to the cap. Mostly that just cuts each joint's turn down. But joints that arrive
 // at different times can swing a tip away from its target, or leave an arm with its farther elbow.
 // No solve may do either, so then the limb takes a detour: another pose that's within the cap.
-import ./branch { has_target_beyond, split }
-import ./cap { cut_joints, is_within_cap }
-import ./elbows { has_farther_elbow, with_nearer_elbows }
-import ./limb { Attempt, Limb, gains_within_cap }
-import ./link { within_limits }
-import ./options { Options }
-import ./rig { Position, Rig, place }
-import ./settle { total_rounding }
-import ./solver { put_angles, solve_limb, with_locks }
+import ../branch { has_target_beyond, split }
+import ../elbows { has_farther_elbow, with_nearer_elbows }
+import ../limb { Attempt, Limb }
+import ../link { within_limits }
+import ../options { Options }
+import ../rig { Position, Rig, place }
+import ../solver { put_angles, solve_limb, with_locks }
+import ../sweep { single_turns }
+import ../target { Target, are_on_links, total_squared_gap }
+import ../two_link { TwoLink }
+import ./bounds { gains_within_cap, turning_toward, within_cap }
+import ./cut { cut_joints, is_within_cap }
 import ./steer { steer }
-import ./sweep { single_turns }
-import ./target { Target, are_on_links, total_squared_gap }
-import ./two_link { TwoLink }
 
 // After this many halvings, what's left of a move is only its rounding.
 const most_halvings = 52
@@ -124,7 +124,7 @@ fn detour(
 
   // This search has sweeps of its own. A target that's out of reach often uses up those of the
   // first, and the limb would then freeze.
-  (goal, sweeps) = solve_limb(limb.within_cap(max_turn), options)
+  (goal, sweeps) = solve_limb(within_cap(limb, max_turn), options)
   (advance(limb, start, goal, max_turn) else start, sweeps)
 }
 
@@ -136,9 +136,9 @@ fn unstalled(limb: Limb, start: Attempt, take planned: Attempt, max_turn: F64) -
   proved require limb.allows(planned.pose) and is_within_cap(start.pose, planned.pose, max_turn)
   claim limb.allows(result.pose) and is_within_cap(start.pose, result.pose, max_turn)
 
-  rounding = total_rounding(limb, start)
+  rounding = limb.total_rounding(start)
   var best = planned
-  for turn in single_turns(limb.within_cap(max_turn), start).sorted_by(each => -each.gain) {
+  for turn in single_turns(within_cap(limb, max_turn), start).sorted_by(each => -each.gain) {
     gained = start.squared_gap - best.squared_gap
     if turn.gain <= rounding or gained >= stalled_share * turn.gain { break }
 
@@ -178,7 +178,7 @@ fn halve(limb: Limb, start: Attempt, longest: [F64], shortest: [F64], max_turn: 
   }
 
   // A gain that's only rounding could lift a joint just off a limit that it's pressed against.
-  to_beat = start.squared_gap - total_rounding(limb, start)
+  to_beat = start.squared_gap - limb.total_rounding(start)
   for halvings in 0..=most_halvings {
     moved = limb.blend(longest, shortest, 1.0 - 1.0.ldexp(-halvings))
     found = with_nearer_elbows(limb, start, moved)
@@ -196,9 +196,9 @@ fn arm_detour(arm: TwoLink, limb: Limb, start: Attempt, cut: Attempt, max_turn: 
   proved require identical(start.pose, limb.start) and max_turn >= 0.0
   claim limb.allows(result.pose) and is_within_cap(start.pose, result.pose, max_turn)
 
-  for part in [limb.turning_toward(arm.shoulder, cut.pose[arm.shoulder]), limb] {
+  for part in [turning_toward(limb, arm.shoulder, cut.pose[arm.shoulder]), limb] {
     // With a tolerance, the cap would pass for a limit that makes a pose valid by stopping it.
-    found = arm.solve(part.within_cap(max_turn), start, tolerance: 0.0)
+    found = arm.solve(within_cap(part, max_turn), start, tolerance: 0.0)
     if gains_within_cap(start, found, max_turn) { return found }
   }
 

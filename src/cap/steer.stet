@@ -1,11 +1,12 @@
 // Steers a capped leg or two-link arm toward its goal, which is the pose that it takes with no cap.
 // The least gap within the cap is a poor guide for these. It can lie toward the other elbow, or
 // toward a limit that then traps the limb.
-import ./cap { cut_turn, is_within_cap }
-import ./elbows { has_farther_elbow, with_nearer_elbows }
-import ./limb { Attempt, Limb, gains_within_cap }
-import ./sweep { sweep }
-import ./two_link { TwoLink }
+import ../elbows { has_farther_elbow, with_nearer_elbows }
+import ../limb { Attempt, Limb }
+import ../sweep { sweep }
+import ../two_link { TwoLink }
+import ./bounds { gains_within_cap, turning_toward, within_cap }
+import ./cut { cut_turn, is_within_cap }
 
 // A limb's first joint can always turn, so in a leg or an arm it's the shoulder.
 const shoulder = 0
@@ -39,11 +40,13 @@ pub fn steer(limb: Limb, start: Attempt, wanted: [F64], max_turn: F64) -> Attemp
 
   // Nothing can trap a two-link limb that has no limits, and its own detour is quicker.
   is_two_link = TwoLink.of(limb) is not none
-  if is_two_link and not limb.has_limits() { return none }
+  if is_two_link and not has_limits(limb) { return none }
 
   // The joint that has farthest to go keeps its pace, and the others make up for it. They do as
   // little as they can, since a gap that's closed early may be needed to get over a rise later.
-  corrected = swept(limb.within_cap(max_turn).holding(lead, even.pose[lead]), even.pose)
+  var paced = within_cap(limb, max_turn)
+  paced.lock(lead, even.pose[lead])
+  corrected = swept(paced, even.pose)
   for halvings in reverse 0..=correction_halvings {
     found =
       with_shoulder_held_back(limb, start, limb.blend(even.pose, corrected, 1.0.ldexp(-halvings)))
@@ -58,9 +61,16 @@ pub fn steer(limb: Limb, start: Attempt, wanted: [F64], max_turn: F64) -> Attemp
   // drift over to the other elbow. A two-link limb's own detour does that exactly.
   if is_two_link { return none }
 
-  part = limb.turning_toward(shoulder, goal.pose[shoulder]).within_cap(max_turn)
+  part = within_cap(turning_toward(limb, shoulder, goal.pose[shoulder]), max_turn)
   found = with_shoulder_held_back(limb, start, limb.attempt(swept(part, even.pose)))
   if is_valid_step(limb, start, found, max_turn) { found } else { none }
+}
+
+// Whether any joint that can turn has a limit.
+fn has_limits(limb: Limb) -> Bool {
+  limb.links.any(link => {
+    link.can_turn() and (link.min_angle.is_finite() or link.max_angle.is_finite())
+  })
 }
 
 // Returns the joint that has farthest to go.

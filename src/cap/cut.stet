@@ -1,5 +1,5 @@
 // The cap on how far a joint turns in one solve.
-import ./link { Link }
+import ../link { Link }
 
 // A joint that's making for its limit is left at least this far short of it. That's enough for a
 // solve to move for, even where the limb is almost straight, and the gain goes as its square.
