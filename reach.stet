@@ -9,7 +9,7 @@ must only panic explicitly
 
 import ./src/branch { has_target_beyond }
 import ./src/cap/cut { is_cut, is_within_cap, keeps_cap }
-import ./src/cap/detour { can_just_cut, cap_limbs }
+import ./src/cap/limbs { can_just_cut, cap_limbs }
 import ./src/geometry
 import ./src/link { within_limits }
 import ./src/options

@@ -2,7 +2,14 @@
 // to keep is given to them as a limb with narrower limits.
 import ../limb { Attempt, Limb }
 import ../link { Link }
-import ./cut { cut_joint, keeps_cap }
+import ./cut { cut_joint, is_within_cap, keeps_cap }
+
+// Whether the pose that a move found, if any, is within both the limits and the cap.
+pub spec fn is_in_bounds(limb: Limb, start: Attempt, moved: Attempt?, max_turn: F64) -> Bool {
+  if moved is some(found) {
+    limb.allows(found.pose) and is_within_cap(start.pose, found.pose, max_turn)
+  }
+}
 
 pub fn gains_within_cap(start: Attempt, found: Attempt, max_turn: F64) -> Bool {
   proved require start.pose.size == found.pose.size

@@ -1,12 +1,12 @@
-// Steers a capped leg or two-link arm toward its goal, which is the pose that it takes with no cap.
-// The least gap within the cap is a poor guide for these. It can lie toward the other elbow, or
-// toward a limit that then traps the limb.
+// The moves of a detour that steer a leg or a two-link arm toward the pose that it takes with no
+// cap. The least gap within the cap is a poor guide for these. It can lie toward the other elbow,
+// or toward a limit that then traps the limb. Each move returns a pose that gains and keeps every
+// rule, or none. detour.stet says which limb tries which.
 import ../elbows { has_farther_elbow, with_nearer_elbows }
 import ../limb { Attempt, Limb }
 import ../sweep { sweep }
-import ../two_link { TwoLink }
-import ./bounds { gains_within_cap, turning_toward, within_cap }
-import ./cut { cut_turn, is_within_cap }
+import ./bounds { gains_within_cap, is_in_bounds, turning_toward, within_cap }
+import ./cut { cut_turn }
 
 // A limb's first joint can always turn, so in a leg or an arm it's the shoulder.
 const shoulder = 0
@@ -17,60 +17,74 @@ const correction_halvings = 8
 // A shoulder that's held back stays this share short of a tie, which rounding could decide.
 const tie_margin = 1e-6
 
-// Returns a pose that gains and keeps every rule, or none if it finds none, or if the limb has more
-// joints than an arm or a leg. A wrist that can't move the hand doesn't count, and stays still.
-pub fn steer(limb: Limb, start: Attempt, wanted: [F64], max_turn: F64) -> Attempt? {
-  proved require identical(start.pose, limb.start) and limb.allows(wanted)
-  claim if result is some(found) {
-    limb.allows(found.pose) and is_within_cap(start.pose, found.pose, max_turn)
-  }
-
-  matters = limb.joints_that_matter(limb.targets)
-  most_joints = if limb.has_heading() { 3 } else { 2 }
-  if limb.turning_joints().count(joint => matters[joint]) > most_joints { return none }
-
-  // The search may have nudged such a wrist anywhere, and then it would set the pace.
-  goal = limb.attempt(List.filled_by(wanted.size, joint => {
-    if matters[joint] { wanted[joint] } else { start.pose[joint] }
-  }))
-
-  lead = farthest(start.pose, goal.pose)
-  even = even_step(limb, goal.pose, lead, max_turn)
-  if is_valid_step(limb, start, even, max_turn) { return even }
-
-  // Nothing can trap a two-link limb that has no limits, and its own detour is quicker.
-  is_two_link = TwoLink.of(limb) is not none
-  if is_two_link and not has_limits(limb) { return none }
-
-  // The joint that has farthest to go keeps its pace, and the others make up for it. They do as
-  // little as they can, since a gap that's closed early may be needed to get over a rise later.
-  var paced = within_cap(limb, max_turn)
-  paced.lock(lead, even.pose[lead])
-  corrected = swept(paced, even.pose)
-  for halvings in reverse 0..=correction_halvings {
-    found =
-      with_shoulder_held_back(limb, start, limb.blend(even.pose, corrected, 1.0.ldexp(-halvings)))
-    if not is_valid_step(limb, start, found, max_turn) { continue }
-
-    // From there it has to have less far to go, and the same elbow to make for.
-    is_nearer = farthest(found.pose, goal.pose) == lead
-    if is_nearer and with_nearer_elbows(limb, found, copy goal).pose == goal.pose { return found }
-  }
-
-  // Last, it gains what it can while its shoulder only turns toward the goal, so that it doesn't
-  // drift over to the other elbow. A two-link limb's own detour does that exactly.
-  if is_two_link { return none }
-
-  part = within_cap(turning_toward(limb, shoulder, goal.pose[shoulder]), max_turn)
-  found = with_shoulder_held_back(limb, start, limb.attempt(swept(part, even.pose)))
-  if is_valid_step(limb, start, found, max_turn) { found } else { none }
+// The way that a limb would go by turning all its joints evenly.
+pub type Course {
+  // The pose with no cap, except that a joint that can't change a gap stays still.
+  uncapped: Attempt,
+  // The joint that has farthest to go.
+  lead: Int,
+  // The first of the fewest equal steps that would get there.
+  even: Attempt,
+  pub readonly max_turn: F64,
 }
 
-// Whether any joint that can turn has a limit.
-fn has_limits(limb: Limb) -> Bool {
-  limb.links.any(link => {
-    link.can_turn() and (link.min_angle.is_finite() or link.max_angle.is_finite())
+pub spec fn Course.fits(self, limb: Limb) -> Bool {
+  limb.allows(@uncapped.pose) and limb.has_link(@lead) and limb.allows(@even.pose)
+}
+
+// `matters` says of each joint whether turning it could change a gap.
+pub fn Course.new(limb: Limb, uncapped: [F64], matters: [Bool], max_turn: F64) -> Course {
+  proved require limb.allows(uncapped) and matters.size == uncapped.size
+  claim result.fits(limb) and identical(result.max_turn, max_turn)
+
+  // The search may have nudged a wrist of no length anywhere, and then it would set the pace.
+  pose = List.filled_by(uncapped.size, joint => {
+    if matters[joint] { uncapped[joint] } else { limb.start[joint] }
   })
+
+  lead = farthest(limb.start, pose)
+  even = even_step(limb, pose, lead, max_turn)
+  Course { uncapped: limb.attempt(pose), lead, even, max_turn }
+}
+
+pub fn Course.turn_evenly(self, limb: Limb, start: Attempt) -> Attempt? {
+  proved require @fits(limb) and identical(start.pose, limb.start)
+  claim is_in_bounds(limb, start, result, @max_turn)
+
+  if is_valid_step(limb, start, @even, @max_turn) { @even } else { none }
+}
+
+// The joint that has farthest to go keeps its pace, and the others make up for it. They do as
+// little as they can, since a gap that's closed early may be needed to get over a rise later.
+pub fn Course.turn_with_correction(self, limb: Limb, start: Attempt) -> Attempt? {
+  proved require @fits(limb) and identical(start.pose, limb.start)
+  claim is_in_bounds(limb, start, result, @max_turn)
+
+  var paced = within_cap(limb, @max_turn)
+  paced.lock(@lead, @even.pose[@lead])
+  corrected = swept(paced, @even.pose)
+  for halvings in reverse 0..=correction_halvings {
+    blended = limb.blend(@even.pose, corrected, 1.0.ldexp(-halvings))
+    found = with_shoulder_held_back(limb, start, blended)
+    if not is_valid_step(limb, start, found, @max_turn) { continue }
+
+    // From there it has to have less far to go, and the same elbow to make for.
+    if farthest(found.pose, @uncapped.pose) != @lead { continue }
+    if with_nearer_elbows(limb, found, copy @uncapped).pose == @uncapped.pose { return found }
+  }
+
+  none
+}
+
+// Gains what one sweep can while the shoulder only turns toward the elbow that it has with no cap,
+// so that it doesn't drift over to the other. take_least_gap does that exactly for a two-link limb.
+pub fn Course.sweep_toward_elbow(self, limb: Limb, start: Attempt) -> Attempt? {
+  proved require @fits(limb) and identical(start.pose, limb.start)
+  claim is_in_bounds(limb, start, result, @max_turn)
+
+  bounded = within_cap(turning_toward(limb, shoulder, @uncapped.pose[shoulder]), @max_turn)
+  found = with_shoulder_held_back(limb, start, limb.attempt(swept(bounded, @even.pose)))
+  if is_valid_step(limb, start, found, @max_turn) { found } else { none }
 }
 
 // Returns the joint that has farthest to go.
@@ -82,25 +96,25 @@ fn farthest(from: [F64], to: [F64]) -> Int {
     else never
 }
 
-// Returns the first of the fewest equal steps that would take the limb to its goal.
-fn even_step(limb: Limb, goal: [F64], lead: Int, max_turn: F64) -> Attempt {
-  proved require limb.allows(goal) and limb.has_link(lead)
+// Returns the first of the fewest equal steps that would take the limb to a pose.
+fn even_step(limb: Limb, pose: [F64], lead: Int, max_turn: F64) -> Attempt {
+  proved require limb.allows(pose) and limb.has_link(lead)
   claim limb.allows(result.pose)
 
-  steps = ((goal[lead] - limb.start[lead]).abs() / max_turn).ceil()
-  limb.attempt(List.filled_by(goal.size, joint => {
-    (from, to) = (limb.start[joint], goal[joint])
+  steps = ((pose[lead] - limb.start[lead]).abs() / max_turn).ceil()
+  limb.attempt(List.filled_by(pose.size, joint => {
+    (from, to) = (limb.start[joint], pose[joint])
     cut_turn(from, to, min((to - from).abs() / steps, max_turn))
   }))
 }
 
 // Makes one sweep, from the allowed pose that's nearest to this one.
-fn swept(part: Limb, pose: [F64]) -> List<F64> {
-  proved require pose.size == part.links.size
-  claim part.allows(result)
+fn swept(bounded: Limb, pose: [F64]) -> List<F64> {
+  proved require pose.size == bounded.links.size
+  claim bounded.allows(result)
 
-  from = List.filled_by(pose.size, joint => part.links[joint].clamp(pose[joint]))
-  sweep(part, part.attempt(from), damping: 0.0)
+  from = List.filled_by(pose.size, joint => bounded.links[joint].clamp(pose[joint]))
+  sweep(bounded, bounded.attempt(from), damping: 0.0)
 }
 
 // If the shoulder has swung so far that the other elbow is nearer, this holds it back to where the
