@@ -1,11 +1,12 @@
 // Solves a limb with three joints directly, if its only target has a point and a heading. The
 // heading says where the wrist has to be, and getting it there is a two-link limb's job.
+import ./candidate { Candidate, nearest }
 import ./geometry { turn_rounding }
 import ./iterative
 import ./limb { Attempt, Limb }
 import ./options { Options }
 import ./target { Target }
-import ./two_link { TwoLink, Candidate, nearest }
+import ./two_link { TwoLink }
 
 // How much of a distance may be rounding, as a share of the leg's distance from the origin.
 const rounding = 4e-14
@@ -55,14 +56,14 @@ pub fn Leg.solve(self, limb: Limb, start: Attempt, options: Options) -> (Attempt
 
   candidates = @candidates(limb, start)
   (most_error, most_gap) = @rounding(limb, start)
-  facing = candidates.filter(each => @error(each.attempt) <= most_error)
+  exact = candidates.filter(each => @error(each.attempt) <= most_error and each.gap <= most_gap)
   prove every each in candidates {
     if @is_met_by(limb, start, each) {
-      any other in facing { identical(other, each) }
+      any other in exact { identical(other, each) }
     }
   }
 
-  if nearest(facing, most_gap, most_gap) is some(chosen) {
+  if nearest(exact) is some(chosen) {
     prove any each in candidates { identical(each, chosen) }
     prove @is_met_by(limb, start, chosen)
     prove every other in candidates {
@@ -73,9 +74,10 @@ pub fn Leg.solve(self, limb: Limb, start: Attempt, options: Options) -> (Attempt
     return (if chosen.attempt.squared_gap <= start.squared_gap { chosen.attempt } else { start }, 0)
   }
 
+  // No pose is exact, so it's searched. One that's within tolerance is kept in case that misses.
   close = candidates.filter(each => limb.is_solved_by(each.attempt, options.tolerance))
   prove every each in close { limb.allows(each.attempt.pose) }
-  spare = nearest(close, F64.infinity(), 0.0) else return iterative.solve(limb, start, options)
+  spare = nearest(close) else return iterative.solve(limb, start, options)
   iterative.solve(limb, start, options, fallback: spare.attempt)
 }
 

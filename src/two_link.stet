@@ -1,6 +1,7 @@
 // Solves a limb with two joints and one hand directly. The elbow has to be on a circle around the
 // shoulder and on another around the hand's target, so it goes where the two cross.
 import math { pi }
+import ./candidate { Amount, Candidate, nearest }
 import ./geometry { Point, angle_between, distance, not_finite }
 import ./limb { Attempt, Limb }
 import ./target { Target }
@@ -29,27 +30,6 @@ pub data TwoLink {
   spread: F64 = 0.0,
   // For a leg's arm, the length of the links past its wrist, which adds to its target's rounding.
   overhang: F64 = 0.0,
-}
-
-// A pose that may be the answer, and how far it is from the target and from the current pose.
-pub data Candidate {
-  attempt: Attempt,
-  // Whether it was posed with a joint on a limit that the target pulls that joint against.
-  is_stopped: Bool,
-  gap: F64,
-  elbow_travel: Amount,
-  turning: Amount,
-  // This is larger for a pose that's more counterclockwise. It has the side that the elbow bends
-  // to, or 0 if the links are in line, and then the elbow's and the shoulder's angles.
-  bend: (F64, F64, F64),
-}
-
-// A distance or an angle, and how much of it may be rounding.
-pub data Amount { value: F64, rounding: F64 }
-
-// Whether it's larger than the other by more than rounding.
-pub fn Amount.exceeds(self, other: Amount) -> Bool {
-  other.value < @value and other.value < @value - @rounding
 }
 
 // Whether its joints and its target are among this many links.
@@ -96,7 +76,8 @@ pub fn TwoLink.solve(self, limb: Limb, start: Attempt, tolerance: F64) -> Attemp
   claim @has_nearer_elbow(limb, start, tolerance, result.pose)
 
   (candidates, best_gap) = @search(limb, start)
-  chosen = nearest(candidates, best_gap, tolerance) else not_finite()
+  valid = candidates.filter(each => each.is_valid(best_gap, tolerance))
+  chosen = nearest(valid) else not_finite()
   if @is_gain(chosen, start, tolerance) { chosen.attempt } else { start }
 }
 
@@ -218,39 +199,6 @@ fn TwoLink.is_gain(self, chosen: Candidate, start: Attempt, tolerance: F64) -> B
   proved require @fits(start.pose.size)
 
   chosen.gap <= tolerance or chosen.gap + @point_rounding(start) < @gap(start)
-}
-
-// A pose is valid if no other comes closer, or if it reaches and only a limit holds it back.
-fn Candidate.is_valid(self, best_gap: F64, tolerance: F64) -> Bool {
-  @gap <= best_gap or (@is_stopped and @gap <= tolerance)
-}
-
-// Of the valid candidates, returns the one whose elbow moves least. A tie goes to the least
-// turning, and then to a counterclockwise bend.
-pub fn nearest(candidates: [Candidate], best_gap: F64, tolerance: F64) -> Candidate? {
-  claim if result is some(chosen) {
-    any each in candidates { identical(each, chosen) }
-  }
-
-  claim (result is none) == candidates.all(each => not each.is_valid(best_gap, tolerance))
-  claim if result is some(chosen) {
-    chosen.is_valid(best_gap, tolerance) and every other in candidates {
-      not (other.is_valid(best_gap, tolerance) and chosen.elbow_travel.exceeds(other.elbow_travel))
-    }
-  }
-
-  var best = candidates.filter(each => each.is_valid(best_gap, tolerance))
-  least_travel = try best.min_by(each => each.elbow_travel.value)?.elbow_travel
-  prove every other in candidates {
-    if other.is_valid(best_gap, tolerance) and not other.elbow_travel.value.is_nan() {
-      least_travel.value <= other.elbow_travel.value
-    }
-  }
-
-  best.retain(each => not each.elbow_travel.exceeds(least_travel))
-  least_turning = try best.min_by(each => each.turning.value)?.turning
-  best.retain(each => not each.turning.exceeds(least_turning))
-  best.max_by(each => each.bend)
 }
 
 // Returns where the shoulder, the elbow and the hand are.
