@@ -1,20 +1,18 @@
 // Solves a limb with two joints and one hand directly. The elbow has to be on a circle around the
 // shoulder and on another around the hand's target, so it goes where the two cross.
+
+part two_link_rounding
+
 import math { pi }
 import ./candidate { Amount, Candidate, nearest }
+import ./circles { angle_to_crossing }
 import ./geometry { Point, angle_between, distance, not_finite }
 import ./limb { Attempt, Limb }
 import ./target { Target }
 
-// How much of a gap may be rounding, as a share of the size of the arm's coordinates.
-const rounding = 1e-14
-
-// How much of an angle may be rounding.
-const angle_rounding = 1e-9
-
-// The aim at a target that's almost on the shoulder is mostly rounding. But two elbows are never
-// called equally near if they differ by more than this share of the size of the arm's coordinates.
-const most_travel_rounding = 1e-10
+// A joint is only stopped by a limit if it's this near to it, and is pulled past it by more than
+// this.
+const stop_margin = 1e-9
 
 // The most that a joint is turned to put it on a limit, where that's as good as its exact angle.
 const settling = 1e-6
@@ -215,28 +213,6 @@ fn TwoLink.gap(self, attempt: Attempt) -> F64 {
   distance(attempt.positions[@target.link].tip, @target.at)
 }
 
-fn TwoLink.scale(self, attempt: Attempt) -> F64 {
-  proved require @fits(attempt.pose.size)
-
-  (shoulder, elbow, hand) = @points(attempt)
-  shoulder.length() + (elbow - shoulder).length() + (hand - elbow).length() + @overhang
-}
-
-// Returns how much two gaps may differ by rounding. An angle with many whole turns is less exact.
-fn TwoLink.gap_rounding(self, start: Attempt) -> F64 {
-  proved require @fits(start.pose.size)
-
-  largest_angle = max(start.pose[@shoulder].abs(), start.pose[@elbow].abs())
-  @point_rounding(start) + min(4.0 * F64.epsilon() * largest_angle, 1.0) * @scale(start)
-}
-
-// Returns the part of that which comes from placing the hand, and from measuring to a far target.
-fn TwoLink.point_rounding(self, start: Attempt) -> F64 {
-  proved require @fits(start.pose.size)
-
-  rounding * @scale(start) + 4.0 * F64.epsilon() * @gap(start)
-}
-
 // Returns the poses that aim for the two crossings, as far as the limits allow.
 fn TwoLink.crossings(self, limb: Limb, start: Attempt) -> List<Candidate> {
   proved require @fits(limb.links.size) and limb.allows(start.pose)
@@ -257,23 +233,12 @@ fn TwoLink.crossing_angles(self, start: Attempt) -> [F64; 2] {
   upper_arm = distance(shoulder, elbow)
 
   // If the circles have the same center, or the first is a point, then the shoulder can stay.
-  if min(span, upper_arm) <= rounding * @scale(start) { return [current, current] }
+  if min(span, upper_arm) <= scale_rounding * @scale(start) { return [current, current] }
 
   aimed = current + angle_between(elbow - shoulder, @target.at - shoulder)
-  spread = corner_angle(upper_arm, span, opposite: distance(elbow, hand))
-  [aimed - spread, aimed + spread]
+  swing = angle_to_crossing(upper_arm, span, other_radius: distance(elbow, hand))
+  [aimed - swing, aimed + swing]
 }
-
-// Returns the angle between a triangle's sides a and b, or 0 or pi if the sides can't meet. This
-// half-angle formula stays accurate for a thin triangle, where the law of cosines doesn't.
-fn corner_angle(a: F64, b: F64, opposite: F64) -> F64 {
-  rise = excess(b, opposite, a).sqrt() * excess(a, opposite, b).sqrt()
-  run = (a + b + opposite).sqrt() * excess(a, b, opposite).sqrt()
-  2.0 * rise.atan2(run)
-}
-
-// Returns how much longer two sides are than the third, or 0 if they aren't.
-fn excess(a: F64, b: F64, third: F64) -> F64 { max(a + b - third, 0.0) }
 
 // Returns the best pose for each limit that a joint can rest on.
 fn TwoLink.on_limits(self, limb: Limb, start: Attempt) -> List<Candidate> {
@@ -301,7 +266,7 @@ fn TwoLink.is_stopped(self, limb: Limb, attempt: Attempt, joint: Int) -> Bool {
   hand = attempt.positions[@target.link].tip
   pull = angle_between(hand - attempt.positions[joint].start, @target.at - hand).sin()
   limit = if pull > 0.0 { limb.links[joint].max_angle } else { limb.links[joint].min_angle }
-  pull.abs() > angle_rounding and attempt.pose[joint].is_near(limit, angle_rounding)
+  pull.abs() > stop_margin and attempt.pose[joint].is_near(limit, stop_margin)
 }
 
 // Sets one joint, and turns the other to point the hand at the target.
@@ -316,7 +281,7 @@ fn TwoLink.posed(self, limb: Limb, start: Attempt, joint: Int, angle: F64) -> At
   // If the hand or the target is right on the other joint, then turning it makes no difference.
   pivot = set.positions[other].start
   lever = min(distance(pivot, set.positions[@target.link].tip), distance(pivot, @target.at))
-  if lever <= rounding * @scale(start) { set } else { limb.aimed(set, other, @target) }
+  if lever <= scale_rounding * @scale(start) { set } else { limb.aimed(set, other, @target) }
 }
 
 pub fn TwoLink.candidate(
@@ -344,33 +309,4 @@ pub fn TwoLink.candidate(
     bend: (side, attempt.pose[@elbow], attempt.pose[@shoulder]),
     attempt,
   }
-}
-
-// Returns how far the rounding in the shoulder's aim may move the elbow.
-fn TwoLink.travel_rounding(self, attempt: Attempt, aim_rounding: F64) -> F64 {
-  proved require @fits(attempt.pose.size)
-  claim not result > 1e-10 * @scale(attempt)
-
-  (shoulder, elbow, _) = @points(attempt)
-  sway = aim_rounding * (elbow - shoulder).length()
-  min(sway, most_travel_rounding * @scale(attempt))
-}
-
-// Returns how much of a joint's angle may be rounding. It's aimed by the points around it, and the
-// nearer one of them is, the less exact is the direction to it.
-fn TwoLink.aim_rounding(self, attempt: Attempt, pivot: Point) -> F64 {
-  proved require @fits(attempt.pose.size)
-
-  (shoulder, elbow, hand) = @points(attempt)
-  size = @scale(attempt)
-
-  // The points are as exact as their coordinates, and as the elbow's angle, which places the hand.
-  blur = size + (hand - elbow).length() * attempt.pose[@elbow].abs()
-  var leverage = 1.0
-  for point in [shoulder, elbow, hand, @target.at] {
-    lever = (point - pivot).length()
-    if lever > rounding * size { leverage = max(leverage, blur / lever) }
-  }
-
-  8.0 * F64.epsilon() * (leverage + max(attempt.pose[@shoulder].abs(), attempt.pose[@elbow].abs()))
 }
