@@ -55,30 +55,52 @@ pub fn Leg.solve(self, limb: Limb, start: Attempt, options: Options) -> (Attempt
   claim @has_nearer_knee(limb, start, result.0.pose)
 
   candidates = @candidates(limb, start)
+  if @nearest_exact(limb, start, candidates) is some(chosen) {
+    // A huge lever can make even the rounding in the heading count for more than all that's gained.
+    return (if chosen.attempt.squared_gap <= start.squared_gap { chosen.attempt } else { start }, 0)
+  }
+
+  iterative.solve(limb, start, options, fallback: spare_pose(limb, candidates, options.tolerance))
+}
+
+// Of the candidates that meet the target to within rounding, returns the one with the nearest
+// elbow.
+fn Leg.nearest_exact(self, limb: Limb, start: Attempt, candidates: [Candidate]) -> Candidate? {
+  proved require @fits(limb) and limb.allows(start.pose)
+  proved require every each in candidates { limb.allows(each.attempt.pose) }
+  claim if result is none {
+    every each in candidates { not @is_met_by(limb, start, each) }
+  }
+
+  claim if result is some(chosen) {
+    (any each in candidates { identical(each, chosen) })
+      and @is_met_by(limb, start, chosen)
+      and every other in candidates {
+        not (@is_met_by(limb, start, other) and chosen.elbow_travel.exceeds(other.elbow_travel))
+      }
+  }
+
   (most_error, most_gap) = @rounding(limb, start)
   exact = candidates.filter(each => @error(each.attempt) <= most_error and each.gap <= most_gap)
+  prove every each in exact {
+    any other in candidates { identical(other, each) }
+  }
+
   prove every each in candidates {
     if @is_met_by(limb, start, each) {
       any other in exact { identical(other, each) }
     }
   }
 
-  if nearest(exact) is some(chosen) {
-    prove any each in candidates { identical(each, chosen) }
-    prove @is_met_by(limb, start, chosen)
-    prove every other in candidates {
-      not (@is_met_by(limb, start, other) and chosen.elbow_travel.exceeds(other.elbow_travel))
-    }
+  nearest(exact)
+}
 
-    // A huge lever can make even the rounding in the heading count for more than all that's gained.
-    return (if chosen.attempt.squared_gap <= start.squared_gap { chosen.attempt } else { start }, 0)
-  }
+// Returns a pose to take if the search misses. Any candidate that's within tolerance will do.
+fn spare_pose(limb: Limb, candidates: [Candidate], tolerance: F64) -> Attempt? {
+  proved require every each in candidates { limb.allows(each.attempt.pose) }
+  claim if result is some(spare) { limb.allows(spare.pose) }
 
-  // No pose is exact, so it's searched. One that's within tolerance is kept in case that misses.
-  close = candidates.filter(each => limb.is_solved_by(each.attempt, options.tolerance))
-  prove every each in close { limb.allows(each.attempt.pose) }
-  spare = nearest(close) else return iterative.solve(limb, start, options)
-  iterative.solve(limb, start, options, fallback: spare.attempt)
+  nearest(candidates.filter(each => limb.is_solved_by(each.attempt, tolerance)))?.attempt
 }
 
 // The knee rule. If any candidate meets the target to within rounding, the pose is that of one
