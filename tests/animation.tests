@@ -1,13 +1,12 @@
 // Helpers that feed a capped solver its own answers.
-import reach { Options, Rig, Solution, Target, solve }
+import reach { Options, Rig, Solution, Target }
 import ./figures { has_nearer_elbows }
 import ./helpers { Puzzle }
 
 pub const ordinary_cap = Options { max_turn: 0.05 }
 
 pub fn uncapped(puzzle: Puzzle) -> Solution {
-  options = Options { ..puzzle.options, max_turn: F64.infinity() }
-  solve(puzzle.rig, puzzle.pose, puzzle.targets, options)
+  Puzzle { ..puzzle, options: Options { ..puzzle.options, max_turn: F64.infinity() } }.solve()
 }
 
 // A plain model of the cut: a joint that would have turned farther than the cap turns by just that.
@@ -18,7 +17,7 @@ pub fn plain_cut(puzzle: Puzzle) -> List<F64> {
 
 pub fn total_of(puzzle: Puzzle, pose: [F64]) -> F64 {
   locked = List.filled_by(pose.size, index => index)
-  solve(puzzle.rig, pose, puzzle.targets, Options { locked }).total_squared_gap
+  Puzzle { ..puzzle, pose, options: Options { locked } }.solve().total_squared_gap
 }
 
 // Whether one solve may go to these angles, as far as the total and the elbows are concerned. The
@@ -33,7 +32,7 @@ pub fn can_step_to(puzzle: Puzzle, angles: [F64], rounding: F64 = 1e-12) -> Bool
 pub fn frames_of(puzzle: Puzzle, most_frames: Int) -> List<Solution> {
   var pose = copy puzzle.pose, frames = List<Solution>()
   loop {
-    solution = solve(puzzle.rig, pose, puzzle.targets, puzzle.options)
+    solution = Puzzle { ..puzzle, pose }.solve()
     expect solution.total_squared_gap <= total_of(puzzle, pose)
     for index, angle in pose {
       expect (solution.angles[index] - angle).abs() <= puzzle.options.max_turn
@@ -56,9 +55,4 @@ pub fn reaching(rig: Rig, pose: [F64], known: [F64]) -> Puzzle {
   link = pose.size - 1
   targets: List<Target> = [Target { link, at: rig.positions(known)[link].tip }]
   Puzzle { rig, pose, targets, options: ordinary_cap }
-}
-
-pub fn has_angles(solution: Solution, angles: [F64]) -> Bool {
-  solution.angles.size == angles.size
-    and every index, angle in angles { solution.angles[index].is_near(angle, 1e-3) }
 }

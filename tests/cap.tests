@@ -1,12 +1,11 @@
 // The cap on how far a joint turns in one solve.
 import reach { Options, Problem, Rig, Solution, Target, solve }
-import ./animation { has_angles }
-import ./helpers { free, hinge, planted, rope, target }
+import ./helpers { arm, free, has_angles, hinge, leg, planted, rope, target }
 
 fn has_gap(solution: Solution, gap: F64) -> Bool { solution.gaps[0].length().is_near(gap, 1e-3) }
 
 fn solve_arm(pose: [F64], options: Options) -> Solution {
-  solve(Rig.chain([free(3.0), free(4.0)]), pose, [target(1, 5.0, 0.0)], options)
+  solve(arm(), pose, [target(1, 5.0, 0.0)], options)
 }
 
 test "a cap spreads an arm's move over three solves" {
@@ -36,8 +35,7 @@ test "a cap of 0 moves nothing" {
 }
 
 test "a capped leg's gap is that of its capped pose" {
-  rig = Rig.chain([free(3.0), free(4.0), free(1.0)])
-  solution = solve(rig, [1.0, -1.0, 0.0], [planted(2, 6.0, 0.0, 0.0)], Options { max_turn: 0.2 })
+  solution = solve(leg(), [1.0, -1.0, 0.0], [planted(2, 6.0, 0.0, 0.0)], Options { max_turn: 0.2 })
   expect has_angles(solution, [0.9273, -1.2, 0.2]) and has_gap(solution, 1.4106)
   gap = solution.gaps[0]
   expect gap.distance.is_near(1.4087, 1e-3) and gap.error.is_near(0.0727, 1e-3)
@@ -83,7 +81,7 @@ test "a capped finger is listed at its limits only once it's straight" {
 test "a cap that's negative or a NaN is refused, even with no targets" {
   options = Options { max_turn: each(-0.1, -F64.infinity(), F64.nan()) }
   expect solve_arm([0.8, -0.9], options) fails :bad_max_turn
-  expect solve(Rig.chain([free(3.0), free(4.0)]), [0.8, -0.9], [], options) fails :bad_max_turn
+  expect solve(arm(), [0.8, -0.9], [], options) fails :bad_max_turn
   expect "{Problem.bad_max_turn}" == "the cap on turning, max_turn, must be 0 or more"
 }
 

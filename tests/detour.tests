@@ -1,15 +1,14 @@
 // What a capped limb does where cutting its turns down would break a rule that must always hold.
 import math { pi }
 import random { Rng }
-import reach { Options, Rig, Target, solve }
-import ./animation { animate, ordinary_cap, plain_cut, reaching, total_of }
+import reach { Options, Rig, Target }
+import ./animation { animate, ordinary_cap, plain_cut, reaching, total_of, uncapped }
 import ./figures { has_nearer_elbows, random_figure, with_headings }
-import ./helpers { Puzzle, free, hinge, planted, rope, target }
+import ./helpers { Puzzle, arm, free, hinge, planted, rope, target }
 
 // Its shoulder has to turn less than its elbow, so equal turns swing the hand off to one side.
 fn drawing_in() -> Puzzle {
-  rig = Rig.chain([free(3.0), free(4.0)])
-  Puzzle { rig, pose: [0.0, 0.0], targets: [target(1, 6.9, 0.0)], options: ordinary_cap }
+  Puzzle { rig: arm(), pose: [0.0, 0.0], targets: [target(1, 6.9, 0.0)], options: ordinary_cap }
 }
 
 test "an arm gains in every solve, where cutting its turns would widen its gap" {
@@ -49,7 +48,7 @@ test "a capped free arm gets to any point within its reach, with the nearer elbo
     expect last.is_reached()
 
     elbow = puzzle.rig.positions(pose)[0].tip
-    nearer = solve(puzzle.rig, pose, puzzle.targets).positions[0].tip
+    nearer = uncapped(puzzle).positions[0].tip
     expect (last.positions[0].tip - elbow).length() <= (nearer - elbow).length() + 1e-4
   }
 }
@@ -64,7 +63,7 @@ test "a capped arm whose elbow bends one way gets to any point within its reach"
 test "an arm that could only reach by first moving away comes as close as it can" {
   puzzle =
     reaching(Rig.chain([hinge(3.0, -2.5, 2.5), hinge(1.0, -0.1, 0.1)]), [2.0, 0.0], [-2.4, 0.0])
-  expect solve(puzzle.rig, puzzle.pose, puzzle.targets).is_reached()
+  expect uncapped(puzzle).is_reached()
   expect animate(Puzzle { ..puzzle, pose: [each(2.0, 2.01), 0.0] }, 20).angles == [2.5, 0.1]
 }
 
@@ -80,7 +79,7 @@ test "a straight chain or leg draws in, where cutting its turns would widen its 
 test "a limb still gains if its first search used up the sweeps" {
   options = Options { ..ordinary_cap, max_sweeps: 10 }
   puzzle = Puzzle { rig: rope(3), pose: [0.0, 0.0, 0.0], targets: [target(2, 2.9, 0.0)], options }
-  expect solve(puzzle.rig, puzzle.pose, puzzle.targets, Options { max_sweeps: 10 }).sweeps == 10
+  expect uncapped(puzzle).sweeps == 10
   expect total_of(puzzle, plain_cut(puzzle)) > total_of(puzzle, puzzle.pose)
 
   solution = animate(puzzle, 1)

@@ -2,7 +2,7 @@
 import math { pi }
 import random { Rng }
 import reach { Options, Point, Rig, Target, solve }
-import ./helpers { free, hinge }
+import ./helpers { free, hinge, pose_at, turn }
 
 // There's a locked link before the shoulder, another before the elbow, and a third after it.
 const shoulder = 1
@@ -23,19 +23,6 @@ fn random_arm(edit rng: Rng) -> Rig {
   }))
 }
 
-// Each share says how far a joint is from its lower limit to its upper one.
-fn posed(rig: Rig, pose: [F64], shoulder_share: F64, elbow_share: F64) -> List<F64> {
-  var angles = copy pose
-  for (joint, share) in [(shoulder, shoulder_share), (elbow, elbow_share)] {
-    link = rig.links[joint]
-    angles[joint] = link.min_angle + share * (link.max_angle - link.min_angle)
-  }
-
-  angles
-}
-
-fn turn(from: Point, to: Point) -> F64 { from.cross(to).atan2(from.dot(to)) }
-
 fn outcome(rig: Rig, pose: [F64], goal: Point) -> Outcome {
   positions = rig.positions(pose)
   elbow_at = positions[elbow].start
@@ -49,7 +36,7 @@ fn scan(rig: Rig, pose: [F64], goal: Point, low: F64 = 0.0, high: F64 = 1.0) -> 
   link = rig.links[shoulder]
   List.filled_by(steps + 1, step => {
     elbow_share = (low + (high - low) * F64(step) / F64(steps)).clamp(0.0, 1.0)
-    var angles = posed(rig, pose, 0.0, elbow_share)
+    var angles = pose_at(rig, [0.0, elbow_share], from: pose)
     angles[shoulder] = 0.0
     positions = rig.positions(angles)
     pivot = positions[shoulder].start
@@ -86,8 +73,9 @@ fn expect_nearer_elbows(seed: u32) {
   var rng = random.new(seed)
   for _ in 0..4 {
     rig = random_arm(edit rng)
-    pose = posed(rig, List.filled_by(5, _ => rng.normal()), rng.float(), rng.float())
-    beyond = posed(rig, pose, 1.2 * rng.float() - 0.1, 1.2 * rng.float() - 0.1)
+    locked_angles = List.filled_by(5, _ => rng.normal())
+    pose = pose_at(rig, [rng.float(), rng.float()], from: locked_angles)
+    beyond = pose_at(rig, [1.2 * rng.float() - 0.1, 1.2 * rng.float() - 0.1], from: pose)
     goal = rig.positions(beyond)[hand].tip
     start = outcome(rig, pose, goal)
     options = Options { tolerance: start.gap * rng.float(), locked: [0, 2, hand] }

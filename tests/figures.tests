@@ -1,9 +1,9 @@
 // Random figures whose one limb is searched, and a plain model of the elbow rule for their arms.
 import math { tau }
 import random { Rng }
-import reach { Link, Options, Point, Rig, Target }
+import reach { Link, Options, Rig, Target }
 import vectors { vec2 }
-import ./helpers { Puzzle, free, hinge }
+import ./helpers { Puzzle, free, hinge, turn }
 
 fn random_link(edit rng: Rng, scale: F64) -> Link {
   length = if rng.chance(0.1) { 0.0 } else { scale * (0.2 + rng.float()) }
@@ -103,8 +103,6 @@ fn arm_of(puzzle: Puzzle, tip: Int) -> (Int, Int, Int?)? {
   if others.any(each => lineage(puzzle.rig, each.link).has(shoulder)) { return none }
   (shoulder, elbow, wrist)
 }
-
-fn turn(from: Point, to: Point) -> F64 { from.cross(to).atan2(from.dot(to)) }
 
 // Whether the joint can point this way, with some number of whole turns.
 fn can_point(link: Link, angle: F64) -> Bool {

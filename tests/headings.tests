@@ -3,9 +3,7 @@ import math { pi, tau }
 import random
 import reach { Gap, Options, Problem, Rig, Target, solve }
 import vectors { vec2 }
-import ./helpers { free, hinge, planted, rope, target }
-
-fn arm() -> Rig { Rig.chain([free(3.0), free(4.0), free(1.0)]) }
+import ./helpers { free, hinge, leg, planted, rope, target }
 
 // Returns the gap of a locked link of length 2, which lies along the x axis.
 fn gap_of(goal: Target, tolerance: F64 = 1e-6) -> Gap {
@@ -31,7 +29,7 @@ test "a target isn't reached just because each part is within tolerance" {
 }
 
 test "a point and a heading that conflict settle for the least total" {
-  solution = solve(arm(), [0.0, 0.0, 0.0], [planted(2, 10.0, 0.0, pi / 2.0)])
+  solution = solve(leg(), [0.0, 0.0, 0.0], [planted(2, 10.0, 0.0, pi / 2.0)])
   gap = solution.gaps[0]
   expect not gap.is_reached and solution.total_squared_gap.is_near(5.5777, 1e-3)
   expect gap.length().is_near(2.3617, 1e-3) and gap.distance.is_near(2.0916, 1e-3)
@@ -40,14 +38,14 @@ test "a point and a heading that conflict settle for the least total" {
 
 test "a longer lever favors the heading" {
   goal = Target { ..planted(2, 10.0, 0.0, pi / 2.0), lever: 10.0 }
-  gap = solve(arm(), [0.0, 0.0, 0.0], [goal]).gaps[0]
+  gap = solve(leg(), [0.0, 0.0, 0.0], [goal]).gaps[0]
   expect gap.length().is_near(3.0348, 1e-3) and gap.distance.is_near(3.0199, 1e-3)
   expect gap.error.is_near(0.0301, 1e-3)
 }
 
 test "a huge lever gets its heading, and then the point comes as near as it can" {
   goal = Target { ..planted(2, 10.0, 0.0, pi / 2.0), lever: each(1e3, 1e6) }
-  gap = solve(arm(), [0.0, 0.0, 0.0], [goal]).gaps[0]
+  gap = solve(leg(), [0.0, 0.0, 0.0], [goal]).gaps[0]
   expect gap.length().is_near(101.0.sqrt() - 7.0, 1e-5) and gap.error.abs() < 1e-5
 }
 
@@ -122,14 +120,14 @@ test "a bad heading or lever is refused, and the problem names the target" {
   (pose, good) = ([1.0, -1.0, 0.0], planted(2, 6.0, 0.0, 0.0))
   heading = each(F64.nan(), F64.infinity(), -F64.infinity())
   lever = each(0.0, -1.0, F64.nan(), 1e101)
-  expect solve(arm(), pose, [Target { ..good, heading }]) fails :bad_heading(0)
-  expect solve(arm(), pose, [Target { ..good, lever }]) fails :bad_lever(0)
-  expect solve(arm(), pose, [good, Target.facing(0, heading)]) fails :bad_heading(1)
-  expect solve(arm(), pose, [good, Target { ..target(0, 0.0, 0.0), lever }]) fails :bad_lever(1)
-  expect solve(arm(), pose, [
+  expect solve(leg(), pose, [Target { ..good, heading }]) fails :bad_heading(0)
+  expect solve(leg(), pose, [Target { ..good, lever }]) fails :bad_lever(0)
+  expect solve(leg(), pose, [good, Target.facing(0, heading)]) fails :bad_heading(1)
+  expect solve(leg(), pose, [good, Target { ..target(0, 0.0, 0.0), lever }]) fails :bad_lever(1)
+  expect solve(leg(), pose, [
     Target { ..good, heading: none, has_point: false },
   ]) fails :bad_heading(0)
-  expect solve(arm(), pose, [Target { ..good, lever: 1e100 }]).total_squared_gap.is_finite()
+  expect solve(leg(), pose, [Target { ..good, lever: 1e100 }]).total_squared_gap.is_finite()
 }
 
 test "a heading on a link of no length needs a lever" {

@@ -2,8 +2,7 @@
 import math { pi }
 import random
 import reach { Link, Options, Rig, Solution, Target, solve }
-import ./animation { has_angles }
-import ./helpers { free, hinge, rope, target }
+import ./helpers { arm, free, has_angles, hinge, rope, target }
 
 test "a straight chain is stuck without a nudge" {
   solution = solve(rope(3), [0.0, 0.0, 0.0], [target(2, 2.5, 0.0)], Options { max_nudges: 0 })
@@ -130,7 +129,7 @@ test "damping doesn't freeze a tree with very many arms" {
 
 test "two joints are searched if each of their links has a target" {
   targets = [target(0, 1.8, -2.4), target(1, 5.0, 0.0)]
-  solution = solve(Rig.chain([free(3.0), free(4.0)]), [1.0, -1.0], targets)
+  solution = solve(arm(), [1.0, -1.0], targets)
   expect solution.sweeps > 0 and solution.is_reached() and has_angles(solution, [-0.9273, 1.5708])
 }
 

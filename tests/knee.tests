@@ -1,14 +1,9 @@
 // The elbow of an arm whose hand has a heading, in a limb that's searched.
 import math { pi }
 import random
-import reach { Link, Options, Point, Rig, Solution, Target, solve }
-import vectors { vec2 }
+import reach { Link, Rig, Target, solve }
 import ./figures { has_nearer_elbows, random_figure, with_headings }
-import ./helpers { free, hinge, planted, target }
-
-fn is_at(solution: Solution, link: Int, point: Point) -> Bool {
-  (solution.positions[link].tip - point).length() <= 0.02
-}
+import ./helpers { free, has_tip_at, hinge, planted, target }
 
 test "two arms and a head on one spine all reach, with the nearer elbows" {
   var rig = Rig.chain([hinge(1.0, -0.01, 0.01)])
@@ -29,7 +24,7 @@ test "two arms and a head on one spine all reach, with the nearer elbows" {
   targets[0].lever = 1.0
   solution = solve(rig, pose, targets)
   expect solution.is_reached()
-  expect is_at(solution, 1, vec2(2.8, 2.4)) and is_at(solution, 4, vec2(-1.4, 1.8))
+  expect has_tip_at(solution, 1, 2.8, 2.4) and has_tip_at(solution, 4, -1.4, 1.8)
 }
 
 // With its hand flat at (7, 0), this limb has its knee at (2.8, 2.4) or (2.8, -2.4).
@@ -45,20 +40,19 @@ test "a knee goes to the nearer side from any pose, with its target in one part 
   )
   pose = [0.0, each(-3.0, -1.0, -0.1, 0.1, 1.0, 3.0), each(-2.0, 0.0, 2.0), 1.0]
   solution = solve(stiff_leg(free(1.0)), pose, targets)
-  expect solution.is_reached() and is_at(solution, 1, vec2(2.8, 2.4 * pose[1].sign()))
+  expect solution.is_reached() and has_tip_at(solution, 1, 2.8, 2.4 * pose[1].sign())
 }
 
 test "a wrist's limit can rule out the nearer knee" {
   rig = stiff_leg(hinge(1.0, -1.0, 0.5))
   solution = solve(rig, [0.0, 0.1, 1.0, 0.0], [planted(3, 7.0, 0.0, 0.0)])
-  expect solution.is_reached() and is_at(solution, 1, vec2(2.8, -2.4))
+  expect solution.is_reached() and has_tip_at(solution, 1, 2.8, -2.4)
 }
 
 test "every arm of a random figure with headings has its nearer elbow" (seed: u32) {
   var rng = random.new(seed)
   for _ in 0..10 {
     puzzle = with_headings(random_figure(edit rng), edit rng)
-    solution = solve(puzzle.rig, puzzle.pose, puzzle.targets, puzzle.options)
-    expect has_nearer_elbows(puzzle, solution.angles)
+    expect has_nearer_elbows(puzzle, puzzle.solve().angles)
   }
 }

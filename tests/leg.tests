@@ -4,32 +4,26 @@ import random { Rng }
 import reach { Link, Options, Rig, Target, solve }
 import vectors { vec2 }
 import ./figures { has_nearer_elbows }
-import ./helpers { Puzzle, free, hinge, planted }
+import ./helpers { Puzzle, free, has_angles, hinge, leg, planted }
 
 const no_search = Options { max_sweeps: 0, max_nudges: 0 }
-
-fn leg(foot: Link = free(1.0)) -> Rig { Rig.chain([free(3.0), free(4.0), foot]) }
-
-fn are_near(angles: [F64], expected: [F64]) -> Bool {
-  angles.size == expected.size and every at, angle in angles { angle.is_near(expected[at], 1e-3) }
-}
 
 test "a leg is solved with no search, and takes the nearer knee" {
   goal = planted(2, 6.0, 0.0, each(0.0, 4.0 * pi))
   solution = solve(leg(), [1.0, -1.0, 0.0], [goal], each(Options {}, no_search))
-  expect solution.is_reached() and are_near(solution.angles, [0.9273, -1.5708, 0.6435])
+  expect solution.is_reached() and has_angles(solution, [0.9273, -1.5708, 0.6435])
   expect solution.sweeps == 0 and solution.gaps[0].length() <= 1e-14
 }
 
 test "a leg takes the farther knee if its wrist's limits rule out the nearer" {
   solution = solve(leg(hinge(1.0, -1.0, 0.5)), [1.0, -1.0, 0.0], [planted(2, 6.0, 0.0, 0.0)])
-  expect solution.is_reached() and are_near(solution.angles, [-0.9273, 1.5708, -0.6435])
+  expect solution.is_reached() and has_angles(solution, [-0.9273, 1.5708, -0.6435])
 }
 
 test "a hand rolls about a point that its tip is on already" {
   pose = solve(leg(), [1.0, -1.0, 0.0], [planted(2, 6.0, 0.0, 0.0)]).angles
   solution = solve(leg(), pose, [planted(2, 6.0, 0.0, -pi / 2.0)])
-  expect solution.is_reached() and are_near(solution.angles, [0.7710, -1.0472, -1.2946])
+  expect solution.is_reached() and has_angles(solution, [0.7710, -1.0472, -1.2946])
 }
 
 test "a walking leg keeps its foot flat, and doesn't drift" {
@@ -41,13 +35,13 @@ test "a walking leg keeps its foot flat, and doesn't drift" {
     solution = solve(rig, pose, [goal])
     expect solution.is_reached()
     pose = solution.angles
-    if frame % 600 == 0 { expect are_near(pose, [-0.9758, -0.4837, 1.4595]) }
+    if frame % 600 == 0 { expect has_angles(solution, [-0.9758, -0.4837, 1.4595]) }
   }
 }
 
 test "a leg that's only just too short still reaches with no search" {
   solution = solve(leg(), [1.0, -1.0, 0.0], [planted(2, 8.0 + 5e-7, 0.0, 0.0)], no_search)
-  expect solution.is_reached() and are_near(solution.angles, [0.0, 0.0, 0.0])
+  expect solution.is_reached() and has_angles(solution, [0.0, 0.0, 0.0])
 }
 
 test "a leg that's within tolerance doesn't move" {
@@ -109,7 +103,7 @@ fn expect_legs_are_solved(seed: u32) {
   for _ in 0..30 {
     scale = [1e-50, 1.0, 1.0, 1e50][rng.below(4)]
     (puzzle, known, joints) = random_leg(edit rng, scale)
-    solution = solve(puzzle.rig, puzzle.pose, puzzle.targets, puzzle.options)
+    solution = puzzle.solve()
     size = puzzle.rig.links.sum(link => link.length) + puzzle.rig.base.length() + scale
     expect solution.gaps[0].distance <= 1e-11 * size and solution.gaps[0].error.abs() <= 1e-8
 
@@ -144,7 +138,7 @@ test "a leg that may not reach takes the nearer knee, whatever the options" (see
       max_sweeps: [0, 100][rng.below(2)],
     }
 
-    angles = solve(rig, pose, targets, options).angles
-    expect has_nearer_elbows(Puzzle { rig, pose, targets, options }, angles)
+    puzzle = Puzzle { rig, pose, targets, options }
+    expect has_nearer_elbows(puzzle, puzzle.solve().angles)
   }
 }

@@ -106,7 +106,7 @@ fn is_ruled_out(puzzle: Puzzle, solution: Solution, angles: [F64]) -> Bool {
 
 // The puzzle has to be one limb, which is searched.
 fn expect_no_joint_just_short(puzzle: Puzzle) {
-  solution = solve(puzzle.rig, puzzle.pose, puzzle.targets, puzzle.options)
+  solution = puzzle.solve()
   expect has_nearer_elbows(puzzle, solution.angles)
   for joint, link in puzzle.rig.links {
     if solution.angles[joint] == puzzle.pose[joint] or solution.at_limit.has(joint) { continue }
@@ -123,7 +123,7 @@ fn expect_no_joint_just_short(puzzle: Puzzle) {
 
 // Moves about half of the joints' limits in, to just past where a solve leaves those joints.
 fn with_close_limits(take puzzle: Puzzle, edit rng: Rng) -> Puzzle {
-  angles = solve(puzzle.rig, puzzle.pose, puzzle.targets, puzzle.options).angles
+  angles = puzzle.solve().angles
   var rig = Rig.new()
   rig.move_base(puzzle.rig.base)
   for joint, angle in angles {
@@ -137,10 +137,11 @@ fn with_close_limits(take puzzle: Puzzle, edit rng: Rng) -> Puzzle {
   Puzzle { ..puzzle, rig }
 }
 
-fn expect_figures_settle(seed: u32) {
+fn expect_figures_settle(seed: u32, has_headings: Bool = false) {
   var rng = random.new(seed)
   for _ in 0..5 {
-    puzzle = random_figure(edit rng)
+    var puzzle = random_figure(edit rng)
+    if has_headings { puzzle = with_headings(puzzle, edit rng) }
     expect_no_joint_just_short(puzzle)
     expect_no_joint_just_short(with_close_limits(puzzle, edit rng))
   }
@@ -150,21 +151,12 @@ test "no joint of a random figure ends just short of a limit without a reason" (
   expect_figures_settle(seed)
 }
 
-fn expect_figures_with_headings_settle(seed: u32) {
-  var rng = random.new(seed)
-  for _ in 0..5 {
-    puzzle = with_headings(random_figure(edit rng), edit rng)
-    expect_no_joint_just_short(puzzle)
-    expect_no_joint_just_short(with_close_limits(puzzle, edit rng))
-  }
-}
-
 test "nor does a joint of a figure that has headings" (seed: u32) {
-  expect_figures_with_headings_settle(seed)
+  expect_figures_settle(seed, has_headings: true)
 }
 
 test "a heading that's missed only by rounding doesn't keep a joint off its limit" {
-  expect_figures_with_headings_settle(1000)
+  expect_figures_settle(1000, has_headings: true)
 }
 
 test "an elbow that's almost straight stays off a limit that's on its farther side" {
@@ -175,7 +167,7 @@ test "no joint ends just short of a limit when the targets have hardly moved" (s
   var rng = random.new(seed)
   for _ in 0..5 {
     var puzzle = random_figure(edit rng)
-    puzzle.pose = solve(puzzle.rig, puzzle.pose, puzzle.targets, puzzle.options).angles
+    puzzle.pose = puzzle.solve().angles
     for edit each in puzzle.targets { each.at = each.at.rotate(vec2(1.0, 1e-4 * rng.normal())) }
     expect_no_joint_just_short(puzzle)
   }

@@ -4,15 +4,11 @@ import random
 import reach { Link, Options, Rig, Solution, solve }
 import vectors { vec2 }
 import ./figures { has_nearer_elbows, random_figure }
-import ./helpers { free, hinge, target }
+import ./helpers { free, has_tip_at, hinge, target }
 
 // With a target at (6, 0), its elbow can be at about (2.8, 2.4) or (2.8, -2.4).
 fn arm_on_spine(forearm: Link = free(4.0)) -> Rig {
   Rig.chain([hinge(1.0, -0.01, 0.01), free(3.0), forearm])
-}
-
-fn has_tip_at(solution: Solution, link: Int, x: F64, y: F64) -> Bool {
-  (solution.positions[link].tip - vec2(x, y)).length() <= 0.02
 }
 
 test "an arm on a spine takes the nearer elbow" {
@@ -67,7 +63,6 @@ test "every arm of a random figure takes the nearer elbow, whatever the options"
   var rng = random.new(seed)
   for _ in 0..10 {
     puzzle = random_figure(edit rng)
-    solution = solve(puzzle.rig, puzzle.pose, puzzle.targets, puzzle.options)
-    expect has_nearer_elbows(puzzle, solution.angles)
+    expect has_nearer_elbows(puzzle, puzzle.solve().angles)
   }
 }

@@ -1,7 +1,7 @@
 // The rules in NOTES.md, on random rigs, against a plain model that shares no code with the solver.
 import math { pi, tau }
 import random { Rng }
-import reach { Link, Options, Point, Rig, Solution, Target, solve }
+import reach { Link, Options, Point, Rig, Solution, Target }
 import vectors { vec2 }
 import ./helpers { Puzzle, free, hinge }
 
@@ -117,42 +117,40 @@ fn expect_model_agrees(puzzle: Puzzle, solution: Solution, scale: F64) {
   expect total <= model_total(puzzle, puzzle.pose) + rounding * scale
 }
 
+fn expect_rules_hold(puzzle: Puzzle, scale: F64) {
+  solution = puzzle.solve()
+  expect solution.sweeps <= puzzle.options.max_sweeps
+  expect_joints_obey(puzzle, solution)
+  expect_model_agrees(puzzle, solution, scale)
+}
+
+const scales = [1e-90, 1e-3, 1.0, 1.0, 1.0, 1e3, 1e98]
+
 test "the rules hold on random rigs, from tiny to huge" (seed: u32) {
   var rng = random.new(seed)
-  for scale in [1e-90, 1e-3, 1.0, 1.0, 1.0, 1e3, 1e98] {
-    puzzle = random_puzzle(edit rng, scale)
-    solution = solve(puzzle.rig, puzzle.pose, puzzle.targets, puzzle.options)
-    expect_joints_obey(puzzle, solution)
-    expect_model_agrees(puzzle, solution, scale)
-  }
+  for scale in scales { expect_rules_hold(random_puzzle(edit rng, scale), scale) }
 }
 
 test "the rules hold on random rigs that have headings" (seed: u32) {
   var rng = random.new(seed)
-  for scale in [1e-90, 1e-3, 1.0, 1.0, 1.0, 1e3, 1e98] {
+  for scale in scales {
     var puzzle = random_puzzle(edit rng, scale)
     headings = [0.0, pi, 5.0 * rng.normal(), 5.0 * rng.normal()]
     add_headings(edit rng, edit puzzle, headings, [1e-3 * scale, scale, 3.0 * scale])
-    solution = solve(puzzle.rig, puzzle.pose, puzzle.targets, puzzle.options)
-    expect solution.sweeps <= puzzle.options.max_sweeps
-    expect_joints_obey(puzzle, solution)
-    expect_model_agrees(puzzle, solution, scale)
+    expect_rules_hold(puzzle, scale)
   }
 }
 
 test "the rules hold on random rigs that have a cap" (seed: u32) {
   var rng = random.new(seed)
-  for scale in [1e-90, 1e-3, 1.0, 1.0, 1.0, 1e3, 1e98] {
+  for scale in scales {
     var puzzle = random_puzzle(edit rng, scale)
     if rng.chance(0.5) {
       add_headings(edit rng, edit puzzle, [5.0 * rng.normal()], [scale])
     }
 
     puzzle.options.max_turn = [1e-9, 0.05, 0.3, 4.0 * rng.float()][rng.below(4)]
-    solution = solve(puzzle.rig, puzzle.pose, puzzle.targets, puzzle.options)
-    expect solution.sweeps <= puzzle.options.max_sweeps
-    expect_joints_obey(puzzle, solution)
-    expect_model_agrees(puzzle, solution, scale)
+    expect_rules_hold(puzzle, scale)
   }
 }
 
@@ -180,14 +178,15 @@ fn extreme_puzzle(edit rng: Rng) -> Puzzle {
   Puzzle { rig, pose, targets: [target], options: Options { tolerance: 0.0, max_sweeps: 100 } }
 }
 
+fn expect_finite_answer(puzzle: Puzzle) {
+  solution = puzzle.solve()
+  expect_joints_obey(puzzle, solution)
+  expect solution.total_squared_gap.is_finite()
+}
+
 fn expect_extremes_are_handled(seed: u32) {
   var rng = random.new(seed)
-  for _ in 0..50 {
-    puzzle = extreme_puzzle(edit rng)
-    solution = solve(puzzle.rig, puzzle.pose, puzzle.targets, puzzle.options)
-    expect_joints_obey(puzzle, solution)
-    expect solution.total_squared_gap.is_finite()
-  }
+  for _ in 0..50 { expect_finite_answer(extreme_puzzle(edit rng)) }
 }
 
 test "the most extreme numbers that are accepted cause no panic and no NaN" (seed: u32) {
@@ -208,9 +207,7 @@ test "the most extreme headings and levers cause no panic and no NaN" (seed: u32
 
     headings = List.filled_by(2, _ => extreme_number(edit rng, F64.max_value()))
     add_headings(edit rng, edit puzzle, headings, [5e-324, 1e-200, 1.0, 1e17, 1e100])
-    solution = solve(puzzle.rig, puzzle.pose, puzzle.targets, puzzle.options)
-    expect_joints_obey(puzzle, solution)
-    expect solution.total_squared_gap.is_finite()
+    expect_finite_answer(puzzle)
   }
 }
 
@@ -228,9 +225,7 @@ test "extreme numbers cause no panic and no NaN on a tree with several targets" 
       puzzle.targets.push(Target { link: puzzle.pose.size - 1, at: extreme_point(edit rng) })
     }
 
-    solution = solve(puzzle.rig, puzzle.pose, puzzle.targets, puzzle.options)
-    expect_joints_obey(puzzle, solution)
-    expect solution.total_squared_gap.is_finite()
+    expect_finite_answer(puzzle)
   }
 }
 
@@ -243,8 +238,6 @@ test "the most extreme caps hold, and cause no panic and no NaN" (seed: u32) {
     }
 
     puzzle.options.max_turn = extreme_number(edit rng, F64.max_value()).abs()
-    solution = solve(puzzle.rig, puzzle.pose, puzzle.targets, puzzle.options)
-    expect_joints_obey(puzzle, solution)
-    expect solution.total_squared_gap.is_finite()
+    expect_finite_answer(puzzle)
   }
 }

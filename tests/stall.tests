@@ -1,7 +1,7 @@
 // A cap never stops a limb for good while a small turn of one joint would clearly bring it closer.
 import random
 import reach { Options }
-import ./animation { animate, frames_of, can_step_to, total_of, uncapped }
+import ./animation { animate, can_step_to, frames_of, total_of, uncapped }
 import ./figures { random_figure, with_headings }
 import ./helpers { Puzzle, rope, target }
 

@@ -3,10 +3,8 @@ import math { pi }
 import random { Rng }
 import reach { Link, Rig, Solution, Target }
 import vectors { vec2 }
-import ./animation {
-  animate, frames_of, has_angles, can_step_to, ordinary_cap, plain_cut, reaching, uncapped,
-}
-import ./helpers { Puzzle, free, hinge, planted, target }
+import ./animation { animate, can_step_to, frames_of, ordinary_cap, plain_cut, reaching, uncapped }
+import ./helpers { Puzzle, free, has_angles, hinge, planted, target }
 
 fn capped(links: [Link], pose: [F64], goal: Target) -> Puzzle {
   Puzzle { rig: Rig.chain(links), pose, targets: [goal], options: ordinary_cap }

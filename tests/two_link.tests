@@ -3,10 +3,7 @@ import math { pi, tau }
 import random
 import reach { Options, Rig, Target, solve }
 import vectors { vec2 }
-import ./helpers { free, hinge, rope, target }
-
-// With a target at (5, 0), its elbow can be at (1.8, 2.4) or (1.8, -2.4).
-fn arm() -> Rig { Rig.chain([free(3.0), free(4.0)]) }
+import ./helpers { arm, free, hinge, pose_at, rope, target }
 
 test "the elbow goes to the nearer crossing, whichever way it's bent now" {
   side = each(1.0, -1.0)
@@ -243,14 +240,6 @@ fn random_arm(edit rng: random.Rng) -> Rig {
     low = 10.0 * rng.float() - 7.0
     hinge(0.1 + 3.0 * rng.float(), low, low + 8.0 * rng.float())
   }))
-}
-
-// Each share says how far a joint is from its lower limit to its upper one.
-fn pose_at(rig: Rig, shares: [F64; 2]) -> List<F64> {
-  List.filled_by(2, joint => {
-    link = rig.links[joint]
-    link.min_angle + shares[joint] * (link.max_angle - link.min_angle)
-  })
 }
 
 test "no pose on a grid over the limits comes closer" (seed: u32) {
