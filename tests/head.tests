@@ -2,7 +2,7 @@
 import math { tau }
 import random
 import reach { Options, Rig, Target, solve }
-import ./helpers { free, hinge, rope }
+import ./helpers/basics { free, hinge, rope }
 
 fn spine() -> Rig { Rig.chain([free(1.0), free(1.0), hinge(1.0, -0.5, 0.5)]) }
 

@@ -3,7 +3,7 @@ import math { pi, tau }
 import random
 import reach { Gap, Options, Problem, Rig, Target, solve }
 import vectors { vec2 }
-import ./helpers { free, hinge, leg, planted, rope, target }
+import ./helpers/basics { free, hinge, leg, planted, rope, target }
 
 // Returns the gap of a locked link of length 2, which lies along the x axis.
 fn gap_of(goal: Target, tolerance: F64 = 1e-6) -> Gap {

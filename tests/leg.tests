@@ -3,8 +3,8 @@ import math { pi, tau }
 import random { Rng }
 import reach { Link, Options, Rig, Target, solve }
 import vectors { vec2 }
-import ./figures { has_nearer_elbows }
-import ./helpers { Puzzle, free, has_angles, hinge, leg, planted }
+import ./helpers/basics { Puzzle, free, has_angles, hinge, leg, planted }
+import ./helpers/figures { has_nearer_elbows }
 
 const no_search = Options { max_sweeps: 0, max_nudges: 0 }
 

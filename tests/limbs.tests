@@ -1,6 +1,6 @@
 // Parts of a rig that can't affect each other.
 import reach { Options, solve }
-import ./helpers { free, rope, target }
+import ./helpers/basics { free, rope, target }
 
 test "links that lead to no target keep their angles" {
   var rig = rope(5)

@@ -3,7 +3,7 @@ import math { pi, tau }
 import random { Rng }
 import reach { Link, Options, Point, Rig, Solution, Target }
 import vectors { vec2 }
-import ./helpers { Puzzle, free, hinge }
+import ./helpers/basics { Puzzle, free, hinge }
 
 // Returns a link's heading and tip, by adding up the angles from the base.
 fn model_tip(rig: Rig, pose: [F64], link: Int?) -> (F64, Point) {

@@ -1,7 +1,7 @@
 // What a caller gets back, and what's refused.
 import reach { Gap, Options, Rig, solve }
 import vectors { vec2 }
-import ./helpers { free, hinge, rope, target }
+import ./helpers/basics { free, hinge, rope, target }
 
 test "a chain reaches a target" {
   solution = solve(rope(4), [0.1, 0.2, 0.3, 0.4], [target(3, 1.0, 2.0)])

@@ -2,9 +2,9 @@
 import math { pi }
 import random { Rng }
 import reach { Options, Rig, Target }
-import ./animation { animate, ordinary_cap, plain_cut, reaching, total_of, uncapped }
-import ./figures { has_nearer_elbows, random_figure, with_headings }
-import ./helpers { Puzzle, arm, free, hinge, planted, rope, target }
+import ../helpers/animation { animate, ordinary_cap, plain_cut, reaching, total_of, uncapped }
+import ../helpers/basics { Puzzle, arm, free, hinge, planted, rope, target }
+import ../helpers/figures { has_nearer_elbows, random_figure, with_headings }
 
 // Its shoulder has to turn less than its elbow, so equal turns swing the hand off to one side.
 fn drawing_in() -> Puzzle {

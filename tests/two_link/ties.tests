@@ -3,7 +3,7 @@ import math { pi, tau }
 import random { Rng }
 import reach { Link, Point, Rig, Target, solve }
 import vectors { vec2 }
-import ./helpers { free, hinge }
+import ../helpers/basics { free, hinge }
 
 // Returns an arm and its pose. Every angle is in eighths of a turn, from the heading.
 fn round_arm(edit rng: Rng, heading: F64) -> (Rig, List<F64>) {

@@ -3,7 +3,7 @@ import math { pi }
 import random { Rng }
 import reach { Options, Point, Rig, Target, solve }
 import vectors { vec2 }
-import ./helpers { free, hinge, target }
+import ../helpers/basics { free, hinge, target }
 
 // Returns a spine of one link, with two arms of two links, whose hands are links 2 and 4.
 fn puppet(length: F64) -> Rig {

@@ -1,8 +1,8 @@
-// Longer limbs, which are solved one joint at a time.
+// How close a searched limb comes to its targets, by turning one joint at a time.
 import math { pi }
 import random
 import reach { Link, Options, Rig, Solution, Target, solve }
-import ./helpers { arm, free, has_angles, hinge, rope, target }
+import ../helpers/basics { arm, free, has_angles, hinge, rope, target }
 
 test "a straight chain is stuck without a nudge" {
   solution = solve(rope(3), [0.0, 0.0, 0.0], [target(2, 2.5, 0.0)], Options { max_nudges: 0 })

@@ -3,7 +3,7 @@ import math { tau }
 import random { Rng }
 import reach { Link, Options, Rig, Target }
 import vectors { vec2 }
-import ./helpers { Puzzle, free, hinge, turn }
+import ./basics { Puzzle, free, hinge, turn }
 
 fn random_link(edit rng: Rng, scale: F64) -> Link {
   length = if rng.chance(0.1) { 0.0 } else { scale * (0.2 + rng.float()) }

@@ -2,8 +2,8 @@
 import math { tau }
 import random { Rng }
 import reach { Options, Rig, Target }
-import ./animation { animate, can_step_to, frames_of, ordinary_cap, plain_cut, uncapped }
-import ./helpers { Puzzle, has_angles, hinge, target }
+import ../helpers/animation { animate, can_step_to, frames_of, ordinary_cap, plain_cut, uncapped }
+import ../helpers/basics { Puzzle, has_angles, hinge, target }
 
 test "a joint whose limit is a whole number of caps away ends on it" {
   (rig, goal) = (Rig.chain([hinge(1.0, -0.5, 0.5)]), Target.facing(0, 1.0))

@@ -2,7 +2,7 @@
 import math { pi }
 import random { Rng }
 import reach { Options, Point, Rig, Target, solve }
-import ./helpers { free, hinge, pose_at, turn }
+import ../helpers/basics { free, hinge, pose_at, turn }
 
 // There's a locked link before the shoulder, another before the elbow, and a third after it.
 const shoulder = 1

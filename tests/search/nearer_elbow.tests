@@ -1,10 +1,10 @@
-// The elbow rule for the arms of a longer limb.
+// Each arm of a searched limb takes the nearer elbow.
 import math { tau }
 import random
 import reach { Link, Options, Rig, Solution, solve }
 import vectors { vec2 }
-import ./figures { has_nearer_elbows, random_figure }
-import ./helpers { free, has_tip_at, hinge, target }
+import ../helpers/basics { free, has_tip_at, hinge, target }
+import ../helpers/figures { has_nearer_elbows, random_figure }
 
 // With a target at (6, 0), its elbow can be at about (2.8, 2.4) or (2.8, -2.4).
 fn arm_on_spine(forearm: Link = free(4.0)) -> Rig {

@@ -2,8 +2,8 @@
 import random { Rng }
 import reach { Options, Rig, Solution, Target, solve }
 import vectors { vec2 }
-import ./figures { has_nearer_elbows, random_figure, with_headings }
-import ./helpers { Puzzle, hinge, target }
+import ../helpers/basics { Puzzle, hinge, target }
+import ../helpers/figures { has_nearer_elbows, random_figure, with_headings }
 
 fn finger(size: Size) -> Rig { Rig.chain(List.filled(size, hinge(1.0, 0.0, 1.5))) }
 

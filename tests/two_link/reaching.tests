@@ -1,9 +1,9 @@
-// Limbs with two joints, which are solved directly.
+// How close a two-link limb comes to its target. It's solved directly.
 import math { pi, tau }
 import random
 import reach { Options, Rig, Target, solve }
 import vectors { vec2 }
-import ./helpers { arm, free, hinge, pose_at, rope, target }
+import ../helpers/basics { arm, free, hinge, pose_at, rope, target }
 
 test "the elbow goes to the nearer crossing, whichever way it's bent now" {
   side = each(1.0, -1.0)

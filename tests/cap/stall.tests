@@ -1,9 +1,9 @@
 // A cap never stops a limb for good while a small turn of one joint would clearly bring it closer.
 import random
 import reach { Options }
-import ./animation { animate, can_step_to, frames_of, total_of, uncapped }
-import ./figures { random_figure, with_headings }
-import ./helpers { Puzzle, rope, target }
+import ../helpers/animation { animate, can_step_to, frames_of, total_of, uncapped }
+import ../helpers/basics { Puzzle, rope, target }
+import ../helpers/figures { random_figure, with_headings }
 
 fn curled(size: Size, bend: F64, x: F64, y: F64, max_turn: F64 = 0.05) -> Puzzle {
   (pose, options) = (List.filled(size, bend), Options { max_turn })

@@ -3,8 +3,10 @@ import math { pi }
 import random { Rng }
 import reach { Link, Rig, Solution, Target }
 import vectors { vec2 }
-import ./animation { animate, can_step_to, frames_of, ordinary_cap, plain_cut, reaching, uncapped }
-import ./helpers { Puzzle, free, has_angles, hinge, planted, target }
+import ../helpers/animation {
+  animate, can_step_to, frames_of, ordinary_cap, plain_cut, reaching, uncapped,
+}
+import ../helpers/basics { Puzzle, free, has_angles, hinge, planted, target }
 
 fn capped(links: [Link], pose: [F64], goal: Target) -> Puzzle {
   Puzzle { rig: Rig.chain(links), pose, targets: [goal], options: ordinary_cap }

@@ -1,9 +1,9 @@
-// The elbow of an arm whose hand has a heading, in a limb that's searched.
+// An arm of a searched limb whose hand has a heading takes the nearer knee.
 import math { pi }
 import random
 import reach { Link, Rig, Target, solve }
-import ./figures { has_nearer_elbows, random_figure, with_headings }
-import ./helpers { free, has_tip_at, hinge, planted, target }
+import ../helpers/basics { free, has_tip_at, hinge, planted, target }
+import ../helpers/figures { has_nearer_elbows, random_figure, with_headings }
 
 test "two arms and a head on one spine all reach, with the nearer elbows" {
   var rig = Rig.chain([hinge(1.0, -0.01, 0.01)])

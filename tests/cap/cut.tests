@@ -1,6 +1,6 @@
-// The cap on how far a joint turns in one solve.
+// The cap on how far a joint turns in one solve, where cutting each turn down is enough.
 import reach { Options, Problem, Rig, Solution, Target, solve }
-import ./helpers { arm, free, has_angles, hinge, leg, planted, rope, target }
+import ../helpers/basics { arm, free, has_angles, hinge, leg, planted, rope, target }
 
 fn has_gap(solution: Solution, gap: F64) -> Bool { solution.gaps[0].length().is_near(gap, 1e-3) }
 
