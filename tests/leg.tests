@@ -1,10 +1,11 @@
-// A limb with three joints, whose only target has a point and a heading.
+// A leg, which has three joints and one target with a point and a heading, and its nearer knee.
 import math { pi, tau }
 import random { Rng }
 import reach { Link, Options, Rig, Target, solve }
 import vectors { vec2 }
 import ./helpers/basics { Puzzle, free, has_angles, hinge, leg, planted }
-import ./helpers/figures { has_nearer_elbows }
+import ./helpers/elbow_model { has_nearer_elbows }
+import ./helpers/figures { round_arm }
 
 const no_search = Options { max_sweeps: 0, max_nudges: 0 }
 
@@ -140,5 +141,33 @@ test "a leg that may not reach takes the nearer knee, whatever the options" (see
 
     puzzle = Puzzle { rig, pose, targets, options }
     expect has_nearer_elbows(puzzle, puzzle.solve().angles)
+  }
+}
+
+test "a leg breaks a tie as a two-link limb does, whatever its wrist has to do" (seed: u32) {
+  var rng = random.new(seed)
+  for _ in 0..30 {
+    facing = tau * rng.float()
+    (rig, pose) = round_arm(edit rng, facing)
+    bearing = facing + F64(rng.below(8)) * pi / 4.0
+    ankle = vec2(bearing.cos(), bearing.sin()) * F64(rng.below(5))
+    two_link = solve(rig, pose, [Target { link: 1, at: ankle }])
+    if not two_link.is_reached() { continue }
+
+    (foot, heading) = ([0.0, 1.0, 100.0][rng.below(3)], 10.0 * rng.normal())
+    at = ankle + vec2(heading.cos(), heading.sin()) * foot
+    goal = Target { link: 2, at, heading, lever: 1.0 }
+    leg = solve(Rig.chain(rig.links + [free(foot)]), pose + [rng.normal()], [goal])
+
+    // Where the circles only touch, rounding the target can part the elbows by far more than
+    // rounding. Then there's no tie, and an elbow that's folded flat may have gone either way.
+    inner = (rig.links[0].length - rig.links[1].length).abs()
+    is_folded = inner > 0.0 and ankle.length().is_near(inner, 1e-9)
+    apart = (leg.angles[1] - two_link.angles[1]).abs()
+    expect apart <= 1e-5 or (is_folded and apart.is_near(tau, 1e-5))
+
+    // In either limb, rounding decides which way the shoulder makes exactly half a turn.
+    turns = [leg.angles[0] - pose[0], two_link.angles[0] - pose[0]]
+    expect turns[0].is_near(turns[1], 1e-5) or turns.all(turn => turn.abs().is_near(pi, 1e-5))
   }
 }

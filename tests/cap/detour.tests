@@ -4,7 +4,8 @@ import random { Rng }
 import reach { Options, Rig, Target }
 import ../helpers/animation { animate, ordinary_cap, plain_cut, reaching, total_of, uncapped }
 import ../helpers/basics { Puzzle, arm, free, hinge, planted, rope, target }
-import ../helpers/figures { has_nearer_elbows, random_figure, with_headings }
+import ../helpers/elbow_model { has_nearer_elbows }
+import ../helpers/figures { random_figure, with_headings }
 
 // Its shoulder has to turn less than its elbow, so equal turns swing the hand off to one side.
 fn drawing_in() -> Puzzle {

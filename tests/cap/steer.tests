@@ -75,7 +75,7 @@ fn is_elbow_in_doubt(puzzle: Puzzle, solution: Solution) -> Bool {
   })
 }
 
-// Whether it lost its way by a solve that had no choice, as NOTES.md says that it can. Either a cut
+// Whether it lost its way by a solve that had no choice, as NOTES.md allows. Either a cut
 // that kept the rules left the way blocked, or a solve with no cap changed to the other elbow.
 fn was_led_astray(puzzle: Puzzle, goal: Solution, frames: [Solution]) -> Bool {
   var before = copy puzzle

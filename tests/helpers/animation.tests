@@ -1,7 +1,7 @@
 // Helpers that feed a capped solver its own answers.
 import reach { Options, Rig, Solution, Target }
 import ./basics { Puzzle }
-import ./figures { has_nearer_elbows }
+import ./elbow_model { has_nearer_elbows }
 
 pub const ordinary_cap = Options { max_turn: 0.05 }
 

@@ -1,9 +1,10 @@
-// Random figures whose one limb is searched, and a plain model of the elbow rule for their arms.
-import math { tau }
+// Random rigs that several files of tests share. Tests are pinned to seeds, so a change to what
+// these draw, or in what order, gives those tests other rigs.
+import math { pi, tau }
 import random { Rng }
 import reach { Link, Options, Rig, Target }
 import vectors { vec2 }
-import ./basics { Puzzle, free, hinge, turn }
+import ./basics { Puzzle, free, hinge }
 
 fn random_link(edit rng: Rng, scale: F64) -> Link {
   length = if rng.chance(0.1) { 0.0 } else { scale * (0.2 + rng.float()) }
@@ -21,7 +22,8 @@ fn random_pose(edit rng: Rng, rig: Rig) -> List<F64> {
   rig.clamp(rig.links.map(_ => if rng.chance(0.2) { 0.0 } else { 2.0 * rng.normal() }))
 }
 
-// Every link hangs from the first. The first three are an unlocked chain, which has a target.
+// Returns a figure whose one limb is searched. Every link hangs from the first. The first three are
+// an unlocked chain, which has a target.
 pub fn random_figure(edit rng: Rng) -> Puzzle {
   scale = [1e-3, 1.0, 1e3][rng.below(3)]
   var rig = Rig.chain(List.filled_by(3, _ => random_link(edit rng, scale))), tips: List<Int> = [2]
@@ -72,68 +74,18 @@ pub fn with_headings(take puzzle: Puzzle, edit rng: Rng) -> Puzzle {
   Puzzle { ..puzzle, targets }
 }
 
-// Returns a link and then each one above it.
-fn lineage(rig: Rig, link: Int) -> List<Int> {
-  var links: List<Int> = [link]
-  while rig.parents[links[links.size - 1]] is some(parent) { links.push(parent) }
-
-  links
-}
-
-// Returns the shoulder and the elbow of the arm that ends at a tip, if it has one, and its wrist.
-fn arm_of(puzzle: Puzzle, tip: Int) -> (Int, Int, Int?)? {
-  own = puzzle.targets.filter(each => each.link == tip)
-  if not own.any(each => each.has_point) { return none }
-
-  var joints = List<Int>(), length = 0.0, wrist: Int? = none
-  for index in lineage(puzzle.rig, tip) {
-    link = puzzle.rig.links[index]
-    can_turn = link.min_angle < link.max_angle and not puzzle.options.locked.has(index)
-    if wrist is none and own.any(each => each.heading is not none) {
-      if can_turn { wrist = index }
-      continue
-    }
-
-    length += link.length
-    if can_turn and length > 0.0 { joints.push(index) }
+// Returns a two-link arm and its pose. Every angle is in eighths of a turn, from the heading, so
+// its poses often tie.
+pub fn round_arm(edit rng: Rng, heading: F64) -> (Rig, List<F64>) {
+  var rig = Rig.new(), pose = List<F64>(), length = F64(rng.below(4))
+  for joint, zero in [heading, 0.0] {
+    low = rng.between(-6, 4)
+    high = if low < 0 and rng.chance(0.5) { -low } else { low + rng.between(1, 4) }
+    angles = [low, rng.between(low, high), high].map(eighths => zero + F64(eighths) * pi / 4.0)
+    _ = rig.add(hinge(length, angles[0], angles[2]), if joint == 0 { none } else { 0 })
+    pose.push(angles[1])
+    if rng.chance(0.5) { length = F64(rng.below(4)) }
   }
 
-  [elbow, shoulder, ..] = joints else return none
-  others = puzzle.targets.filter(each => each.link != tip)
-  if others.any(each => lineage(puzzle.rig, each.link).has(shoulder)) { return none }
-  (shoulder, elbow, wrist)
-}
-
-// Whether the joint can point this way, with some number of whole turns.
-fn can_point(link: Link, angle: F64) -> Bool {
-  [-3.0, -2.0, -1.0, 0.0, 1.0, 2.0, 3.0].any(turns => {
-    link.min_angle - 1e-14 <= angle + turns * tau <= link.max_angle + 1e-14
-  })
-}
-
-// Whether no arm's elbow has a mirror image that's allowed, and is nearer to where it began. A
-// difference that's under this share of the arm's size is taken to be rounding.
-pub fn has_nearer_elbows(puzzle: Puzzle, angles: [F64], share: F64 = 1e-12) -> Bool {
-  (before, after) = (puzzle.rig.positions(puzzle.pose), puzzle.rig.positions(angles))
-  puzzle.targets.all(target => {
-    (first, second, wrist) = arm_of(puzzle, target.link) else return true
-    shoulder = after[first].start
-    end = if wrist is some(third) { after[third].start } else { after[target.link].tip }
-    (elbow, hand) = (after[second].start - shoulder, end - shoulder)
-    size = elbow.length() + hand.length()
-    if hand.length() <= share * size { return true }  // There's no line to mirror it in.
-
-    rounding = share * size + 1e-14 * size * elbow.length() / hand.length()
-    mirrored = hand * (2.0 * elbow.dot(hand) / hand.dot(hand)) - elbow
-    bending = turn(mirrored, hand - mirrored) - turn(elbow, hand - elbow)
-    began = before[second].start - shoulder
-    (elbow - began).length() <= (mirrored - began).length() + rounding
-      or not can_point(puzzle.rig.links[first], angles[first] + turn(elbow, mirrored))
-      or not can_point(puzzle.rig.links[second], angles[second] + bending)
-      or (wrist is some(third)
-        and not can_point(
-          puzzle.rig.links[third],
-          angles[third] + turn(hand - mirrored, hand - elbow),
-        ))
-  })
+  (rig, pose)
 }

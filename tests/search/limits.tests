@@ -3,7 +3,8 @@ import random { Rng }
 import reach { Options, Rig, Solution, Target, solve }
 import vectors { vec2 }
 import ../helpers/basics { Puzzle, hinge, target }
-import ../helpers/figures { has_nearer_elbows, random_figure, with_headings }
+import ../helpers/elbow_model { has_nearer_elbows }
+import ../helpers/figures { random_figure, with_headings }
 
 fn finger(size: Size) -> Rig { Rig.chain(List.filled(size, hinge(1.0, 0.0, 1.5))) }
 

@@ -4,7 +4,8 @@ import random
 import reach { Link, Options, Rig, Solution, solve }
 import vectors { vec2 }
 import ../helpers/basics { free, has_tip_at, hinge, target }
-import ../helpers/figures { has_nearer_elbows, random_figure }
+import ../helpers/elbow_model { has_nearer_elbows }
+import ../helpers/figures { random_figure }
 
 // With a target at (6, 0), its elbow can be at about (2.8, 2.4) or (2.8, -2.4).
 fn arm_on_spine(forearm: Link = free(4.0)) -> Rig {

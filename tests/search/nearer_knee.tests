@@ -3,7 +3,8 @@ import math { pi }
 import random
 import reach { Link, Rig, Target, solve }
 import ../helpers/basics { free, has_tip_at, hinge, planted, target }
-import ../helpers/figures { has_nearer_elbows, random_figure, with_headings }
+import ../helpers/elbow_model { has_nearer_elbows }
+import ../helpers/figures { random_figure, with_headings }
 
 test "two arms and a head on one spine all reach, with the nearer elbows" {
   var rig = Rig.chain([hinge(1.0, -0.01, 0.01)])

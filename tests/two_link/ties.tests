@@ -1,23 +1,56 @@
-// Arms that are made of round numbers, where poses often tie and only rounding tells them apart.
+// How a two-link limb chooses among poses that tie, or that only rounding tells apart.
 import math { pi, tau }
 import random { Rng }
 import reach { Link, Point, Rig, Target, solve }
 import vectors { vec2 }
-import ../helpers/basics { free, hinge }
+import ../helpers/basics { arm, free, hinge, target }
+import ../helpers/figures { round_arm }
 
-// Returns an arm and its pose. Every angle is in eighths of a turn, from the heading.
-fn round_arm(edit rng: Rng, heading: F64) -> (Rig, List<F64>) {
-  var rig = Rig.new(), pose = List<F64>(), length = F64(rng.below(4))
-  for joint, zero in [heading, 0.0] {
-    low = rng.between(-6, 4)
-    high = if low < 0 and rng.chance(0.5) { -low } else { low + rng.between(1, 4) }
-    angles = [low, rng.between(low, high), high].map(eighths => zero + F64(eighths) * pi / 4.0)
-    _ = rig.add(hinge(length, angles[0], angles[2]), if joint == 0 { none } else { 0 })
-    pose.push(angles[1])
-    if rng.chance(0.5) { length = F64(rng.below(4)) }
-  }
+test "a tie goes to the least turning, and then to a counterclockwise elbow" {
+  targets = [target(1, 5.0, 0.0)]
+  expect solve(arm(), [0.0, -0.1], targets).angles[1].is_near(-pi / 2.0, 1e-14)
+  expect solve(arm(), [0.0, each(0.0, 0.1)], targets).angles[1].is_near(pi / 2.0, 1e-14)
+}
 
-  (rig, pose)
+test "a straight arm bends counterclockwise for a target on its line, whichever way it faces" {
+  heading = F64(each(0..360)).to_radians()
+  goal = target(1, 5.0 * heading.cos(), 5.0 * heading.sin())
+  expect solve(arm(), [heading, 0.0], [goal]).angles[1].is_near(1.5708, 1e-4)
+}
+
+test "rounding doesn't decide a straight arm's bend, but 1e-9 of a radian does" {
+  (heading, shoulder, elbow) = each((0.7, -0.2273, 1.5708), (0.700000001, 1.6273, -1.5708))
+  angles = solve(arm(), [heading, 0.0], [target(1, 5.0 * 0.7.cos(), 5.0 * 0.7.sin())]).angles
+  expect angles[0].is_near(shoulder, 1e-4) and angles[1].is_near(elbow, 1e-4)
+}
+
+test "a straight arm that's stopped by a limit, or folds flat, does so counterclockwise" {
+  (limit, heading) = (each(1.0, pi, F64.infinity()), F64(each(0..7)))
+  rig = Rig.chain([free(4.0), hinge(3.0, -limit, limit)])
+  goal = target(1, 0.5 * heading.cos(), 0.5 * heading.sin())
+  expect solve(rig, [heading, 0.0], [goal]).angles[1].is_near(min(limit, pi), 1e-9)
+}
+
+test "an elbow doesn't cross to its other limit if that's only as good" {
+  heading = F64(each(0..360)).to_radians()
+  rig = Rig.chain([hinge(1.0, heading + 0.25 * pi, heading + pi), hinge(1.0, 0.0, 0.75 * pi)])
+  goal = target(1, heading.cos(), heading.sin())
+  expect solve(rig, [heading + 0.5 * pi, 0.75 * pi], [goal]).angles[1] == 0.75 * pi
+}
+
+test "the turning that breaks a tie includes the shoulder's" {
+  rig = Rig.chain([free(0.0), hinge(1.0, -1.5, 1.5)])
+  angles = solve(rig, [0.0, 0.0], [target(1, 0.3, 0.3)]).angles
+  expect (angles[0].abs() + angles[1].abs()).is_near(pi / 4.0, 1e-14)
+
+  // Here the elbow would turn less by bending clockwise, but the shoulder would go the long way.
+  blocked = Rig.chain([hinge(3.0, -7.0, 0.0), free(4.0)])
+  expect solve(blocked, [0.0, -0.1], [target(1, 5.0, 0.0)]).angles[1].is_near(pi / 2.0, 1e-14)
+}
+
+test "two joints in one place turn no more than they have to" {
+  rig = Rig.chain([free(0.0), hinge(1.0, -1.5, -0.2)])
+  expect solve(rig, [1.0, -0.3], [target(1, 0.0, 3.0)]).angles[1] == -0.2
 }
 
 fn expect_nearest_of_equals(seed: u32) {
@@ -131,33 +164,5 @@ test "two copies of an arm take the same shape, whichever way they face" (seed: 
     arm = u32(rng.below(1 << 32))
     (first, second) = (round_arm_shape(arm, 0.0), round_arm_shape(arm, tau * rng.float()))
     expect (every link in 0..2 { (first[link] - second[link]).length() < 1e-4 })
-  }
-}
-
-test "a leg breaks a tie as a two-link limb does, whatever its wrist has to do" (seed: u32) {
-  var rng = random.new(seed)
-  for _ in 0..30 {
-    facing = tau * rng.float()
-    (rig, pose) = round_arm(edit rng, facing)
-    bearing = facing + F64(rng.below(8)) * pi / 4.0
-    ankle = vec2(bearing.cos(), bearing.sin()) * F64(rng.below(5))
-    two_link = solve(rig, pose, [Target { link: 1, at: ankle }])
-    if not two_link.is_reached() { continue }
-
-    (foot, heading) = ([0.0, 1.0, 100.0][rng.below(3)], 10.0 * rng.normal())
-    at = ankle + vec2(heading.cos(), heading.sin()) * foot
-    goal = Target { link: 2, at, heading, lever: 1.0 }
-    leg = solve(Rig.chain(rig.links + [free(foot)]), pose + [rng.normal()], [goal])
-
-    // Where the circles only touch, rounding the target can part the elbows by far more than
-    // rounding. Then there's no tie, and an elbow that's folded flat may have gone either way.
-    inner = (rig.links[0].length - rig.links[1].length).abs()
-    is_folded = inner > 0.0 and ankle.length().is_near(inner, 1e-9)
-    apart = (leg.angles[1] - two_link.angles[1]).abs()
-    expect apart <= 1e-5 or (is_folded and apart.is_near(tau, 1e-5))
-
-    // In either limb, rounding decides which way the shoulder makes exactly half a turn.
-    turns = [leg.angles[0] - pose[0], two_link.angles[0] - pose[0]]
-    expect turns[0].is_near(turns[1], 1e-5) or turns.all(turn => turn.abs().is_near(pi, 1e-5))
   }
 }
