@@ -1,9 +1,15 @@
 # reach
-Poses a flat chain or tree of rigid links so that its tips reach targets (2D inverse kinematics).
-You give it links, a current pose and targets. It returns the angles, the positions, the gap that's
-left at each target, and the joints that ended on a limit.
+To put a puppet's hand on a doorknob, a program has to work out its shoulder and elbow. This package
+does that for any flat chain or tree of rigid links, which is called 2D inverse kinematics. You give
+it the links, their current pose and some targets for their tips. It returns the new angles, the
+positions, the gap that's left at each target, and the joints that ended on a limit.
 
-Add it to your project with `stet add PATH/TO/THIS/FOLDER local/reach`.
+No joint is ever bent past its limits, a locked joint doesn't move, and a solve never leaves the
+total squared gap larger than it found it. "What's proved", below, says how sure each rule is.
+
+## A first example
+Add the package to your project with `stet add PATH/TO/THIS/FOLDER local/reach`. This program builds
+an arm, starts it straight, and asks for the tip of its forearm to be at (5, 0):
 
 ```stet
 import local/reach { Link, Rig, Target }
@@ -23,13 +29,14 @@ fn main() {
   }
 }
 ```
-This prints `bend the elbow 90 degrees`. demo/main.stet also poses a puppet and a tentacle, and
+It prints `bend the elbow 90 degrees`. For more, demo/main.stet poses a puppet and a tentacle, and
 draws them: `stet build demo/main.stet -o tmp/demo && tmp/demo > tmp/demo.svg`.
 
 ## Using it
-Each link has a joint at its start. Its angle is in radians, counterclockwise from its parent's
-direction (with y up), or from the x axis if it has no parent. A pose is a list with an angle for
-each link, in the order that they were added. A link with no limits turns freely.
+A rig is a tree of links, each with a joint at its start. A joint's angle is in radians,
+counterclockwise from its parent's direction (with y up), or from the x axis if it has no parent. A
+pose is a list with an angle for each link, in the order that they were added. A link with no limits
+turns freely.
 
 | Call | What it does |
 |-|-|
@@ -48,55 +55,9 @@ each link, in the order that they were added. A link with no limits turns freely
 | `max_nudges` | `24` | The most times that a stuck limb is shaken loose. |
 | `max_turn` | infinity | The cap: the most that any joint may turn in one solve, in radians. |
 
-A target that's out of reach isn't an error. Bad input, such as a NaN or a pose that's outside its
-limits, fails with a `Problem` that says what's wrong.
-
-## Animating
-To animate, pass each solution's `angles` as the next pose. Later nudges are large, so a stuck limb
-may jump to a different pose that comes closer. A low `max_nudges` makes that rarer. To rule out
-jumps, set a cap, which spreads a move over several frames:
-
-```stet
-import local/reach { Link, Options, Rig, Target }
-import vectors { vec2 }
-
-fn main() {
-  arm = Rig.chain([Link { length: 3.0 }, Link { length: 4.0 }])
-  doorknob = Target { link: 1, at: vec2(5.0, 0.0) }
-  var pose: List<F64> = [0.8, -0.9]
-  for _ in 0..3 {
-    solution = reach.solve(arm, pose, [doorknob], Options { max_turn: 0.25 })
-    Console.print("{solution.gaps[0].distance.to_fixed(2)} away")
-    pose = solution.angles
-  }
-}
-```
-This prints `1.67 away`, `0.68 away` and `0.00 away`. A joint that would have turned farther than
-the cap turns by just the cap, the same way round, and the others turn as they would have. The
-solution describes that capped pose. The cap isn't a limit, so it doesn't put a joint in `at_limit`.
-A joint that's pressed against its limit still ends exactly on it, and is listed. For that, it may
-turn up to 0.0005 less than the cap on its way, and take one more solve.
-
-Sometimes that pose would make the total squared gap grow, or leave an arm of a longer limb with its
-farther elbow. Then the limbs at fault take a detour: another pose within the cap that does neither,
-in which a joint may turn less, more or the other way. That can take a second search. No limb stops
-for good while a small turn of one joint would clearly bring it closer and keep the rules.
-
-A leg or a two-link arm, with or without a wrist of no length, first tries turning all its joints
-evenly toward the pose that it takes with no cap. If doing that all the way would keep the rules,
-its way is clear. Then it gets there in at most twice as many solves, and a leg has the same knee as
-with no cap. But a cap can still do more than slow a move down:
-- **A limb may stop short** if it would have to move away first, as when a limit makes it go the
-  long way round. A solve with no cap may free it. That never happens to a two-link arm with no
-  limits and no heading. It can to any other limb, and often does to one with limits.
-- **A limb may end with the other elbow or knee,** since each solve takes the one that's nearer by
-  then. That goes for an arm of a longer limb, an arm with limits or a wrist, and a leg whose way
-  isn't clear or whose hip goes the long way round. Limits that bend it only one way rule that out.
-- **A clear way can be lost.** Turns are cut to the cap wherever that keeps the rules, even if that
-  leads a limb to where its way is blocked. From random poses, about 1 in 1,000 legs with limits
-  then stops short, and 1 in 10,000 two-link arms. A few legs take longer, or change their knee.
-- **A long chain may take hundreds of solves over a short move,** since no solve may carry its last
-  two links so far that their other elbow is the nearer. So may a limb with one very short link.
+A target's gap is how far it still is from being met, and a solve makes the total of the squared
+gaps as small as it can. A target that's out of reach isn't an error. Bad input, such as a NaN or a
+pose that's outside its limits, fails with a `Problem` that says what's wrong.
 
 ## Headings
 A target can also say which way its link points, in radians counterclockwise from the x axis. This
@@ -131,8 +92,35 @@ for the least total squared gap, and a longer lever favors the heading.
 | `length()` | The gap, √(distance² + miss²). |
 | `is_reached` | Whether the gap is within the tolerance. |
 
-## How well it does
-This is about the pose that a limb makes for, before any cap.
+## Animating
+To animate, pass each solution's `angles` as the next pose. A limb that's stuck is shaken loose by
+ever larger nudges, so it may jump to a different pose that comes closer. A low `max_nudges` makes
+that rarer. To rule out jumps, set a cap, which spreads a move over several frames:
+
+```stet
+import local/reach { Link, Options, Rig, Target }
+import vectors { vec2 }
+
+fn main() {
+  arm = Rig.chain([Link { length: 3.0 }, Link { length: 4.0 }])
+  doorknob = Target { link: 1, at: vec2(5.0, 0.0) }
+  var pose: List<F64> = [0.8, -0.9]
+  for _ in 0..3 {
+    solution = reach.solve(arm, pose, [doorknob], Options { max_turn: 0.25 })
+    Console.print("{solution.gaps[0].distance.to_fixed(2)} away")
+    pose = solution.angles
+  }
+}
+```
+This prints `1.67 away`, `0.68 away` and `0.00 away`. A cap mostly just slows a move down, but it
+can also stop a limb short or change its elbow. "How a cap behaves", below, says when.
+
+## How it chooses a pose
+This section is about the pose that a solve makes for, before any cap.
+
+The rig is split into limbs, and each is solved by itself. A limb is a joint that can turn and has
+none above it that can, along with every link on the way to its targets. A limb whose targets are
+all within tolerance doesn't move, and nor does a joint that has no target beyond it.
 
 A limb with just two joints that can turn, and with its targets on one tip and no heading, is solved
 directly, by intersecting circles. Of its two elbow positions, it takes the one nearer the current
@@ -146,16 +134,17 @@ If any pose within its limits meets them, it finds one directly, to within round
 nearer knee, and breaks a tie as a two-link limb does. If a limb's only target is a heading, and its
 last joint can meet that, then no other joint moves.
 
-Any other limb is solved by turning one joint at a time. If it has a heading, each sweep also tries
-each joint with the next ones turning back, which keeps the headings beyond them. That's a search,
-so "not reached" doesn't show that no pose could reach.
+Any other limb is searched, even one with two joints that has a heading, or targets on more than one
+link. Each sweep of the search turns one joint at a time. If the limb has a heading, a sweep also
+tries each joint with the next ones turning back, which keeps the headings beyond them. Since it's a
+search, "not reached" doesn't show that no pose could reach.
 
-Its arms take the nearer elbow too. An arm is the last two joints that can turn before a tip that
-has targets, so long as no other link with a target lies beyond the first of them. A joint with only
-links of no length between it and the tip doesn't count. The elbow has two places that leave the
-hand where it is, one on each side of the line from shoulder to hand. If the limits allow both, it
-takes the one nearer to where it was in your pose. Bends farther up the limb aren't covered, so a
-spine may end up bent the other way.
+A searched limb's arms take the nearer elbow too. An arm is the last two joints that can turn before
+a tip that has targets, so long as no other link with a target lies beyond the first of them. A
+joint with only links of no length between it and the tip doesn't count. The elbow has two places
+that leave the hand where it is, one on each side of the line from shoulder to hand. If the limits
+allow both, it takes the one nearer to where it was in your pose. Bends farther up the limb aren't
+covered, so a spine may end up bent the other way.
 
 If a link has both a point and a heading, the last joint that can turn before its tip is its wrist,
 and its arm ends there. The wrist turns to keep the heading, so its limits have to allow both places
@@ -170,34 +159,62 @@ Tips that share a joint settle for the least total squared gap, so an impossible
 another tip off its own. It only does so by moving the joints that they share, and the search still
 uses the other tip's own joints to make up for that.
 
-bench/main.stet starts from random poses, with random targets that can all be reached:
+## How well it does
+bench/main.stet starts from random poses, with random targets that can all be reached. It tries each
+rig with points alone, and then with a heading at each point. The times are for one solve with no
+cap, and all come from one machine.
 
-| Rig | Reached | Time for one solve |
-|-|-|-|
-| 2 links | 100% | 3 µs |
-| A chain of 10 | 100% | 50 µs |
-| A chain of 100 | 100% | 0.3 to 0.7 ms |
-| A spine with 2 arms | over 99% | about 0.1 ms |
-| A spine with 5 arms | 91% to 100%, by how tight its limits are | up to 0.7 ms |
+| Rig | Reached, with points | Time | Reached, with headings | Time |
+|-|-|-|-|-|
+| 2 links | 100% | 3 µs | 100% | 20 µs |
+| 3 links, which with a heading is a leg | 100% | 10 to 35 µs | 100% | 15 µs |
+| A chain of 4 | 100% | 30 µs | 100% | 60 to 90 µs |
+| A chain of 10 | 100% | 75 µs | 100% | about 0.15 ms |
+| A chain of 100 | 100% | 0.5 to 1.4 ms | 100% | 0.6 to 1.3 ms |
+| A spine with 2 arms | over 99% | 0.05 to 0.2 ms | over 99% | 0.1 to 0.3 ms |
+| A spine with 5 arms | 91% to 100% | up to 1.4 ms | 97% to 100% | up to 1.8 ms |
 
-It then tries the same with a heading at each point, and the default levers:
+The ranges depend on how tight the limits are. Even with no cap, other rigs can do worse:
+- **A long chain with a target on every link is seldom reached** before the sweeps run out. Asked
+  to follow an even curve, a straight chain of 20 links gets there, but one of 100 is left up to a
+  tenth of a link away. You can tell, because `sweeps` is then `max_sweeps`.
+- **A searched limb aims poorly at an extremely far target.** Three links of length 1 do so at a
+  distance of 1e12, and don't move at all at 1e14. A two-link limb, which is solved directly, still
+  turns toward it.
+- **A chain can loop against its limits, and miss.** A chain of 8 that bends 2.5 radians each way
+  does so in about 1 solve of 250.
+- **Unusual levers do a little worse.** With levers from 1e-4 to 1e4 times a link, 5 arms reached
+  as few as 91% of their targets.
+- **A huge chain is slow.** A million links take about 5 seconds to reach a target, but about two
+  minutes if their limits stop them. A lower `max_nudges` or `max_sweeps` cuts that.
 
-| Rig | Reached | Time for one solve |
-|-|-|-|
-| 2 links | 100% | 25 µs |
-| A leg | 100% | 15 µs |
-| A chain of 4 | 100% | under 0.1 ms |
-| A chain of 10 | 100% | 0.15 ms |
-| A chain of 100 | 100% | 0.6 to 1.4 ms |
-| A spine with 2 arms | over 99% | 0.1 to 0.35 ms |
-| A spine with 5 arms | 97% to 100%, by how tight its limits are | up to 2 ms |
+## How a cap behaves
+A joint that would have turned farther than the cap is cut: it turns by just the cap, the same way
+round, and the others turn as they would have. The solution describes that capped pose. The cap
+isn't a limit, so it doesn't put a joint in `at_limit`. A joint that's pressed against its limit
+still ends exactly on it, and is listed. For that, it may turn up to 0.0005 less than the cap on its
+way, and take one more solve.
 
-These times are from a machine that takes about twice as long over the first table. Other levers can
-do a little worse: with levers from 1e-4 to 1e4 times a link, 5 arms reached as few as 91%.
+Sometimes that pose would make the total squared gap grow, or leave an arm of a longer limb with its
+farther elbow. Then the limbs at fault take a detour: another pose within the cap that does neither,
+in which a joint may turn less, more or the other way. That can take a second search. No limb stops
+for good while a small turn of one joint would clearly bring it closer and keep the rules.
 
-Other shapes can do worse. A chain of 8 that bends 2.5 radians each way loops against its limits in
-about 1 solve of 250, and misses. A chain of a million links takes about 5 seconds to reach a
-target, but about 100 seconds if its limits stop it. A lower `max_nudges` or `max_sweeps` cuts that.
+A leg or a two-link arm, with or without a wrist of no length, first tries turning all its joints
+evenly toward the pose that it takes with no cap. If doing that all the way would keep the rules,
+its way is clear. Then it gets there in at most twice as many solves, and a leg has the same knee as
+with no cap. But a cap can still do more than slow a move down:
+- **A limb may stop short** if it would have to move away first, as when a limit makes it go the
+  long way round. A solve with no cap may free it. That never happens to a two-link arm with no
+  limits and no heading. It can to any other limb, and often does to one with limits.
+- **A limb may end with the other elbow or knee,** since each solve takes the one that's nearer by
+  then. That goes for an arm of a longer limb, an arm with limits or a wrist, and a leg whose way
+  isn't clear or whose hip goes the long way round. Limits that bend it only one way rule that out.
+- **A clear way can be lost.** Turns are cut to the cap wherever that keeps the rules, even if that
+  leads a limb to where its way is blocked. From random poses, about 1 in 1,000 legs with limits
+  then stops short, and 1 in 10,000 two-link arms. A few legs take longer, or change their knee.
+- **A long chain may take hundreds of solves over a short move,** since no solve may carry its last
+  two links so far that their other elbow is the nearer. So may a limb with one very short link.
 
 ## What's proved
 The proofs are about floating-point numbers as the program works them out, and not exact geometry.
@@ -257,7 +274,7 @@ Those three proofs rely on the solver's own findings. They don't show that:
 - That a capped two-link arm with no limits gets to any point within its reach, with the elbow that
   was nearer when it set out.
 - That a capped leg or two-link arm gets there in time where its way is clear, and a leg with the
-  same knee, apart from the exceptions under "Animating".
+  same knee, apart from the exceptions under "How a cap behaves".
 - That no capped limb stalls while one joint could clearly gain.
 - That a capped joint that's pressed against its limit ends on it, and in time.
 - That a head turns at the neck alone.
@@ -269,3 +286,19 @@ Those three proofs rely on the solver's own findings. They don't show that:
   limits.
 - That longer limbs reach their targets and escape straight lines, even beside a hopeless target.
 - That a free joint turns the short way round, and that `sweeps` stays within `max_sweeps`.
+
+## Working on the package
+NOTES.md has the rules that must always hold, and the finer ones that this page leaves out. A change
+has to pass `stet prove --thorough`, and then `stet test --thorough --scripts`.
+
+| To see | Start at | Its tests are in |
+|-|-|-|
+| `solve`, and the claims about it | reach.stet | tests/solve.tests and tests/rules.tests |
+| How a rig is split, and which solver each limb gets | src/solver.stet | tests/limbs.tests |
+| A two-link limb | src/two_link.stet | tests/two_link/ |
+| A leg or a head | src/leg.stet, src/head.stet | tests/leg.tests and tests/head.tests |
+| The search | src/iterative.stet | tests/search/ and tests/headings.tests |
+| The cap, and which limb tries which detour | src/cap/limbs.stet, src/cap/detour.stet | tests/cap/ |
+
+The files in tests/helpers/ have no tests of their own. Their models, like the spec functions in
+src/, are kept apart from the code that they check, so that one slip can't change both.
