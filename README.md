@@ -176,7 +176,7 @@ cap, and all come from one machine.
 
 The ranges depend on how tight the limits are. Even with no cap, other rigs can do worse:
 - **A long chain with a target on every link is seldom reached** before the sweeps run out. Asked
-  to follow an even curve, a straight chain of 20 links gets there, but one of 100 is left up to a
+  to follow an even curve, a straight chain of 20 links gets there, but one of 100 is left about a
   tenth of a link away. You can tell, because `sweeps` is then `max_sweeps`.
 - **A searched limb aims poorly at an extremely far target.** Three links of length 1 do so at a
   distance of 1e12, and don't move at all at 1e14. A two-link limb, which is solved directly, still
